@@ -1,0 +1,52 @@
+// Counts banking days.
+import time { Date }
+
+pub type BankingDays = Int where 1 <= it <= 365
+
+pub data Calendar { holidays: Set<Date> = Set() }
+
+// A banking day is a weekday that isn't in the holiday calendar. The claims use this definition,
+// and the code has its own.
+pub spec fn Calendar.counts(self, day: Date) -> Bool {
+  time.weekday_of(day) is 1 | 2 | 3 | 4 | 5 and not @holidays.has(day)
+}
+
+// How many banking days fall after `start`, up to and including `end`. Both are day numbers.
+pub spec fn Calendar.banking_days(self, start: Int, end: Int) -> Int {
+  claim result >= 0
+  decreases max(end - start, 0)
+
+  if end <= start { return 0 }
+  @banking_days(start, end - 1) + if @counts(time.date_of_epoch_day(end)) { 1 } else { 0 }
+}
+
+const friday = 5
+const last_day_number = 2_932_896  // 9999-12-31
+
+// Returns the last of the first `count` banking days after `start`, or none if the year 9999 ends
+// before it.
+pub fn Calendar.add_banking_days(self, start: Date, count: BankingDays) -> Date? {
+  claim if result is some(day) {
+    @counts(day) and @banking_days(time.epoch_day(start), time.epoch_day(day)) == count
+  }
+
+  claim if result is none {
+    @banking_days(time.epoch_day(start), last_day_number) < count
+  }
+
+  var number = start.day_number(), found = 0
+  while number < last_day_number {
+    invariant time.epoch_day(start) <= number
+    invariant found == @banking_days(time.epoch_day(start), number) and found < count
+
+    number += 1
+    day = Date.from_day_number(number)
+    proof time.date_round_trip_from_day(number)
+    if day.weekday() <= friday and not @holidays.has(day) {
+      found += 1
+      if found == count { return day }
+    }
+  }
+
+  none
+}
