@@ -15,5 +15,6 @@ pub Migrations is db.Schema {
     idempotency_sql.create_table,
     members_sql.create_table,
     session_sql.create_table,
+    db.step("create_holiday", "create table holiday (day date primary key, name text not null)"),
   ]
 }

@@ -13,10 +13,12 @@ import server/session
 import server/session_sql
 import ./access
 import ./database
+import ./holidays
 import ./treasurers
 
 fn add_routes(edit router: http.Router<Text>) {
   treasurers.add_routes(edit router)
+  holidays.add_routes(edit router)
   router.health("/healthz", () => true)
 }
 

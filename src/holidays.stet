@@ -1,0 +1,38 @@
+// The calendar of bank holidays, which treasurers keep.
+import json { Json }
+import sql { Row }
+import time { Date }
+import server/db { Page, Tx }
+import server/http
+import server/owned
+import server/tables
+import server/verbs { Verbs }
+import ./access { Treasurer }
+
+pub fn add_routes(edit router: http.Router<Text>) {
+  router.read("GET /holidays", list)
+  router.change("PUT /holidays/:day", put)
+  router.change("DELETE /holidays/:day", remove)
+}
+
+data Holiday is Json, Row { day: Date, name: Text }
+Holiday is tables.Shared { name = "holiday" }
+
+fn list(_: Treasurer, paging: owned.Wanted<100>) -> Page<Holiday> {
+  db.page<Holiday>(Holiday.rows(), "day", paging.page())
+}
+
+type Name = Text where not it.is_blank() and it.char_count() <= 200, "must have 1 to 200 characters"
+data Naming is Json { name: Name }
+
+// Adds a holiday, or renames the one on that day.
+fn put(_: Treasurer, edit tx: Tx, day: Date, body: Naming) {
+  tx.execute("""
+    insert into {Holiday.rows()} (day, name) values ({day}, {body.name})
+    on conflict (day) do update set name = excluded.name
+    """)
+}
+
+fn remove(_: Treasurer, edit tx: Tx, day: Date) {
+  tx.must_change("delete from {Holiday.rows()} where day = {day}")
+}
