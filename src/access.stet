@@ -13,6 +13,7 @@ pub const accounts: members_sql.Accounts = members_sql.Accounts {
 pub const admin_role = 1
 
 pub type Treasurer = http.SignedIn<Text>
+pub type Admin = http.Staff<Text>
 
 pub fn sign_in(request: http.SignInRequest) -> auth.SignIn<Text> {
   members_sql.identify_caller(request, accounts)

@@ -1,6 +1,7 @@
 // The tables. Every statement in the program is checked against them.
 import server/db
 import server/idempotency_sql
+import server/jobs_sql
 import server/members_sql
 import server/session_sql
 
@@ -16,5 +17,7 @@ pub Migrations is db.Schema {
     members_sql.create_table,
     session_sql.create_table,
     db.step("create_holiday", "create table holiday (day date primary key, name text not null)"),
+    jobs_sql.create_calls_table,
+    members_sql.create_reset_table,
   ]
 }

@@ -14,11 +14,15 @@ import server/session_sql
 import ./access
 import ./database
 import ./holidays
+import ./mailer { Mailer }
 import ./treasurers
 
-fn add_routes(edit router: http.Router<Text>) {
+fn add_routes(edit router: http.Router<Text>, outgoing: Mailer) {
+  from outgoing
+
   treasurers.add_routes(edit router)
   holidays.add_routes(edit router)
+  router.background(() => treasurers.send_codes(outgoing))
   router.health("/healthz", () => true)
 }
 
@@ -30,6 +34,7 @@ fn main() {
 
   // Check the settings first, since a migration can't be undone.
   http_config.validate(host)
+  _ = mailer.from_settings()
   account.reserve_hash_memory()
   session.bearer_only()
 
@@ -40,8 +45,11 @@ fn main() {
   with Db = opened { treasurers.add_first_admin() }
 
   cores.each(config.core_count(port), _ => {
+    outgoing = mailer.from_settings()  // Each core needs its own.
     with Db = opened, session.Sessions = session_sql.in_db() {
-      http.serve(host, port, http_config, access.sign_in, http.json_errors, add_routes)
+      http.serve(host, port, http_config, access.sign_in, http.json_errors, router => {
+        add_routes(edit router, outgoing)
+      })
     }
   })
 }

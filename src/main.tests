@@ -1,10 +1,17 @@
 // Starts the scenes of every tests file. They run the real server beside an empty database, on a
 // simulated network and clock.
 import server/db { Schema }
+import server/scenarios
 import server/test_db
 
 // The clock starts on Monday 2027-03-01, just after 09:00 UTC.
 pub fn with_server(scene: fn()) {
-  settings: [Str] = ["ADMIN_EMAIL=admin@example.com", "ADMIN_PASSWORD=the password of admin"]
+  settings: [Str] = [
+    "ADMIN_EMAIL=admin@example.com",
+    "ADMIN_PASSWORD=the password of admin",
+    "SMTP={scenarios.mail_relay_address("smtp")}",
+    "MAIL_FROM=accounts@example.com",
+  ]
+
   test_db.run(main, database.Migrations.steps, settings: settings, scene)
 }
