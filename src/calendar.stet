@@ -50,3 +50,26 @@ pub fn Calendar.add_banking_days(self, start: Date, count: BankingDays) -> Date?
 
   none
 }
+
+// The count first reaches its value for a banking day on that day.
+pub proof fn Calendar.reaches_count_on(self, start: Date, day: Date, end: Int) {
+  require @counts(day) and @banking_days(time.epoch_day(start), time.epoch_day(day)) > 0
+  claim (end >= time.epoch_day(day))
+    == (@banking_days(time.epoch_day(start), end)
+      >= @banking_days(time.epoch_day(start), time.epoch_day(day)))
+
+  time.epoch_day_round_trip(day)
+  if end >= time.epoch_day(day) {
+    @count_never_falls(time.epoch_day(start), time.epoch_day(day), end)
+  } else {
+    @count_never_falls(time.epoch_day(start), end, time.epoch_day(day) - 1)
+  }
+}
+
+proof fn Calendar.count_never_falls(self, start: Int, earlier: Int, later: Int) {
+  require earlier <= later
+  claim @banking_days(start, earlier) <= @banking_days(start, later)
+  decreases later - earlier
+
+  if earlier < later { @count_never_falls(start, earlier, later - 1) }
+}

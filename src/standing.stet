@@ -1,0 +1,132 @@
+// Where a payee stands in the test of its bank details, and how each event changes that.
+import time { Date }
+import ./ach { BankDetails, ReturnCode }
+import ./calendar { BankingDays, Calendar }
+
+// `details_version` goes up whenever new details are entered, and `changed_on` is the day of that.
+pub data Standing {
+  bank: BankDetails,
+  details_version: Int = 1,
+  changed_on: Date? = none,
+  stage: Stage = :prenote,
+}
+
+// The `Date` is the last banking day of the wait.
+pub type Stage =
+  | prenote
+  | waiting(TestEntry, Date)
+  | live(TestEntry, Date)
+  | needs_details(ReturnCode)
+
+// `banking_days` is how many have to pass after it.
+pub data TestEntry { sent_on: Date, banking_days: BankingDays }
+
+// News of a test entry names the version of the details that it was sent to. Otherwise someone
+// could change them just before it's recorded, and theirs would go live untested.
+pub type Event =
+  | details_entered(BankDetails)
+  | test_sent(details_version: Int, entry: TestEntry)
+  | test_returned(details_version: Int, code: ReturnCode)
+  | recount
+
+pub table Refusal | message: Literal {
+  details_changed | "That isn't the current version of the payee's bank details."
+  needs_details   | "The test entry was returned, so the payee needs new bank details."
+  sent_in_future  | "That date hasn't come yet."
+  sent_too_early  | "That date is before the bank details were changed, so send a new test entry."
+  wait_never_ends | "The wait wouldn't end before the year 10000."
+}
+
+// The test entry that the payee is waiting on, or has passed.
+pub fn Stage.test_entry(self) -> TestEntry? {
+  match self {
+    :waiting(entry, _) | :live(entry, _) => entry
+    :prenote | :needs_details(_) => none
+  }
+}
+
+// Whether the required banking days have all ended before `today`.
+pub spec fn TestEntry.has_waited(self, calendar: Calendar, today: Date) -> Bool {
+  calendar.banking_days(time.epoch_day(@sent_on), time.epoch_day(today) - 1) >= @banking_days
+}
+
+pub fn Standing.after(self, event: Event, calendar: Calendar, today: Date) -> Standing {
+  // A payee is live only once the banking days have passed, and waits no longer than that.
+  claim if succeeds and result.stage is :live(entry, _) { entry.has_waited(calendar, today) }
+  claim if succeeds and result.stage is :waiting(entry, _) { not entry.has_waited(calendar, today) }
+
+  // Any change of details starts the test again, and no test for older details can be recorded.
+  claim if succeeds and result.bank != @bank {
+    result.stage is :prenote
+      and result.details_version > @details_version
+      and result.changed_on == today
+  }
+
+  claim if succeeds { result.details_version >= @details_version }
+  claim if succeeds and result.changed_on != @changed_on { result.changed_on == today }
+
+  // A test entry is the one that the payee had, or one that was sent to these details since they
+  // were entered.
+  claim if succeeds and result.stage.test_entry() is some(entry) {
+    @stage.test_entry() == entry
+      or event == :test_sent(@details_version, entry)
+        and (@changed_on else entry.sent_on) <= entry.sent_on <= today
+  }
+
+  // A return stops the payee until it's given details again, and those need a new test.
+  claim if succeeds and event is :test_returned(_, code) { result.stage == :needs_details(code) }
+  claim if succeeds and @stage is :needs_details(_) and result != self {
+    event is :details_entered(_) and result.stage is :prenote and result.changed_on == today
+  }
+
+  // What a treasurer enters takes effect, and nothing else changes the details.
+  claim if succeeds {
+    result.bank == if event is :details_entered(bank) { bank } else { @bank }
+  }
+
+  claim if succeeds and event is :test_sent(_, entry) { result.stage.test_entry() == entry }
+  claim if succeeds and event is :recount { result.stage.test_entry() == @stage.test_entry() }
+
+  // An event is refused only for one of the reasons in `refusal`, or at the end of time.
+  claim if @refusal(event, today) is some(reason) {
+    fails reason
+  } else {
+    succeeds or fails Refusal.wait_never_ends
+  }
+
+  if @refusal(event, today) is some(reason) { fail reason }
+  match event {
+    :details_entered(bank) if bank != @bank or @stage is :needs_details(_) => {
+      Standing { bank, details_version: @details_version + 1, changed_on: today }
+    }
+    :test_sent(_, entry) => Standing { ..self, stage: entry.stage_on(today, calendar) }
+    :test_returned(_, code) => Standing { ..self, stage: :needs_details(code) }
+    :details_entered(_) | :recount => {
+      entry = @stage.test_entry() else return self
+      Standing { ..self, stage: entry.stage_on(today, calendar) }
+    }
+  }
+}
+
+fn Standing.refusal(self, event: Event, today: Date) -> Refusal? {
+  match event {
+    :details_entered(_) | :recount => none
+    :test_sent(version, _) | :test_returned(version, _) if version != @details_version =>
+      :details_changed
+    :test_sent(_, _) | :test_returned(_, _) if @stage is :needs_details(_) => :needs_details
+    :test_sent(_, entry) if entry.sent_on > today => :sent_in_future
+    :test_sent(_, entry) if @changed_on is some(day) and entry.sent_on < day => :sent_too_early
+    :test_sent(_, _) | :test_returned(_, _) => none
+  }
+}
+
+// The bank can return the entry until the last banking day ends, so the payee waits through it.
+fn TestEntry.stage_on(self, today: Date, calendar: Calendar) -> Stage {
+  claim if succeeds { result.test_entry() == self }
+  claim if succeeds { (result is :live(_, _)) == @has_waited(calendar, today) }
+
+  last_day = calendar.add_banking_days(@sent_on, @banking_days) else fail Refusal.wait_never_ends
+  proof time.epoch_day_is_monotonic(last_day, today)
+  proof calendar.reaches_count_on(@sent_on, last_day, time.epoch_day(today) - 1)
+  if last_day < today { :live(self, last_day) } else { :waiting(self, last_day) }
+}
