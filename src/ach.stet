@@ -15,6 +15,7 @@ pub type AccountNumber = Text
   where is_account_number(it), "must be 1 to 17 digits, letters or hyphens"
 
 pub type AccountType = checking | savings
+pub AccountType is Row
 
 const check_weights = [3, 7, 1, 3, 7, 1, 3, 7, 1]
 

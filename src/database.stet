@@ -19,5 +19,32 @@ pub Migrations is db.Schema {
     db.step("create_holiday", "create table holiday (day date primary key, name text not null)"),
     jobs_sql.create_calls_table,
     members_sql.create_reset_table,
+    db.step(
+      "create_payee",
+      """
+        create table payee (
+          id bigserial primary key,
+          name text not null,
+          email text not null,
+          added_by text not null references st_member,
+          routing_number text not null,
+          account_number text not null,
+          account_type text not null,
+          details_version bigint not null default 1,
+          changed_on date,
+          state text not null default 'prenote',
+          sent_on date,
+          banking_days bigint,
+          last_banking_day date,
+          return_code text,
+          constraint state_is_known check (state in ('prenote', 'waiting', 'live', 'needs_details')),
+          constraint tested_payee_has_entry check (
+            num_nonnulls(sent_on, banking_days, last_banking_day)
+              = case when state in ('waiting', 'live') then 3 else 0 end),
+          constraint returned_payee_has_code check (
+            (state = 'needs_details') = (return_code is not null)));
+        create index payee_by_state on payee (state, id)
+        """,
+    ),
   ]
 }

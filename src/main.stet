@@ -15,6 +15,7 @@ import ./access
 import ./database
 import ./holidays
 import ./mailer { Mailer }
+import ./payee_routes
 import ./treasurers
 
 fn add_routes(edit router: http.Router<Text>, outgoing: Mailer) {
@@ -22,6 +23,7 @@ fn add_routes(edit router: http.Router<Text>, outgoing: Mailer) {
 
   treasurers.add_routes(edit router)
   holidays.add_routes(edit router)
+  payee_routes.add_routes(edit router)
   router.background(() => treasurers.send_codes(outgoing))
   router.health("/healthz", () => true)
 }

@@ -1,4 +1,6 @@
 // Where a payee stands in the test of its bank details, and how each event changes that.
+import json { Json }
+import sql { Row }
 import time { Date }
 import ./ach { BankDetails, ReturnCode }
 import ./calendar { BankingDays, Calendar }
@@ -17,6 +19,16 @@ pub type Stage =
   | waiting(TestEntry, Date)
   | live(TestEntry, Date)
   | needs_details(ReturnCode)
+
+pub type State = prenote | waiting | live | needs_details
+pub State is Json, Row
+
+pub table Stage.state(self) -> State {
+  :prenote          => :prenote
+  :waiting(_, _)    => :waiting
+  :live(_, _)       => :live
+  :needs_details(_) => :needs_details
+}
 
 // `banking_days` is how many have to pass after it.
 pub data TestEntry { sent_on: Date, banking_days: BankingDays }

@@ -1,0 +1,79 @@
+// What treasurers do with payees.
+import error
+import json { Json }
+import time { Date }
+import server/db { Page, Tx }
+import server/http { Created }
+import server/owned
+import server/row_ids { Id }
+import server/verbs { Verbs }
+import ./access { Treasurer }
+import ./ach { BankDetails }
+import ./payees { Email, Name, Payee, Payees }
+import ./standing { State }
+
+pub fn add_routes(edit router: http.Router<Text>) {
+  router.query("GET /payees", list)
+  router.query("GET /payees/:id", show)
+  router.change("POST /payees", add)
+  router.change("PATCH /payees/:id", change_contact)
+}
+
+data PayeeView is Json {
+  id: Id<Payees>,
+  name: Text,
+  email: Text,
+  added_by: Text,
+  bank: BankDetails,
+  details_version: Int,
+  state: State,
+  sent_on: Date?,
+  banking_days: Int?,
+  last_banking_day: Date?,
+  return_code: Text?,
+  return_reason: Text?,
+}
+
+PayeeView is row_ids.Searchable { skip bank }  // It's part of the payee's own row.
+
+fn PayeeView.of(payee: Payee) -> PayeeView {
+  Payee { id, name, email, added_by, columns, .. } = payee
+  PayeeView {
+    id,
+    name,
+    email,
+    added_by,
+    bank: columns.bank,
+    details_version: columns.details_version,
+    state: columns.state,
+    sent_on: columns.sent_on,
+    banking_days: columns.banking_days,
+    last_banking_day: columns.last_banking_day,
+    return_code: columns.return_code,
+    return_reason: columns.return_code.map(code => copy ach.return_reason(code)),
+  }
+}
+
+data Filter is http.Query { state: State? = none }
+
+fn list(_: Treasurer, edit tx: Tx, filter: Filter, paging: owned.Wanted<100>) -> Page<PayeeView> {
+  page = payees.page(edit tx, filter.state, paging.page())
+  Page { items: page.items.map(PayeeView.of), next: page.next }
+}
+
+fn show(_: Treasurer, edit tx: Tx, id: Id<Payees>) -> PayeeView {
+  PayeeView.of(error.found(payees.find(edit tx, id)))
+}
+
+data NewPayee is Json { name: Name, email: Email, bank: BankDetails }
+
+fn add(treasurer: Treasurer, edit tx: Tx, new: NewPayee) -> Created<PayeeView> {
+  Created(PayeeView.of(payees.add(edit tx, new.name, new.email, new.bank, treasurer.id)))
+}
+
+data Contact { name: Name?, email: Email? }
+Contact is Json { null_is_none = false }
+
+fn change_contact(_: Treasurer, edit tx: Tx, id: Id<Payees>, contact: Contact) -> PayeeView {
+  PayeeView.of(payees.set_contact(edit tx, id, contact.name, contact.email))
+}

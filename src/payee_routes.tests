@@ -1,0 +1,87 @@
+import server/scenarios { Reply, TestClient, kill, start }
+import ./main { with_server }
+import ./treasurers { id_of, logged_in }
+
+with scenarios
+
+pub fn bank(account_number: ach.AccountNumber) -> BankDetails {
+  BankDetails { routing_number: "021000021", account_number, account_type: :checking }
+}
+
+fn new_payee(name: Str) -> Text {
+  json.object()
+    .put("name", name)
+    .put("email", "{name}@payee.example")
+    .put("bank", bank("1111"))
+    .finish()
+}
+
+pub fn add_payee(treasurer: TestClient, name: Str = "acme") -> Int {
+  treasurer.post("/payees", new_payee(name)).int_at("id")
+}
+
+test "a new payee awaits its test entry, and outlasts a restart" {
+  with_server(() => {
+    admin = logged_in("admin")
+    added = admin.post("/payees", new_payee("acme"))
+    expect added.status() == 201 and added.text_at("state") == "prenote"
+    expect added.json_at("bank") == json.encode(bank("1111"))
+    expect added.text_at("added_by") == id_of("admin")
+
+    kill()
+    start([])
+    expect admin.get("/payees/{added.int_at("id")}").body == added.body
+    expect admin.get("/payees/99").status() == 404
+  })
+}
+
+test "a payee with a bad field isn't added" {
+  with_server(() => {
+    admin = logged_in("admin")
+    mistakes = [
+      (`"acme"`, `" "`, "name"),
+      ("@payee.example", `@payee.example\r\nBcc: x@y.example`, "email"),
+      ("021000021", "021000022", "bank.routing_number"),
+      ("1111", "11 11", "bank.account_number"),
+      ("checking", "loan", "bank.account_type"),
+    ]
+
+    for (right, wrong, field) in mistakes {
+      reply = admin.post("/payees", new_payee("acme").replace(right, wrong))
+      expect reply.status() == 400 and reply.text_at("field") == field
+    }
+
+    expect admin.get("/payees").int_at("items.size") == 0
+  })
+}
+
+test "payees are listed by state, a page at a time" {
+  with_server(() => {
+    admin = logged_in("admin")
+    for name in ["acme", "bolt", "crux"] { _ = add_payee(admin, name) }
+    first = admin.get("/payees?state=prenote&limit=2")
+    expect first.int_at("items.size") == 2
+    expect admin.get("/payees?after={first.text_at("next")}").text_at("items.0.name") == "crux"
+    expect admin.get("/payees?state=live").int_at("items.size") == 0
+  })
+}
+
+test "a payee's name and address can be corrected, but its state can't be set" {
+  with_server(() => {
+    admin = logged_in("admin")
+    path = "/payees/{add_payee(admin)}"
+    expect admin.patch(path, `{"email":"ap@payee.example"}`).text_at("name") == "acme"
+    expect admin.patch(path, `{"name":"Acme Ltd"}`).text_at("email") == "ap@payee.example"
+    expect admin.patch(path, `{"state":"live"}`).status() == 400
+    expect admin.get(path).text_at("name") == "Acme Ltd"
+  })
+}
+
+test "a retry doesn't add a payee twice, even if a reply is lost" {
+  with_server(() => {
+    admin = logged_in("admin").with_header("idempotency-key", "k")
+    _ = simulate(only: [:lost_reply], () => admin.post("/payees", new_payee("acme")))
+    expect admin.post("/payees", new_payee("acme")).status() == 201
+    expect admin.get("/payees").int_at("items.size") == 1
+  })
+}

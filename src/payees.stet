@@ -1,0 +1,104 @@
+// Keeps the payees. Each change to one's standing goes through `Standing.after`.
+import error
+import smtp
+import sql { Row }
+import time { Date }
+import server/db { Page, Tx }
+import server/row
+import server/row_ids { Id }
+import server/tables
+import ./ach { BankDetails, ReturnCode }
+import ./calendar { BankingDays }
+import ./standing { Stage, Standing, State, TestEntry }
+
+pub type Payees {}
+
+Payees is tables.Shared {
+  name = "payee"
+  fixed = ["added_by"]
+}
+
+pub Payees is row_ids.Table {
+  Key = Int
+  fn column() -> row_ids.Column { Payees.whole().ids_in("id") }
+}
+
+pub type Name = Text
+  where not it.is_blank() and it.char_count() <= 200, "must have 1 to 200 characters"
+
+pub type Email = Text
+  where smtp.Address.parse_international(it) is not none, "must be an email address"
+
+// `added_by` is a treasurer's id.
+pub data Payee is Row { id: Id<Payees>, name: Name, email: Email, added_by: Text, columns: Columns }
+
+// A `Standing`, as it's stored.
+pub data Columns is Row {
+  bank: BankDetails,
+  details_version: Int,
+  changed_on: Date?,
+  state: State,
+  sent_on: Date? = none,
+  banking_days: BankingDays? = none,
+  last_banking_day: Date? = none,
+  return_code: ReturnCode? = none,
+}
+
+fn Columns.of(standing: Standing) -> Columns {
+  claim result.to_standing() == standing
+
+  Standing { bank, details_version, changed_on, stage } = standing
+  always = Columns { bank, details_version, changed_on, state: stage.state() }
+  match stage {
+    :prenote => always
+    :waiting(entry, last_day) | :live(entry, last_day) => Columns {
+      ..always,
+      sent_on: entry.sent_on,
+      banking_days: entry.banking_days,
+      last_banking_day: last_day,
+    }
+    :needs_details(code) => Columns { ..always, return_code: code }
+  }
+}
+
+fn Columns.to_standing(self) -> Standing? {
+  stage: Stage = match @state {
+    :prenote => :prenote
+    :waiting => :waiting(try @test_entry(), try @last_banking_day)
+    :live => :live(try @test_entry(), try @last_banking_day)
+    :needs_details => :needs_details(try @return_code)
+  }
+
+  Standing { bank: @bank, details_version: @details_version, changed_on: @changed_on, stage }
+}
+
+fn Columns.test_entry(self) -> TestEntry? {
+  TestEntry { sent_on: try @sent_on, banking_days: try @banking_days }
+}
+
+pub fn Payee.standing(self) -> Standing {
+  @columns.to_standing() else panic("the table's checks give each state its columns")
+}
+
+pub fn find(edit tx: Tx, id: Id<Payees>) -> Payee? { tx.find<Payee>(Payees.rows(), id) }
+
+pub fn page(edit tx: Tx, state: State?, wanted: db.PageRequest) -> Page<Payee> {
+  var rows = Payees.rows()
+  if state is some(only) { rows = rows.where("state = {only}") }
+  tx.page<Payee>(rows, "id", wanted)
+}
+
+pub fn add(edit tx: Tx, name: Name, email: Email, bank: BankDetails, added_by: Str) -> Payee {
+  row.required(tx.execute_one<Payee>("""
+    insert into {Payees.rows()} (name, email, added_by, routing_number, account_number, account_type)
+    values ({name}, {email}, {added_by}, {bank.routing_number}, {bank.account_number}, {bank.account_type})
+    returning *
+    """))
+}
+
+pub fn set_contact(edit tx: Tx, id: Id<Payees>, name: Name?, email: Email?) -> Payee {
+  error.found(tx.execute_one<Payee>("""
+    update {Payees.rows()} set name = coalesce({name}, name), email = coalesce({email}, email)
+    where id = {id} returning *
+    """))
+}
