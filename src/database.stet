@@ -46,5 +46,12 @@ pub Migrations is db.Schema {
         create index payee_by_state on payee (state, id)
         """,
     ),
+    db.step(
+      "add_payee_due_at",
+      """
+        alter table payee add column due_at timestamptz;
+        create index payee_by_due_at on payee (due_at, id) where due_at is not null
+        """,
+    ),
   ]
 }

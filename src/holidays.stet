@@ -8,6 +8,7 @@ import server/owned
 import server/tables
 import server/verbs { Verbs }
 import ./access { Treasurer }
+import ./calendar { Calendar }
 
 pub fn add_routes(edit router: http.Router<Text>) {
   router.read("GET /holidays", list)
@@ -35,4 +36,8 @@ fn put(_: Treasurer, edit tx: Tx, day: Date, body: Naming) {
 
 fn remove(_: Treasurer, edit tx: Tx, day: Date) {
   tx.must_change("delete from {Holiday.rows()} where day = {day}")
+}
+
+pub fn load_calendar(edit tx: Tx) -> Calendar {
+  Calendar { holidays: Set.of(tx.all<Date>("select day from {Holiday.rows()}")) }
 }

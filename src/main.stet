@@ -16,6 +16,8 @@ import ./database
 import ./holidays
 import ./mailer { Mailer }
 import ./payee_routes
+import ./payees
+import ./policy
 import ./treasurers
 
 fn add_routes(edit router: http.Router<Text>, outgoing: Mailer) {
@@ -24,6 +26,7 @@ fn add_routes(edit router: http.Router<Text>, outgoing: Mailer) {
   treasurers.add_routes(edit router)
   holidays.add_routes(edit router)
   payee_routes.add_routes(edit router)
+  router.background(payees.end_waits)
   router.background(() => treasurers.send_codes(outgoing))
   router.health("/healthz", () => true)
 }
@@ -36,6 +39,7 @@ fn main() {
 
   // Check the settings first, since a migration can't be undone.
   http_config.validate(host)
+  given_policy = policy.from_settings()
   _ = mailer.from_settings()
   account.reserve_hash_memory()
   session.bearer_only()
@@ -48,7 +52,9 @@ fn main() {
 
   cores.each(config.core_count(port), _ => {
     outgoing = mailer.from_settings()  // Each core needs its own.
-    with Db = opened, session.Sessions = session_sql.in_db() {
+    with Db = opened,
+        session.Sessions = session_sql.in_db(),
+        settings.Given = settings.give(given_policy) {
       http.serve(host, port, http_config, access.sign_in, http.json_errors, router => {
         add_routes(edit router, outgoing)
       })

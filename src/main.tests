@@ -1,7 +1,8 @@
 // Starts the scenes of every tests file. They run the real server beside an empty database, on a
 // simulated network and clock.
+import time
 import server/db { Schema }
-import server/scenarios
+import server/scenarios { checkpoint, move_clock, wait }
 import server/test_db
 
 // The clock starts on Monday 2027-03-01, just after 09:00 UTC.
@@ -14,4 +15,11 @@ pub fn with_server(scene: fn()) {
   ]
 
   test_db.run(main, database.Migrations.steps, settings: settings, scene)
+}
+
+// Sets the clock, and lets the jobs that are then due run.
+pub fn jump_to(timestamp: Str) {
+  moment = time.parse(timestamp) else panic("the test has a bad time")
+  move_clock(moment - Moment.from_ms(checkpoint().at))
+  wait(3s)
 }

@@ -10,13 +10,15 @@ import server/verbs { Verbs }
 import ./access { Treasurer }
 import ./ach { BankDetails }
 import ./payees { Email, Name, Payee, Payees }
-import ./standing { State }
+import ./policy
+import ./standing { State, TestEntry }
 
 pub fn add_routes(edit router: http.Router<Text>) {
   router.query("GET /payees", list)
   router.query("GET /payees/:id", show)
   router.change("POST /payees", add)
   router.change("PATCH /payees/:id", change_contact)
+  router.change("PUT /payees/:id/test-entry", record_test_entry)
 }
 
 data PayeeView is Json {
@@ -76,4 +78,11 @@ Contact is Json { null_is_none = false }
 
 fn change_contact(_: Treasurer, edit tx: Tx, id: Id<Payees>, contact: Contact) -> PayeeView {
   PayeeView.of(payees.set_contact(edit tx, id, contact.name, contact.email))
+}
+
+data Sent is Json { details_version: Int, sent_on: Date }
+
+fn record_test_entry(_: Treasurer, edit tx: Tx, id: Id<Payees>, sent: Sent) -> PayeeView {
+  entry = TestEntry { sent_on: sent.sent_on, banking_days: policy.banking_days() }
+  PayeeView.of(payees.record(edit tx, id, :test_sent(sent.details_version, entry)))
 }

@@ -20,6 +20,15 @@ pub fn add_payee(treasurer: TestClient, name: Str = "acme") -> Int {
   treasurer.post("/payees", new_payee(name)).int_at("id")
 }
 
+pub fn send_test(treasurer: TestClient, id: Int, sent_on: Str, version: Int = 1) -> Reply {
+  body = json.object().put("details_version", version).put("sent_on", sent_on).finish()
+  treasurer.put("/payees/{id}/test-entry", body)
+}
+
+pub fn state_of(treasurer: TestClient, id: Int) -> Text {
+  treasurer.get("/payees/{id}").text_at("state")
+}
+
 test "a new payee awaits its test entry, and outlasts a restart" {
   with_server(() => {
     admin = logged_in("admin")

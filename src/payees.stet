@@ -4,12 +4,15 @@ import smtp
 import sql { Row }
 import time { Date }
 import server/db { Page, Tx }
+import server/jobs_sql
 import server/row
 import server/row_ids { Id }
 import server/tables
 import ./ach { BankDetails, ReturnCode }
-import ./calendar { BankingDays }
-import ./standing { Stage, Standing, State, TestEntry }
+import ./calendar { BankingDays, Calendar }
+import ./holidays
+import ./policy
+import ./standing { Event, Stage, Standing, State, TestEntry }
 
 pub type Payees {}
 
@@ -29,8 +32,14 @@ pub type Name = Text
 pub type Email = Text
   where smtp.Address.parse_international(it) is not none, "must be an email address"
 
-// `added_by` is a treasurer's id.
-pub data Payee is Row { id: Id<Payees>, name: Name, email: Email, added_by: Text, columns: Columns }
+pub data Payee is Row {
+  id: Id<Payees>,
+  name: Name,
+  email: Email,
+  added_by: Text,  // A treasurer's id.
+  columns: Columns,
+  due_at: Moment?,  // When its wait ends, if it's waiting.
+}
 
 // A `Standing`, as it's stored.
 pub data Columns is Row {
@@ -101,4 +110,30 @@ pub fn set_contact(edit tx: Tx, id: Id<Payees>, name: Name?, email: Email?) -> P
     update {Payees.rows()} set name = coalesce({name}, name), email = coalesce({email}, email)
     where id = {id} returning *
     """))
+}
+
+// Saves what an event does to a payee, and returns the payee as it then is.
+pub fn record(edit tx: Tx, id: Id<Payees>, event: Event) -> Payee {
+  payee = error.found(find(edit tx, id))
+  calendar = holidays.load_calendar(edit tx)
+  apply(edit tx, payee, event, calendar)
+}
+
+fn apply(edit tx: Tx, payee: Payee, event: Event, calendar: Calendar) -> Payee {
+  next = payee.standing().after(event, calendar, policy.today()) catch refusal {
+    fail error.conflict(refusal.message, code: "{refusal}")
+  }
+
+  due_at = if next.stage is :waiting(_, last_day) { policy.end_of(last_day) } else { none }
+  changed = Payee { ..copy payee, columns: Columns.of(next), due_at }
+  tx.save(Payees.rows(), payee, changed)
+  changed
+}
+
+// Makes each payee live as its wait ends, until the server stops. `due_at` only says when to look,
+// and the days are counted again then.
+pub fn end_waits() {
+  jobs_sql.times(Payees.whole(), "due_at", key: "id").when_due((_: Text, edit tx: Tx, id: Str) => {
+    _ = record(edit tx, Id<Payees>(id.to_int() else panic("an id is a bigint")), :recount)
+  })
 }

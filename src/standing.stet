@@ -1,4 +1,5 @@
 // Where a payee stands in the test of its bank details, and how each event changes that.
+import error
 import json { Json }
 import sql { Row }
 import time { Date }
@@ -41,7 +42,7 @@ pub type Event =
   | test_returned(details_version: Int, code: ReturnCode)
   | recount
 
-pub table Refusal | message: Literal {
+pub table Refusal | message: error.Sentence {
   details_changed | "That isn't the current version of the payee's bank details."
   needs_details   | "The test entry was returned, so the payee needs new bank details."
   sent_in_future  | "That date hasn't come yet."

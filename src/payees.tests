@@ -1,0 +1,92 @@
+// Scenes of payees' waits. They begin on Monday 2027-03-01, when it's 04:00 in New York.
+import server/scenarios { becomes_true, consistently, day, kill, start, wait }
+import ./holidays { put_holiday }
+import ./main { jump_to, with_server }
+import ./payee_routes { add_payee, send_test, state_of }
+import ./treasurers { logged_in }
+
+with scenarios
+
+test "a payee goes live as its third banking day ends in New York" {
+  with_server(() => {
+    admin = logged_in("admin")
+    id = add_payee(admin)
+    waiting = send_test(admin, id, "2027-03-01")
+    expect waiting.text_at("state") == "waiting"
+    expect waiting.text_at("last_banking_day") == "2027-03-04"
+
+    jump_to("2027-03-04T23:59:45-05:00")
+    expect consistently(10s, () => state_of(admin, id) == "waiting")
+    expect becomes_true(5s, () => state_of(admin, id) == "live")
+  })
+}
+
+test "a wait skips a weekend and a holiday, and follows the clocks' change" {
+  with_server(() => {
+    admin = logged_in("admin")
+    id = add_payee(admin)
+    _ = put_holiday(admin, "2027-03-15")
+    jump_to("2027-03-11T12:00:00-05:00")
+    expect send_test(admin, id, "2027-03-11").text_at("last_banking_day") == "2027-03-17"
+
+    jump_to("2027-03-17T23:59:50-04:00")
+    expect state_of(admin, id) == "waiting"
+    expect becomes_true(10s, () => state_of(admin, id) == "live")
+  })
+}
+
+test "a wait that ended while the server was off ends when it starts" {
+  with_server(() => {
+    admin = logged_in("admin")
+    (tested, untested) = (add_payee(admin), add_payee(admin))
+    _ = send_test(admin, tested, "2027-03-01")
+    kill()
+    wait(day * 10)
+    start([])
+    expect becomes_true(5s, () => state_of(admin, tested) == "live")
+    expect state_of(admin, untested) == "prenote"
+  })
+}
+
+test "a test entry's date is a day in the bank's zone that has come" {
+  with_server(() => {
+    admin = logged_in("admin")
+    id = add_payee(admin)
+    jump_to("2027-03-02T01:00:00Z")
+    refused = send_test(admin, id, "2027-03-02")
+    expect refused.status() == 409 and refused.text_at("code") == "sent_in_future"
+    expect send_test(admin, 99, "2027-03-01").status() == 404
+    expect send_test(admin, id, "2027-02-22").text_at("state") == "live"
+    expect send_test(admin, id, "2027-03-01").text_at("state") == "waiting"
+  })
+}
+
+test "the number of days and the zone are settings, and a wait keeps its number" {
+  with_server(() => {
+    admin = logged_in("admin")
+    (earlier, later) = (add_payee(admin), add_payee(admin))
+    _ = send_test(admin, earlier, "2027-03-01")
+    kill()
+    start(["BANKING_DAYS=1", "BANK_TIME_ZONE=Asia/Tokyo"])
+    _ = send_test(admin, later, "2027-03-01")
+
+    jump_to("2027-03-02T23:59:50+09:00")
+    expect state_of(admin, later) == "waiting"
+    expect becomes_true(10s, () => state_of(admin, later) == "live")
+    expect state_of(admin, earlier) == "waiting"
+  })
+}
+
+test "a timer that's wrong doesn't make a payee live early" {
+  with_server(() => {
+    admin = logged_in("admin")
+    id = add_payee(admin)
+    _ = send_test(admin, id, "2027-03-01")
+    kill()
+    start(["BANK_TIME_ZONE=Pacific/Honolulu"])  // The timer is still set for New York's midnight.
+
+    jump_to("2027-03-04T23:59:50-10:00")
+    expect state_of(admin, id) == "waiting"
+    expect becomes_true(10s, () => state_of(admin, id) == "live")
+  })
+}
