@@ -1,5 +1,6 @@
 // The tables. Every statement in the program is checked against them.
 import server/db
+import server/db_rules
 import server/idempotency_sql
 import server/jobs_sql
 import server/members_sql
@@ -51,6 +52,16 @@ pub Migrations is db.Schema {
       """
         alter table payee add column due_at timestamptz;
         create index payee_by_due_at on payee (due_at, id) where due_at is not null
+        """,
+    ),
+    db_rules.on_update(
+      "new_details_need_a_test",
+      "payee",
+      """
+        (new.routing_number = old.routing_number
+          and new.account_number = old.account_number
+          and new.account_type = old.account_type)
+        or (new.state = 'prenote' and new.details_version > old.details_version)
         """,
     ),
   ]

@@ -8,7 +8,7 @@ import server/owned
 import server/row_ids { Id }
 import server/verbs { Verbs }
 import ./access { Treasurer }
-import ./ach { BankDetails }
+import ./ach { BankDetails, ReturnCode }
 import ./payees { Email, Name, Payee, Payees }
 import ./policy
 import ./standing { State, TestEntry }
@@ -19,6 +19,8 @@ pub fn add_routes(edit router: http.Router<Text>) {
   router.change("POST /payees", add)
   router.change("PATCH /payees/:id", change_contact)
   router.change("PUT /payees/:id/test-entry", record_test_entry)
+  router.change("POST /payees/:id/return", record_return)
+  router.change("PUT /payees/:id/bank", enter_details)
 }
 
 data PayeeView is Json {
@@ -85,4 +87,14 @@ data Sent is Json { details_version: Int, sent_on: Date }
 fn record_test_entry(_: Treasurer, edit tx: Tx, id: Id<Payees>, sent: Sent) -> PayeeView {
   entry = TestEntry { sent_on: sent.sent_on, banking_days: policy.banking_days() }
   PayeeView.of(payees.record(edit tx, id, :test_sent(sent.details_version, entry)))
+}
+
+data Returned is Json { details_version: Int, code: ReturnCode }
+
+fn record_return(_: Treasurer, edit tx: Tx, id: Id<Payees>, returned: Returned) -> PayeeView {
+  PayeeView.of(payees.record(edit tx, id, :test_returned(returned.details_version, returned.code)))
+}
+
+fn enter_details(_: Treasurer, edit tx: Tx, id: Id<Payees>, bank: BankDetails) -> PayeeView {
+  PayeeView.of(payees.record(edit tx, id, :details_entered(bank)))
 }

@@ -25,6 +25,21 @@ pub fn send_test(treasurer: TestClient, id: Int, sent_on: Str, version: Int = 1)
   treasurer.put("/payees/{id}/test-entry", body)
 }
 
+pub fn add_live_payee(treasurer: TestClient, name: Str = "acme") -> Int {
+  id = add_payee(treasurer, name)
+  expect send_test(treasurer, id, "2027-02-22").text_at("state") == "live"
+  id
+}
+
+pub fn return_test(treasurer: TestClient, id: Int, code: Str = "R03", version: Int = 1) -> Reply {
+  body = json.object().put("details_version", version).put("code", code).finish()
+  treasurer.post("/payees/{id}/return", body)
+}
+
+pub fn put_bank(treasurer: TestClient, id: Int, details: BankDetails) -> Reply {
+  treasurer.put("/payees/{id}/bank", json.encode(details))
+}
+
 pub fn state_of(treasurer: TestClient, id: Int) -> Text {
   treasurer.get("/payees/{id}").text_at("state")
 }

@@ -1,8 +1,13 @@
 // Scenes of payees' waits. They begin on Monday 2027-03-01, when it's 04:00 in New York.
+import tasks
+import server/db { Db }
 import server/scenarios { becomes_true, consistently, day, kill, start, wait }
+import server/test_db
 import ./holidays { put_holiday }
 import ./main { jump_to, with_server }
-import ./payee_routes { add_payee, send_test, state_of }
+import ./payee_routes {
+  add_live_payee, add_payee, bank, put_bank, return_test, send_test, state_of,
+}
 import ./treasurers { logged_in }
 
 with scenarios
@@ -88,5 +93,78 @@ test "a timer that's wrong doesn't make a payee live early" {
     jump_to("2027-03-04T23:59:50-10:00")
     expect state_of(admin, id) == "waiting"
     expect becomes_true(10s, () => state_of(admin, id) == "live")
+  })
+}
+
+test "a change to any of a live payee's bank details sends it through the test again" {
+  with_server(() => {
+    admin = logged_in("admin")
+    changes = [
+      bank("2222"),
+      BankDetails { ..bank("1111"), routing_number: "011401533" },
+      BankDetails { ..bank("1111"), account_type: :savings },
+    ]
+
+    for details in changes {
+      id = add_live_payee(admin)
+      expect put_bank(admin, id, bank("1111")).text_at("state") == "live"
+      expect put_bank(admin, id, details).text_at("state") == "prenote"
+      expect send_test(admin, id, "2027-03-01").text_at("code") == "details_changed"
+      expect send_test(admin, id, "2027-02-22", version: 2).text_at("code") == "sent_too_early"
+      expect send_test(admin, id, "2027-03-01", version: 2).text_at("state") == "waiting"
+    }
+
+    jump_to("2027-03-05T00:00:00-05:00")
+    expect admin.get("/payees?state=live").int_at("items.size") == 3
+  })
+}
+
+test "a returned payee doesn't go live until new details pass a new test" {
+  with_server(() => {
+    admin = logged_in("admin")
+    id = add_payee(admin)
+    _ = send_test(admin, id, "2027-03-01")
+    expect return_test(admin, id, "closed").status() == 400
+    expect return_test(admin, id, "R02").text_at("return_reason") == "The account is closed"
+    expect return_test(admin, id, "R02").text_at("code") == "needs_details"
+
+    jump_to("2027-03-08T12:00:00Z")
+    expect state_of(admin, id) == "needs_details"
+    expect send_test(admin, id, "2027-03-08").text_at("code") == "needs_details"
+    expect put_bank(admin, id, bank("2222")).int_at("details_version") == 2
+    _ = send_test(admin, id, "2027-03-08", version: 2)
+    expect return_test(admin, id, version: 1).text_at("code") == "details_changed"
+
+    jump_to("2027-03-12T00:00:00-05:00")
+    expect state_of(admin, id) == "live"
+  })
+}
+
+test "details that change while a test entry is being recorded stay untested" {
+  with_server(() => {
+    admin = logged_in("admin")
+    id = add_payee(admin)
+    simulate(only: [], () => {
+      _ = tasks.all(
+        () => send_test(admin, id, "2027-02-22"),
+        () => put_bank(admin, id, bank("2222")),
+      )
+    })
+
+    payee = admin.get("/payees/{id}")
+    expect payee.text_at("state") == "prenote" and payee.text_at("bank.account_number") == "2222"
+  })
+}
+
+test "the database itself refuses new details for a payee that stays live" {
+  with_server(() => {
+    id = add_live_payee(logged_in("admin"))
+    with Db = test_db.of_scene() {
+      expect db.execute(
+        "update {Payees.rows()} set account_number = '2222' where id = {id}"
+      ) fails error.Error { status: 500, .. }
+    }
+
+    expect test_db.rows("select account_number from payee") == [[some("1111")]]
   })
 }
