@@ -64,5 +64,24 @@ pub Migrations is db.Schema {
         or (new.state = 'prenote' and new.details_version > old.details_version)
         """,
     ),
+    db.step(
+      "index_payee_by_last_banking_day",
+      "create index payee_by_last_banking_day on payee (last_banking_day)",
+    ),
+    db.step(
+      "create_payment",
+      """
+        create table payment (
+          id bigserial primary key,
+          payee_id bigint not null references payee,
+          amount_cents bigint not null,
+          reference text not null,
+          approved boolean not null,
+          payee_state text not null,
+          details_version bigint not null,
+          decided_at timestamptz not null default now());
+        create index payment_by_payee on payment (payee_id, id)
+        """,
+    ),
   ]
 }

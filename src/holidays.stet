@@ -9,6 +9,7 @@ import server/tables
 import server/verbs { Verbs }
 import ./access { Treasurer }
 import ./calendar { Calendar }
+import ./payees
 
 pub fn add_routes(edit router: http.Router<Text>) {
   router.read("GET /holidays", list)
@@ -32,10 +33,12 @@ fn put(_: Treasurer, edit tx: Tx, day: Date, body: Naming) {
     insert into {Holiday.rows()} (day, name) values ({day}, {body.name})
     on conflict (day) do update set name = excluded.name
     """)
+  payees.recount_waits_over(edit tx, day)
 }
 
 fn remove(_: Treasurer, edit tx: Tx, day: Date) {
   tx.must_change("delete from {Holiday.rows()} where day = {day}")
+  payees.recount_waits_over(edit tx, day)
 }
 
 pub fn load_calendar(edit tx: Tx) -> Calendar {

@@ -1,6 +1,8 @@
 import json
+import tasks
 import server/scenarios { Reply, TestClient, anonymous }
-import ./main { with_server }
+import ./main { jump_to, with_server }
+import ./payee_routes { add_payee, send_test, state_of }
 import ./treasurers { logged_in }
 
 with scenarios
@@ -43,5 +45,65 @@ test "a holiday may be on the first or the last date there is" {
     }
 
     expect put_holiday(admin, "0000-01-01").status() == 400  // Postgres has no year 0.
+  })
+}
+
+// Its wait begins on Monday 2027-03-01, and with no holidays ends with Thursday.
+fn add_waiting_payee(treasurer: TestClient) -> Int {
+  id = add_payee(treasurer)
+  expect send_test(treasurer, id, "2027-03-01").text_at("state") == "waiting"
+  id
+}
+
+fn last_day_of(treasurer: TestClient, id: Int) -> Text {
+  treasurer.get("/payees/{id}").text_at("last_banking_day")
+}
+
+test "a new holiday lengthens the waits that include it" {
+  with_server(() => {
+    admin = logged_in("admin")
+    id = add_waiting_payee(admin)
+    for day in ["2027-03-01", "2027-03-05"] { _ = put_holiday(admin, day) }
+    expect last_day_of(admin, id) == "2027-03-04"
+    _ = put_holiday(admin, "2027-03-04")
+    expect last_day_of(admin, id) == "2027-03-08"
+
+    jump_to("2027-03-08T23:59:00-05:00")
+    expect state_of(admin, id) == "waiting"
+    jump_to("2027-03-09T00:00:00-05:00")
+    expect state_of(admin, id) == "live"
+  })
+}
+
+test "a holiday that's entered late holds a live payee until the days have really passed" {
+  with_server(() => {
+    admin = logged_in("admin")
+    id = add_waiting_payee(admin)
+    jump_to("2027-03-05T09:00:00-05:00")
+    expect state_of(admin, id) == "live"
+    _ = put_holiday(admin, "2027-03-02")
+    expect state_of(admin, id) == "waiting"
+    _ = admin.delete("/holidays/2027-03-02")
+    expect state_of(admin, id) == "live"
+
+    jump_to("2027-03-06T09:00:00-05:00")
+    _ = put_holiday(admin, "2027-03-02")
+    expect state_of(admin, id) == "live" and last_day_of(admin, id) == "2027-03-05"
+  })
+}
+
+test "holidays and a test entry that are saved at once all count" {
+  with_server(() => {
+    admin = logged_in("admin")
+    id = add_payee(admin)
+    simulate(only: [], () => {
+      _ = tasks.all(
+        () => put_holiday(admin, "2027-03-02"),
+        () => send_test(admin, id, "2027-03-01"),
+        () => put_holiday(admin, "2027-03-05"),
+      )
+    })
+
+    expect last_day_of(admin, id) == "2027-03-08"  // Wednesday, Thursday and Monday
   })
 }

@@ -17,6 +17,7 @@ import ./holidays
 import ./mailer { Mailer }
 import ./payee_routes
 import ./payees
+import ./payments
 import ./policy
 import ./treasurers
 
@@ -26,6 +27,7 @@ fn add_routes(edit router: http.Router<Text>, outgoing: Mailer) {
   treasurers.add_routes(edit router)
   holidays.add_routes(edit router)
   payee_routes.add_routes(edit router)
+  payments.add_routes(edit router)
   router.background(payees.end_waits)
   router.background(() => treasurers.send_codes(outgoing))
   router.health("/healthz", () => true)
@@ -39,6 +41,7 @@ fn main() {
 
   // Check the settings first, since a migration can't be undone.
   http_config.validate(host)
+  payables_token = access.payables_token()
   given_policy = policy.from_settings()
   _ = mailer.from_settings()
   account.reserve_hash_memory()
@@ -55,9 +58,14 @@ fn main() {
     with Db = opened,
         session.Sessions = session_sql.in_db(),
         settings.Given = settings.give(given_policy) {
-      http.serve(host, port, http_config, access.sign_in, http.json_errors, router => {
-        add_routes(edit router, outgoing)
-      })
+      http.serve(
+        host,
+        port,
+        http_config,
+        request => access.sign_in(request, payables_token),
+        http.json_errors,
+        router => { add_routes(edit router, outgoing) },
+      )
     }
   })
 }

@@ -5,12 +5,15 @@ import server/db { Schema }
 import server/scenarios { checkpoint, move_clock, wait }
 import server/test_db
 
+pub const payables_token: Str = "the-payables-token-for-tests"
+
 // The clock starts on Monday 2027-03-01, just after 09:00 UTC.
 pub fn with_server(scene: fn()) {
   settings: [Str] = [
     "ADMIN_EMAIL=admin@example.com",
     "ADMIN_PASSWORD=the password of admin",
     "SMTP={scenarios.mail_relay_address("smtp")}",
+    "PAYABLES_TOKEN={payables_token}",
     "MAIL_FROM=accounts@example.com",
   ]
 

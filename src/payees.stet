@@ -119,6 +119,17 @@ pub fn record(edit tx: Tx, id: Id<Payees>, event: Event) -> Payee {
   apply(edit tx, payee, event, calendar)
 }
 
+// Counts again each wait that includes `day`, after the calendar has changed for that day. So a
+// holiday that's entered late can send a live payee back to finish its wait.
+pub fn recount_waits_over(edit tx: Tx, day: Date) {
+  calendar = holidays.load_calendar(edit tx)
+  affected = tx.all<Payee>(
+    "select * from {Payees.rows()} where sent_on < {day} and {day} <= last_banking_day order by id"
+  )
+
+  for payee in affected { _ = apply(edit tx, payee, :recount, calendar) }
+}
+
 fn apply(edit tx: Tx, payee: Payee, event: Event, calendar: Calendar) -> Payee {
   next = payee.standing().after(event, calendar, policy.today()) catch refusal {
     fail error.conflict(refusal.message, code: "{refusal}")
