@@ -83,5 +83,23 @@ pub Migrations is db.Schema {
         create index payment_by_payee on payment (payee_id, id)
         """,
     ),
+    db.step(
+      "create_notice",
+      """
+        alter table payee add column state_changes bigint not null default 0;
+        create table notice (
+          id bigserial primary key,
+          payee_id bigint not null references payee,
+          state_change bigint not null,
+          kind text not null,
+          return_code text,
+          status text not null default 'queued',
+          tries bigint not null default 0,
+          due_at timestamptz default now(),
+          constraint one_notice_per_change unique (payee_id, state_change),
+          constraint return_notice_has_code check ((kind = 'returned') = (return_code is not null)));
+        create index notice_by_due_at on notice (due_at, id) where status in ('queued', 'handing_over')
+        """,
+    ),
   ]
 }

@@ -15,6 +15,7 @@ import ./access
 import ./database
 import ./holidays
 import ./mailer { Mailer }
+import ./notices
 import ./payee_routes
 import ./payees
 import ./payments
@@ -28,7 +29,9 @@ fn add_routes(edit router: http.Router<Text>, outgoing: Mailer) {
   holidays.add_routes(edit router)
   payee_routes.add_routes(edit router)
   payments.add_routes(edit router)
+  notices.add_routes(edit router)
   router.background(payees.end_waits)
+  router.background(() => notices.send_all(outgoing))
   router.background(() => treasurers.send_codes(outgoing))
   router.health("/healthz", () => true)
 }

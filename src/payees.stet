@@ -11,6 +11,7 @@ import server/tables
 import ./ach { BankDetails, ReturnCode }
 import ./calendar { BankingDays, Calendar }
 import ./holidays
+import ./notices
 import ./policy
 import ./standing { Event, Stage, Standing, State, TestEntry }
 
@@ -38,7 +39,8 @@ pub data Payee is Row {
   email: Email,
   added_by: Text,  // A treasurer's id.
   columns: Columns,
-  due_at: Moment?,  // When its wait ends, if it's waiting.
+  state_changes: Int,  // How many there have been. Each has at most one notice.
+  due_at: Moment?,     // When its wait ends, if it's waiting.
 }
 
 // A `Standing`, as it's stored.
@@ -136,8 +138,11 @@ fn apply(edit tx: Tx, payee: Payee, event: Event, calendar: Calendar) -> Payee {
   }
 
   due_at = if next.stage is :waiting(_, last_day) { policy.end_of(last_day) } else { none }
-  changed = Payee { ..copy payee, columns: Columns.of(next), due_at }
+  is_new_state = next.stage.state() != payee.columns.state
+  state_changes = payee.state_changes + if is_new_state { 1 } else { 0 }
+  changed = Payee { ..copy payee, columns: Columns.of(next), state_changes, due_at }
   tx.save(Payees.rows(), payee, changed)
+  if is_new_state { notices.announce(edit tx, changed) }
   changed
 }
 

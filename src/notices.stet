@@ -1,0 +1,205 @@
+// The emails about changes of state. A payee hears that it's live, and the treasurer who added it
+// hears that its test entry was returned.
+//
+// A notice is saved with its change, and is sent at most once. It's marked just before the relay
+// gets the last line of the mail, and after that it's only tried again if the relay is known not to
+// have taken it. So a crash at that moment can lose a mail, but can't repeat one.
+import error
+import json { Json }
+import smtp
+import sql { Row }
+import server/db { Page, Tx }
+import server/http
+import server/jobs
+import server/jobs_sql
+import server/mail
+import server/members_sql
+import server/owned
+import server/row_ids { Id }
+import server/tables
+import server/verbs { Verbs }
+import ./access { Treasurer }
+import ./ach { ReturnCode }
+import ./mailer { Mailer }
+import ./payees { Payee, Payees }
+
+pub fn add_routes(edit router: http.Router<Text>) { router.query("GET /payees/:id/emails", list) }
+
+// A `returned` notice has a return code, and the other kind has none.
+data Notice is Json, Row {
+  id: Int,
+  payee_id: Id<Payees>,
+  state_change: Int,
+  kind: Kind,
+  return_code: ReturnCode?,
+  status: Status,
+  tries: Int,
+  due_at: Moment?,
+}
+
+Notice is tables.Shared { name = "notice" }
+
+type Kind = went_live | returned
+Kind is Row
+
+type Status =
+  | queued
+  | handing_over
+  | sent
+  | unconfirmed  // The relay may or may not have taken it.
+  | failed
+  | dropped  // It's no longer true, or its treasurer has left.
+
+Status is Row
+
+// Queues the email, if there's one, for the state that this payee has just entered.
+pub fn announce(edit tx: Tx, payee: Payee) {
+  kind: Kind = match payee.columns.state {
+    :live => :went_live
+    :needs_details => :returned
+    :prenote | :waiting => return
+  }
+
+  tx.execute("""
+    insert into {Notice.rows()} (payee_id, state_change, kind, return_code)
+    values ({payee.id}, {payee.state_changes}, {kind}, {payee.columns.return_code})
+    """)
+}
+
+fn list(_: Treasurer, edit tx: Tx, id: Id<Payees>, paging: owned.Wanted<100>) -> Page<Notice> {
+  _ = error.found(payees.find(edit tx, id))
+  tx.page<Notice>(Notice.rows().where("payee_id = {id}"), "id", paging.page())
+}
+
+// Sends the notices until the server stops.
+pub fn send_all(outgoing: Mailer) {
+  jobs_sql.run_due(
+    "notices",
+    () => Notice.rows().where("status in ('queued', 'handing_over')"),
+    "due_at",
+    once_per: "id",
+    begin,
+    job => send(outgoing, job.value),
+    finish,
+    jobs.Options { try_timeout: mail.try_timeout },
+    pace: :one_peer,
+  )
+}
+
+data Attempt { notice: Notice, payee: Payee }
+type Outcome = accepted | refused | not_taken | unknown | no_recipient
+
+fn begin(edit tx: Tx, notice: Notice, _was_cut_short: Bool) -> Attempt? {
+  payee = payee_of(edit tx, notice)
+  if notice.status is :handing_over {
+    end(edit tx, notice, :unconfirmed)
+    return none
+  }
+
+  if notice.is_stale(payee) {
+    end(edit tx, notice, :dropped)
+    return none
+  }
+
+  begun = Notice { ..copy notice, tries: notice.tries + 1 }
+  tx.save(Notice.rows(), notice, begun)
+  Attempt { notice: begun, payee }
+}
+
+fn payee_of(edit tx: Tx, notice: Notice) -> Payee {
+  payees.find(edit tx, notice.payee_id) else panic("a notice has a foreign key to its payee")
+}
+
+// A payee who has stopped being live mustn't be told that payments will begin.
+fn Notice.is_stale(self, payee: Payee) -> Bool {
+  @kind is :went_live and @state_change != payee.state_changes
+}
+
+fn send(outgoing: Mailer, attempt: Attempt) -> Outcome {
+  recipient = attempt.recipient() else return :no_recipient
+  address = smtp.Address.parse_international(recipient) else return :refused
+  (subject, text) = attempt.wording()
+  message = smtp.Mail {
+    sender: smtp.Mailbox { name: "", address: outgoing.sender },
+    to: [smtp.Mailbox { name: "", address }],
+    subject,
+    text,
+  }
+
+  verdict = mail.try_send_smtp_if(outgoing.relay, "", message, confirm: () => {
+    db.transaction(tx => hand_over(edit tx, attempt.notice))
+  })
+
+  (outcome, why): (Outcome, error.Error) = match verdict {
+    :done(_) => return :accepted
+    :give_up(e, _) => (:refused, e)
+    :retry(e) | :busy(e) => (:not_taken, e)
+    :outcome_unknown(e) => (:unknown, e)
+  }
+
+  Log.line("notice {attempt.notice.id}: {outcome}: {why}")
+  outcome
+}
+
+fn Attempt.recipient(self) -> Text? {
+  if @notice.kind is :went_live { return @payee.email }
+  treasurer = try members_sql.get(@payee.added_by)
+  if treasurer.disabled { none } else { treasurer.name }
+}
+
+// Returns the subject and the text. Neither has any bank details.
+fn Attempt.wording(self) -> (Text, Text) {
+  code = @notice.return_code
+    else return (
+      "Your payments will begin",
+      """
+        Dear {@payee.name},
+
+        We've finished testing your bank details, and payments to you will now begin.
+        """,
+    )
+
+  (
+    "Test entry returned for {@payee.name}",
+    """
+      The bank returned the test entry for {@payee.name} (payee {@payee.id.value}).
+
+      {code}: {ach.return_reason(code)}.
+
+      Payments to them are refused until new bank details have passed a test.
+      """,
+  )
+}
+
+// Returns whether this try may complete the mail. Only the latest one may, in case an earlier one
+// is still running on a server that stalled.
+fn hand_over(edit tx: Tx, notice: Notice) -> Bool {
+  if notice.is_stale(payee_of(edit tx, notice)) { return false }
+  tx.execute_one<Int>("""
+    update {Notice.rows()} set status = 'handing_over'
+    where id = {notice.id} and tries = {notice.tries} and status = 'queued' returning id
+    """)
+    is not none
+}
+
+// With these, a notice is tried for about three days.
+const waits: List<Duration> = jobs.doubling(10s, 1h)
+const max_tries = 80
+
+fn finish(edit tx: Tx, found: Notice?, outcome: Outcome) {
+  notice = found else panic("notices are never deleted")
+  match outcome {
+    :accepted => end(edit tx, notice, :sent)
+    :unknown => end(edit tx, notice, :unconfirmed)
+    :no_recipient => end(edit tx, notice, :dropped)
+    :not_taken if notice.tries < max_tries => {
+      due_at = Clock.now() + waits[min(notice.tries, waits.size) - 1]
+      tx.save(Notice.rows(), notice, Notice { ..notice, status: :queued, due_at })
+    }
+    :not_taken | :refused => end(edit tx, notice, :failed)
+  }
+}
+
+fn end(edit tx: Tx, notice: Notice, status: Status) {
+  tx.save(Notice.rows(), notice, Notice { ..notice, status, due_at: none })
+}
