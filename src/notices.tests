@@ -1,4 +1,10 @@
-import server/scenarios { TestClient, becomes_true, checkpoint, last_as_reply, set_peer, wait }
+import tasks
+import server/db { Db }
+import server/scenarios {
+  TestClient, becomes_true, checkpoint, close, kill, last_as_reply, listen_at, set_peer, start,
+  wait, write,
+}
+import server/test_db
 import ./main { jump_to, with_server }
 import ./payee_routes { add_live_payee, add_payee, bank, put_bank, return_test, send_test }
 import ./treasurers { id_of, invited, logged_in }
@@ -79,5 +85,122 @@ test "emails wait for the relay, and one that's no longer true is dropped" {
     expect since.outgoing_calls("MAIL acme@payee.example").size == 1
     expect since.outgoing_calls("MAIL bolt@payee.example").is_empty()
     expect last_as_reply(since.outgoing_calls("MAIL admin@example.com")).contains("R03")
+  })
+}
+
+test "whatever fails, nobody gets an email twice, and none is lost unnoticed" {
+  set_time_limit(10m)
+  with_server(() => {
+    admin = logged_in("admin")
+    id = add_payee(admin)
+    since = checkpoint()
+    simulate(() => {
+      _ = send_test(admin, id, "2027-02-22")
+      wait(1s)
+    })
+
+    expect send_test(admin, id, "2027-02-22").status() == 200  // The client tries again.
+    wait(20m, jumps: 8)
+    [status] = statuses(admin, id) else panic("there should be one notice")
+    arrived = since.outgoing_calls("MAIL").size
+    expect (status is :sent and arrived == 1) or (status is :unconfirmed and arrived <= 1)
+  })
+}
+
+test "a return that two treasurers record at once is emailed once" {
+  with_server(() => {
+    admin = logged_in("admin")
+    id = add_payee(admin)
+    since = checkpoint()
+    replies = simulate(only: [], () => tasks.map_index(2, _ => return_test(admin, id).status()))
+    wait(5s)
+    expect replies.sorted() == [200, 409] and since.outgoing_calls("MAIL").size == 1
+  })
+}
+
+// In these scenes the test plays the relay, a line at a time.
+fn with_played_relay(scene: fn(TestClient, Int)) {
+  with_server(() => {
+    kill()
+    start(["SMTP=127.0.0.1:2525"])
+    listen_at("relay", 2525)
+    admin = logged_in("admin")
+    scene(admin, add_live_payee(admin))
+  })
+}
+
+fn say(line: Str) -> Text { write("relay", "{line}\r\n", 15s)[0].body }
+
+fn answer_until_recipient() {
+  expect say("220 relay.example").starts_with("EHLO")
+  expect say("250 relay.example").starts_with("MAIL FROM:<accounts@example.com>")
+  expect say("250 ok").starts_with("RCPT TO:<acme@payee.example>")
+}
+
+fn answer_until_data() {
+  answer_until_recipient()
+  expect say("250 ok").starts_with("DATA")
+}
+
+// Returns whether the server completed the mail.
+fn receive_mail() -> Bool { say("354 go on").ends_with("\r\n.\r\n") }
+
+test "a mail that the relay may have taken isn't sent again" {
+  with_played_relay((admin, id) => {
+    answer_until_data()
+    expect receive_mail()
+    if each(true, false) {
+      close("relay")
+    } else {
+      kill()
+      start([])
+    }
+
+    expect becomes_true(1m, () => statuses(admin, id) == [:unconfirmed])
+  })
+}
+
+test "a mail that the relay defers is sent again" {
+  with_played_relay((admin, id) => {
+    answer_until_data()
+    expect receive_mail()
+    _ = say("451 4.3.0 try later")
+
+    listen_at("relay", 2525)
+    answer_until_data()
+    expect receive_mail()
+    _ = say("250 queued")
+    expect becomes_true(10s, () => statuses(admin, id) == [:sent])
+  })
+}
+
+test "a mail to an address that the relay refuses has failed" {
+  with_played_relay((admin, id) => {
+    answer_until_recipient()
+    _ = say("550 5.1.1 no such user")
+    expect becomes_true(10s, () => statuses(admin, id) == [:failed])
+  })
+}
+
+test "a mail isn't completed if the payee stops being live while it's being sent" {
+  with_played_relay((admin, id) => {
+    answer_until_data()
+    _ = put_bank(admin, id, bank("2222"))
+    expect not receive_mail()
+    expect becomes_true(1m, () => statuses(admin, id) == [:dropped])
+  })
+}
+
+test "a mail is given up after its last try" {
+  with_server(() => {
+    admin = logged_in("admin")
+    set_peer("smtp", :down)
+    id = add_live_payee(admin)
+    wait(2s)
+    with Db = test_db.of_scene() {
+      _ = db.execute("update {Notice.rows()} set tries = {max_tries - 1}")
+    }
+
+    expect becomes_true(1m, () => statuses(admin, id) == [:failed])
   })
 }
