@@ -1,0 +1,140 @@
+#!/usr/bin/env python3
+# Runs two copies of the built server on one database, with a mail relay. One change to the calendar
+# makes many payees live at once, and each has to be emailed exactly once.
+import collections
+import concurrent.futures
+import datetime
+import http.client
+import json
+import os
+import socket
+import socketserver
+import subprocess
+import threading
+import time
+
+PAYEES = int(os.environ.get("PAYEES", 500))
+PORTS = [int(os.environ["PORT"]), int(os.environ["PORT"]) + 1]
+PAYABLES_TOKEN = "the-payables-token-for-tests"
+ADMIN = {"email": "admin@example.com", "password": "the password of admin"}
+BANK = {"routing_number": "021000021", "account_number": "12345678901234567", "account_type": "savings"}
+
+delivered = []
+
+
+class Relay(socketserver.StreamRequestHandler):
+    def handle(self):
+        self.wfile.write(b"220 relay\r\n")
+        for line in self.rfile:
+            if line.startswith(b"RCPT"):
+                recipient = line.decode().split("<")[1].split(">")[0]
+            elif line.startswith(b"DATA"):
+                self.wfile.write(b"354 go on\r\n")
+                if b".\r\n" not in self.rfile:
+                    return
+                delivered.append(recipient)
+            elif line.startswith(b"QUIT"):
+                return
+            self.wfile.write(b"250 ok\r\n")
+
+
+class RelayServer(socketserver.ThreadingTCPServer):
+    daemon_threads = True
+    request_queue_size = 128
+
+
+def wait_until(condition, what, seconds=60):
+    deadline = time.monotonic() + seconds
+    while not condition():
+        assert time.monotonic() < deadline, f"gave up waiting for {what}"
+        time.sleep(0.1)
+
+
+def is_listening(port):
+    with socket.socket() as probe:
+        return probe.connect_ex(("127.0.0.1", port)) == 0
+
+
+def call(method, path, body=None, token=None, copy=0):
+    """Returns the JSON body of a reply, which has to be a success."""
+    headers = {"Content-Type": "application/json"}
+    if token:
+        headers["Authorization"] = f"Bearer {token}"
+    connection = http.client.HTTPConnection("127.0.0.1", PORTS[copy % 2], timeout=120)
+    connection.request(method, path, None if body is None else json.dumps(body), headers)
+    response = connection.getresponse()
+    text = response.read()
+    connection.close()
+    assert response.status < 300, (method, path, response.status, text)
+    return json.loads(text) if text else None
+
+
+def pay(payee):
+    payment = {"payee_id": payee, "amount_cents": 2**63 - 1, "reference": "é" * 200}
+    return call("POST", "/payments", payment, PAYABLES_TOKEN, copy=payee)
+
+
+def scene():
+    token = call("POST", "/login", ADMIN)["token"]
+
+    # The test entries went out on a Monday, and every day since that Wednesday has been a holiday.
+    today = datetime.date.today()
+    monday = today - datetime.timedelta(days=today.weekday() + 14)
+    holidays = [monday + datetime.timedelta(days=n) for n in range(3, 28)]
+    for day in holidays:
+        call("PUT", f"/holidays/{day}", {"name": "Closed"}, token)
+
+    def add(n):
+        new = {"name": "é" * 200, "email": f"payee{n}@example.com", "bank": BANK}
+        payee = call("POST", "/payees", new, token, copy=n)["id"]
+        sent = {"details_version": 1, "sent_on": str(monday)}
+        assert call("PUT", f"/payees/{payee}/test-entry", sent, token, copy=n + 1)["state"] == "waiting"
+        return payee
+
+    with concurrent.futures.ThreadPoolExecutor(4) as pool:
+        payees = list(pool.map(add, range(PAYEES)))
+    assert pay(payees[0]) == {"approved": False, "payee_state": "waiting"}
+
+    began = time.monotonic()
+    call("DELETE", f"/holidays/{holidays[0]}", token=token)
+    print(f"{PAYEES} payees went live in {time.monotonic() - began:.1f} s")
+    assert call("GET", "/payees?state=waiting", token=token, copy=1)["items"] == []
+    assert pay(payees[-1]) == {"approved": True, "payee_state": "live", "pay_to": BANK}
+
+    wait_until(lambda: len(delivered) >= PAYEES, "the payees' emails", seconds=60 + PAYEES / 10)
+    print(f"they were all emailed within {time.monotonic() - began:.1f} s")
+    call("POST", f"/payees/{payees[0]}/return", {"details_version": 1, "code": "R02"}, token)
+    assert pay(payees[0]) == {"approved": False, "payee_state": "needs_details"}
+    wait_until(lambda: ADMIN["email"] in delivered, "the treasurer's email")
+    everyone = [ADMIN["email"]] + [f"payee{n}@example.com" for n in range(PAYEES)]
+    assert collections.Counter(delivered) == collections.Counter(everyone)
+
+
+relay = RelayServer(("127.0.0.1", 0), Relay)
+threading.Thread(target=relay.serve_forever, daemon=True).start()
+settings = {
+    **os.environ,
+    "ADMIN_EMAIL": ADMIN["email"],
+    "ADMIN_PASSWORD": ADMIN["password"],
+    "PAYABLES_TOKEN": PAYABLES_TOKEN,
+    "SMTP": f"127.0.0.1:{relay.server_address[1]}",
+    "MAIL_FROM": "accounts@example.com",
+}
+
+for name, bad in [("BANKING_DAYS", "0"), ("BANK_TIME_ZONE", "Mars"), ("PAYABLES_TOKEN", "short"), ("MAIL_FROM", "me")]:
+    refused = subprocess.run([os.environ["PROGRAM"]], env={**settings, name: bad}, capture_output=True, timeout=60)
+    assert refused.returncode == 2 and name in refused.stderr.decode(), refused
+
+with open("servers.log", "w") as log:
+    servers = [subprocess.Popen([os.environ["PROGRAM"]], env={**settings, "PORT": str(port)}, stderr=log) for port in PORTS]
+try:
+    wait_until(lambda: all(map(is_listening, PORTS)), "the servers")
+    scene()
+except BaseException:
+    with open("servers.log") as log:
+        print("".join(log.readlines()[-30:]))
+    raise
+finally:
+    for server in servers:
+        server.kill()
+        server.wait()
