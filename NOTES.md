@@ -4,6 +4,9 @@
 - **How many banking days are required?** SPEC.md gives no number. It's the setting BANKING_DAYS, and 3 if that isn't set.
 - **When has the last banking day passed?** We take the safer reading: once it has ended, at midnight in BANK_TIME_ZONE. So with three days, a test entry on Monday makes the payee live as Friday begins, and not on Thursday.
 - **Which country's banks?** "Prenote" and "return code" are terms of the US ACH network. So bank details are a routing number, an account number and an account type, a return code looks like R03, and the time zone is New York's unless it's set.
+- **How far back may a test entry be dated?** For a payee's first details we take the treasurer's word, since the entry may have gone out before the payee was typed in. So an old date, even a mistyped one, makes a new payee live at once. After a change of details, the date can't be before the day of the change.
+- **What about a holiday that's entered late?** If it means that a live payee's banking days haven't passed after all, the payee goes back to waiting, and is emailed again when it goes live again. Payments that were already approved aren't recalled.
+- **Who hears of a return if the treasurer who added the payee has been disabled?** Nobody is emailed. The payee is listed under `needs_details`, with the reason.
 
 ## Rules that must always hold
 1. A payee never becomes live before the required number of banking days has passed since its test entry.
@@ -12,3 +15,17 @@
 4. A payee whose test entry came back isn't paid until it has been given details again, and they've passed a new test.
 5. Nobody gets two emails about one change of state.
 6. Only treasurers see or change payees and holidays, and only the payables system asks for payments.
+
+## Other rules
+- All treasurers share one company's payees and calendar, and see full bank details. No email has any.
+- The calendar starts empty. Removing a holiday shortens the waits that include it.
+- A test entry can't be dated in the future. Recording it again corrects its date, and the wait is counted afresh, even for a live payee.
+- A wait keeps the BANKING_DAYS that was set when its test entry was recorded.
+- A test entry or a return that names an older `details_version` is refused with 409.
+- A return may be recorded in any state but `needs_details`, even after the payee has gone live. Any code from R00 to R99 is accepted, and the common ones are explained.
+- Entering the same bank details again changes nothing, except after a return, when it starts a new test. Changing a name or an email address never does.
+- A routing number has to have the right check digit, and an account number has 1 to 17 digits, letters or hyphens. A name or a reference has 1 to 200 characters, and an amount is above zero.
+- Each payment request is decided afresh and recorded, even a repeat. The service doesn't look for duplicate payments. A request for an unknown payee gets 404.
+- An email is lost rather than repeated. If the relay may or may not have taken it, it's listed as `unconfirmed`, and isn't sent again.
+- An email that the relay didn't take is tried for about three days, and is then listed as `failed`. One to an address that it refuses fails at once.
+- If a payee stops being live before its email has gone out, that email is `dropped`.
