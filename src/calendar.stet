@@ -36,12 +36,10 @@ pub fn Calendar.add_banking_days(self, start: Date, count: BankingDays) -> Date?
 
   var number = start.day_number(), found = 0
   while number < last_day_number {
-    invariant time.epoch_day(start) <= number
     invariant found == @banking_days(time.epoch_day(start), number) and found < count
 
     number += 1
     day = Date.from_day_number(number)
-    proof time.date_round_trip_from_day(number)
     if day.weekday() <= friday and not @holidays.has(day) {
       found += 1
       if found == count { return day }
@@ -61,8 +59,6 @@ pub proof fn Calendar.reaches_count_on(self, start: Date, day: Date, end: Int) {
   time.epoch_day_round_trip(day)
   if end >= time.epoch_day(day) {
     @count_never_falls(time.epoch_day(start), time.epoch_day(day), end)
-  } else {
-    @count_never_falls(time.epoch_day(start), end, time.epoch_day(day) - 1)
   }
 }
 

@@ -139,7 +139,6 @@ fn TestEntry.stage_on(self, today: Date, calendar: Calendar) -> Stage {
   claim if succeeds { (result is :live(_, _)) == @has_waited(calendar, today) }
 
   last_day = calendar.add_banking_days(@sent_on, @banking_days) else fail Refusal.wait_never_ends
-  proof time.epoch_day_is_monotonic(last_day, today)
   proof calendar.reaches_count_on(@sent_on, last_day, time.epoch_day(today) - 1)
   if last_day < today { :live(self, last_day) } else { :waiting(self, last_day) }
 }
