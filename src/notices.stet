@@ -71,6 +71,10 @@ fn list(_: Treasurer, edit tx: Tx, id: Id<Payees>, paging: owned.Wanted<100>) ->
   tx.page<Notice>(Notice.rows().where("payee_id = {id}"), "id", paging.page())
 }
 
+// With these, a notice is tried for about three days.
+const waits: List<Duration> = jobs.doubling(10s, 1h)
+const max_tries = 80
+
 // Sends the notices until the server stops.
 pub fn send_all(outgoing: Mailer) {
   jobs_sql.run_due(
@@ -81,7 +85,7 @@ pub fn send_all(outgoing: Mailer) {
     begin,
     job => send(outgoing, job.value),
     finish,
-    jobs.Options { try_timeout: mail.try_timeout },
+    jobs.Options { waits, try_timeout: mail.try_timeout },
     pace: :one_peer,
   )
 }
@@ -126,13 +130,18 @@ fn send(outgoing: Mailer, attempt: Attempt) -> Outcome {
     text,
   }
 
+  var may_be_marked = false
   verdict = mail.try_send_smtp_if(outgoing.relay, "", message, confirm: () => {
+    may_be_marked = true
     db.transaction(tx => hand_over(edit tx, attempt.notice))
   })
 
   (outcome, why): (Outcome, error.Error) = match verdict {
     :done(_) => return :accepted
     :give_up(e, _) => (:refused, e)
+    // Failing has the other notices hold back too, so that a wrong login isn't tried for each one.
+    // But only `finish` can take a mark off, or give up.
+    :busy(e) if not may_be_marked and attempt.notice.tries < max_tries => fail e
     :retry(e) | :busy(e) => (:not_taken, e)
     :outcome_unknown(e) => (:unknown, e)
   }
@@ -181,10 +190,6 @@ fn hand_over(edit tx: Tx, notice: Notice) -> Bool {
     """)
     is not none
 }
-
-// With these, a notice is tried for about three days.
-const waits: List<Duration> = jobs.doubling(10s, 1h)
-const max_tries = 80
 
 fn finish(edit tx: Tx, found: Notice?, outcome: Outcome) {
   notice = found else panic("notices are never deleted")

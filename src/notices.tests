@@ -204,3 +204,13 @@ test "a mail is given up after its last try" {
     expect becomes_true(1m, () => statuses(admin, id) == [:failed])
   })
 }
+
+test "when the relay turns us away, the other notices hold back" {
+  with_played_relay((admin, _) => {
+    _ = say("554 5.7.1 not from you")
+    other = add_live_payee(admin)
+    wait(30s)
+    expect admin.get("/payees/{other}/emails").int_at("items.0.tries") == 0
+    expect becomes_true(2m, () => admin.get("/payees/{other}/emails").int_at("items.0.tries") > 0)
+  })
+}
