@@ -32,7 +32,7 @@ To try it on a development database:
 And in another shell:
 
     URL=127.0.0.1:8080
-    TOKEN=$(curl -s $URL/login --json '{"email": "ann@example.com", "password": "a long password"}' | grep -o 's_[^"]*"}' | tr -d '"}')
+    TOKEN=$(curl -s $URL/login --json '{"email": "ann@example.com", "password": "a long password"}' | sed 's/.*"token":"//; s/".*//')
     ann() { curl -H "Authorization: Bearer $TOKEN" "$@"; }
 
     ann -X PUT $URL/holidays/2027-01-01 --json '{"name": "New Year"}'
