@@ -62,6 +62,40 @@ pub proof fn Calendar.reaches_count_on(self, start: Date, day: Date, end: Int) {
   }
 }
 
+// A wait's last day stays its last day, however the calendar changes outside the wait. So when a
+// holiday is added or removed, only the waits that include it have to be counted again.
+pub proof fn Calendar.ignores_days_outside(self, changed: Calendar, start: Date, last_day: Date) {
+  require start < last_day
+  require every day: Date {
+    if start < day <= last_day { @holidays.has(day) == changed.holidays.has(day) }
+  }
+
+  claim changed.counts(last_day) == @counts(last_day)
+  claim changed.banking_days(time.epoch_day(start), time.epoch_day(last_day))
+    == @banking_days(time.epoch_day(start), time.epoch_day(last_day))
+
+  @counts_alike_until(changed, start, last_day, time.epoch_day(last_day))
+}
+
+proof fn Calendar.counts_alike_until(
+  self,
+  changed: Calendar,
+  start: Date,
+  last_day: Date,
+  end: Int,
+) {
+  require end <= time.epoch_day(last_day)
+  require every day: Date {
+    if start < day <= last_day { @holidays.has(day) == changed.holidays.has(day) }
+  }
+
+  claim changed.banking_days(time.epoch_day(start), end)
+    == @banking_days(time.epoch_day(start), end)
+  decreases max(end - time.epoch_day(start), 0)
+
+  if time.epoch_day(start) < end { @counts_alike_until(changed, start, last_day, end - 1) }
+}
+
 proof fn Calendar.count_never_falls(self, start: Int, earlier: Int, later: Int) {
   require earlier <= later
   claim @banking_days(start, earlier) <= @banking_days(start, later)

@@ -63,10 +63,25 @@ pub spec fn TestEntry.has_waited(self, calendar: Calendar, today: Date) -> Bool 
   calendar.banking_days(time.epoch_day(@sent_on), time.epoch_day(today) - 1) >= @banking_days
 }
 
+// Whether `day` is the banking day that completes the required number of them.
+pub spec fn TestEntry.ends_on(self, calendar: Calendar, day: Date) -> Bool {
+  calendar.counts(day)
+    and calendar.banking_days(time.epoch_day(@sent_on), time.epoch_day(day)) == @banking_days
+}
+
 pub fn Standing.after(self, event: Event, calendar: Calendar, today: Date) -> Standing {
   // A payee is live only once the banking days have passed, and waits no longer than that.
   claim if succeeds and result.stage is :live(entry, _) { entry.has_waited(calendar, today) }
   claim if succeeds and result.stage is :waiting(entry, _) { not entry.has_waited(calendar, today) }
+
+  // The date that's kept is the last banking day of the wait, and the payee is live from the next.
+  claim if succeeds and result.stage is :waiting(entry, last_day) {
+    entry.ends_on(calendar, last_day) and today <= last_day
+  }
+
+  claim if succeeds and result.stage is :live(entry, last_day) {
+    entry.ends_on(calendar, last_day) and last_day < today
+  }
 
   // Any change of details starts the test again, and no test for older details can be recorded.
   claim if succeeds and result.bank != @bank {
@@ -137,6 +152,9 @@ fn Standing.refusal(self, event: Event, today: Date) -> Refusal? {
 fn TestEntry.stage_on(self, today: Date, calendar: Calendar) -> Stage {
   claim if succeeds { result.test_entry() == self }
   claim if succeeds { (result is :live(_, _)) == @has_waited(calendar, today) }
+  claim if succeeds and result is :waiting(_, day) | :live(_, day) {
+    @ends_on(calendar, day) and (result is :live(_, _)) == (day < today)
+  }
 
   last_day = calendar.add_banking_days(@sent_on, @banking_days) else fail Refusal.wait_never_ends
   proof calendar.reaches_count_on(@sent_on, last_day, time.epoch_day(today) - 1)
