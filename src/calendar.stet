@@ -23,6 +23,12 @@ pub spec fn Calendar.banking_days(self, start: Int, end: Int) -> Int {
 const friday = 5
 const last_day_number = 2_932_896  // 9999-12-31
 
+// Whether `count` banking days fall after `start`, before the year 9999 ends.
+pub spec fn Calendar.has_days_left(self, start: Date, count: Int) -> Bool {
+  @banking_days(time.epoch_day(start), time.epoch_day(Date { year: 9999, month: 12, day: 31 }))
+    >= count
+}
+
 // Returns the last of the first `count` banking days after `start`, or none if the year 9999 ends
 // before it.
 pub fn Calendar.add_banking_days(self, start: Date, count: BankingDays) -> Date? {
@@ -30,9 +36,7 @@ pub fn Calendar.add_banking_days(self, start: Date, count: BankingDays) -> Date?
     @counts(day) and @banking_days(time.epoch_day(start), time.epoch_day(day)) == count
   }
 
-  claim if result is none {
-    @banking_days(time.epoch_day(start), last_day_number) < count
-  }
+  claim (result is not none) == @has_days_left(start, count)
 
   var number = start.day_number(), found = 0
   while number < last_day_number {
@@ -42,6 +46,7 @@ pub fn Calendar.add_banking_days(self, start: Date, count: BankingDays) -> Date?
     day = Date.from_day_number(number)
     if day.weekday() <= friday and not @holidays.has(day) {
       found += 1
+      proof @count_never_falls(time.epoch_day(start), number, last_day_number)
       if found == count { return day }
     }
   }

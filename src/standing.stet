@@ -69,6 +69,36 @@ pub spec fn TestEntry.ends_on(self, calendar: Calendar, day: Date) -> Bool {
     and calendar.banking_days(time.epoch_day(@sent_on), time.epoch_day(day)) == @banking_days
 }
 
+// The claims use the next four, which are written from NOTES.md. The code has `refusal`.
+spec fn Event.is_news(self) -> Bool { self is :test_sent(_, _) | :test_returned(_, _) }
+
+spec fn Standing.is_about_other_details(self, event: Event) -> Bool {
+  event is :test_sent(version, _) | :test_returned(version, _) and version != @details_version
+}
+
+spec fn Standing.allows(self, event: Event, today: Date) -> Bool {
+  is_under_test = @stage is :prenote | :waiting(_, _) | :live(_, _)
+  match event {
+    :details_entered(_) | :recount => true
+    :test_returned(version, _) => is_under_test and version == @details_version
+    :test_sent(version, entry) => is_under_test
+      and version == @details_version
+      and (@changed_on else entry.sent_on) <= entry.sent_on <= today
+  }
+}
+
+// Whether the event leaves a wait to count that would outlast the year 9999.
+spec fn Standing.counts_endless_wait(self, event: Event, calendar: Calendar) -> Bool {
+  counted: TestEntry? = match event {
+    :test_sent(_, entry) => entry
+    :details_entered(bank) => if bank == @bank { @stage.test_entry() } else { none }
+    :recount => @stage.test_entry()
+    :test_returned(_, _) => none
+  }
+
+  counted is some(entry) and not calendar.has_days_left(entry.sent_on, entry.banking_days)
+}
+
 pub fn Standing.after(self, event: Event, calendar: Calendar, today: Date) -> Standing {
   // A payee is live only once the banking days have passed, and waits no longer than that.
   claim if succeeds and result.stage is :live(entry, _) { entry.has_waited(calendar, today) }
@@ -115,12 +145,19 @@ pub fn Standing.after(self, event: Event, calendar: Calendar, today: Date) -> St
   claim if succeeds and event is :test_sent(_, entry) { result.stage.test_entry() == entry }
   claim if succeeds and event is :recount { result.stage.test_entry() == @stage.test_entry() }
 
-  // An event is refused only for one of the reasons in `refusal`, or at the end of time.
-  claim if @refusal(event, today) is some(reason) {
-    fails reason
-  } else {
-    succeeds or fails Refusal.wait_never_ends
+  // Each refusal is given only for its own reason.
+  claim if fails Refusal.details_changed { @is_about_other_details(event) }
+  claim if fails Refusal.needs_details { @stage is :needs_details(_) and event.is_news() }
+  claim if fails Refusal.sent_in_future { event is :test_sent(_, entry) and entry.sent_on > today }
+  claim if fails Refusal.sent_too_early {
+    event is :test_sent(_, entry) and @changed_on is some(day) and entry.sent_on < day
   }
+
+  claim if fails Refusal.wait_never_ends { @counts_endless_wait(event, calendar) }
+
+  // A valid event is accepted, and no other is.
+  claim succeeds == (@allows(event, today) and not @counts_endless_wait(event, calendar))
+  claim if @is_about_other_details(event) { fails Refusal.details_changed }
 
   if @refusal(event, today) is some(reason) { fail reason }
   match event {
@@ -150,6 +187,7 @@ fn Standing.refusal(self, event: Event, today: Date) -> Refusal? {
 
 // The bank can return the entry until the last banking day ends, so the payee waits through it.
 fn TestEntry.stage_on(self, today: Date, calendar: Calendar) -> Stage {
+  claim succeeds == calendar.has_days_left(@sent_on, @banking_days)
   claim if succeeds { result.test_entry() == self }
   claim if succeeds { (result is :live(_, _)) == @has_waited(calendar, today) }
   claim if succeeds and result is :waiting(_, day) | :live(_, day) {

@@ -45,6 +45,12 @@ test "entering the same details changes nothing" {
   expect live_payee().on("2027-03-08", :details_entered(account("1111"))) == live_payee()
 }
 
+test "a return for other details is refused, whether they're older or newer" {
+  changed = live_payee().on("2027-03-08", :details_entered(account("2222")))
+  expect changed.on("2027-03-09", :test_returned(each(1, 3), "R03")) fails :details_changed
+  expect changed.on("2027-03-09", :test_returned(2, "R03")).stage == :needs_details("R03")
+}
+
 test "a return stops a payee at any stage, until it's given details again" {
   returned =
     each(new_payee(), waiting_payee(), live_payee()).on("2027-03-05", :test_returned(1, "R03"))
