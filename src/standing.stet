@@ -137,13 +137,29 @@ pub fn Standing.after(self, event: Event, calendar: Calendar, today: Date) -> St
     event is :details_entered(_) and result.stage is :prenote and result.changed_on == today
   }
 
+  claim if @stage is :needs_details(_) and event is :details_entered(_) {
+    succeeds and result.stage is :prenote and result.details_version > @details_version
+  }
+
   // What a treasurer enters takes effect, and nothing else changes the details.
   claim if succeeds {
     result.bank == if event is :details_entered(bank) { bank } else { @bank }
   }
 
   claim if succeeds and event is :test_sent(_, entry) { result.stage.test_entry() == entry }
-  claim if succeeds and event is :recount { result.stage.test_entry() == @stage.test_entry() }
+
+  // Counting again, or entering the same details when none were returned, can only move a payee
+  // between waiting and live. It keeps its test entry, and news of that is still accepted.
+  claim if succeeds
+      and (event is :recount
+        or event == :details_entered(@bank) and @stage is not :needs_details(_)) {
+    result == Standing { ..self, stage: result.stage }
+      and result.stage.test_entry() == @stage.test_entry()
+      and (@stage.test_entry() is not none or result.stage == @stage)
+  }
+
+  // News of a test entry changes only the stage.
+  claim if succeeds and event.is_news() { result == Standing { ..self, stage: result.stage } }
 
   // Each refusal is given only for its own reason.
   claim if fails Refusal.details_changed { @is_about_other_details(event) }

@@ -43,6 +43,8 @@ test "new details need a test of their own, even if they're changed back" {
 
 test "entering the same details changes nothing" {
   expect live_payee().on("2027-03-08", :details_entered(account("1111"))) == live_payee()
+  expect waiting_payee().on("2027-03-04", :details_entered(account("1111"))) == waiting_payee()
+  expect new_payee().on("2027-03-04", :details_entered(account("1111"))) == new_payee()
 }
 
 test "a return for other details is refused, whether they're older or newer" {
