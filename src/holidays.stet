@@ -28,17 +28,25 @@ type Name = Text where not it.is_blank() and it.char_count() <= 200, "must have 
 data Naming is Json { name: Name }
 
 // Adds a holiday, or renames the one on that day.
-fn put(_: Treasurer, edit tx: Tx, day: Date, body: Naming) {
-  tx.execute("""
-    insert into {Holiday.rows()} (day, name) values ({day}, {body.name})
-    on conflict (day) do update set name = excluded.name
-    """)
+fn put(_: Treasurer, edit tx: Tx, day: Date, body: Naming) { change(edit tx, day, body.name) }
+
+fn remove(_: Treasurer, edit tx: Tx, day: Date) { change(edit tx, day, none) }
+
+// Every change to the calendar goes through here. A day with no name is no longer a holiday.
+fn change(edit tx: Tx, day: Date, name: Name?) {
+  claim after save(_, changed, _) returned _ { payees.recount_waits_over(_, changed) called }
+  claim if succeeds { payees.recount_waits_over never failed }
+
+  save(edit tx, day, name)
   payees.recount_waits_over(edit tx, day)
 }
 
-fn remove(_: Treasurer, edit tx: Tx, day: Date) {
-  tx.must_change("delete from {Holiday.rows()} where day = {day}")
-  payees.recount_waits_over(edit tx, day)
+fn save(edit tx: Tx, day: Date, name: Name?) {
+  given = name else return tx.must_change("delete from {Holiday.rows()} where day = {day}")
+  tx.execute("""
+    insert into {Holiday.rows()} (day, name) values ({day}, {given})
+    on conflict (day) do update set name = excluded.name
+    """)
 }
 
 pub fn load_calendar(edit tx: Tx) -> Calendar {

@@ -20,7 +20,45 @@ import ./payee_routes
 import ./payees
 import ./payments
 import ./policy
+import ./standing
 import ./treasurers
+
+// Whichever route or job saves a payee's standing, it saves what `Standing.after` made of the
+// stored one, by the stored calendar and today's date.
+claim before payees.save(_, was, now) inside payees.record, payees.recount_waits_over {
+  last standing.Standing.after(from, _, calendar, today) returned next
+    and was.columns.to_standing() == from
+    and now.columns.to_standing() == next
+    and last holidays.load_calendar returned loaded
+    and identical(loaded, calendar)
+    and last policy.today returned today
+}
+
+// The payee that it starts from was read in the same transaction.
+claim before payees.save(_, was, _) inside payees.record, payees.recount_waits_over {
+  last payees.find returned some(found) and found == was
+    or last payees.waiting_over returned affected and affected.has(was)
+}
+
+// A new test entry has to wait for the number of days in the settings.
+claim before standing.Standing.after(_, event, _, _) {
+  if event is :test_sent(_, entry) { policy.banking_days returned entry.banking_days }
+}
+
+claim never uses holidays.save except [holidays.change]
+
+// Only these functions write to our tables, and each table can only be named in its own module.
+claim never uses Db.write except [
+  payees.add,
+  payees.set_contact,
+  payees.save,
+  holidays.save,
+  payments.record,
+  notices.announce,
+  notices.begin,
+  notices.hand_over,
+  notices.finish,
+]
 
 fn add_routes(edit router: http.Router<Text>, outgoing: Mailer) {
   from outgoing

@@ -72,7 +72,7 @@ fn Columns.of(standing: Standing) -> Columns {
   }
 }
 
-fn Columns.to_standing(self) -> Standing? {
+pub fn Columns.to_standing(self) -> Standing? {
   stage: Stage = match @state {
     :prenote => :prenote
     :waiting => :waiting(try @test_entry(), try @last_banking_day)
@@ -125,11 +125,13 @@ pub fn record(edit tx: Tx, id: Id<Payees>, event: Event) -> Payee {
 // holiday that's entered late can send a live payee back to finish its wait.
 pub fn recount_waits_over(edit tx: Tx, day: Date) {
   calendar = holidays.load_calendar(edit tx)
-  affected = tx.all<Payee>(
+  for payee in waiting_over(edit tx, day) { _ = apply(edit tx, payee, :recount, calendar) }
+}
+
+fn waiting_over(edit tx: Tx, day: Date) -> List<Payee> {
+  tx.all<Payee>(
     "select * from {Payees.rows()} where sent_on < {day} and {day} <= last_banking_day order by id"
   )
-
-  for payee in affected { _ = apply(edit tx, payee, :recount, calendar) }
 }
 
 fn apply(edit tx: Tx, payee: Payee, event: Event, calendar: Calendar) -> Payee {
@@ -141,10 +143,13 @@ fn apply(edit tx: Tx, payee: Payee, event: Event, calendar: Calendar) -> Payee {
   is_new_state = next.stage.state() != payee.columns.state
   state_changes = payee.state_changes + if is_new_state { 1 } else { 0 }
   changed = Payee { ..copy payee, columns: Columns.of(next), state_changes, due_at }
-  tx.save(Payees.rows(), payee, changed)
+  save(edit tx, payee, changed)
   if is_new_state { notices.announce(edit tx, changed) }
   changed
 }
+
+// This is the only write of a payee's standing, and main.stet has the rules for calling it.
+fn save(edit tx: Tx, was: Payee, now: Payee) { tx.save(Payees.rows(), was, now) }
 
 // Makes each payee live as its wait ends, until the server stops. `due_at` only says when to look,
 // and the days are counted again then.

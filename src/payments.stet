@@ -47,13 +47,16 @@ data Request is Json { payee_id: Id<Payees>, amount_cents: Cents, reference: Ref
 fn request(_: Payables, edit tx: Tx, wanted: Request) -> Decision {
   payee = error.found(payees.find(edit tx, wanted.payee_id)).standing()
   decision = decide(payee)
+  record(edit tx, wanted, decision, payee.details_version)
+  decision
+}
+
+fn record(edit tx: Tx, wanted: Request, decision: Decision, details_version: Int) {
   tx.execute("""
     insert into {Payments.rows()} (payee_id, amount_cents, reference, approved, payee_state, details_version)
     values ({wanted.payee_id}, {wanted.amount_cents}, {wanted.reference}, {decision.approved},
-      {decision.payee_state}, {payee.details_version})
+      {decision.payee_state}, {details_version})
     """)
-
-  decision
 }
 
 data Payment is Json, Row {
