@@ -45,6 +45,13 @@ claim before standing.Standing.after(_, event, _, _) {
   if event is :test_sent(_, entry) { policy.banking_days returned entry.banking_days }
 }
 
+// Whichever route records a payment, it's approved only for a payee that it found to be live.
+claim before payments.record(_, wanted, decision, details_version) inside db.change {
+  last payees.find(_, wanted.payee_id) returned some(stored)
+    and decision.approved == (stored.columns.state is :live)
+    and details_version == stored.columns.details_version
+}
+
 claim never uses holidays.save except [holidays.change]
 
 // Only these functions write to our tables, and each table can only be named in its own module.

@@ -27,6 +27,7 @@ Decision is row_ids.Searchable { skip pay_to }  // No reply is kept for a repeat
 fn decide(payee: Standing) -> Decision {
   claim result.approved == (payee.stage is :live(_, _))
   claim result.pay_to == if result.approved { some(payee.bank) } else { none }
+  claim result.payee_state == payee.stage.state()
 
   approved = payee.stage is :live(_, _)
   Decision {
@@ -45,6 +46,19 @@ type Reference = Text where 1 <= it.char_count() <= 200
 data Request is Json { payee_id: Id<Payees>, amount_cents: Cents, reference: Reference }
 
 fn request(_: Payables, edit tx: Tx, wanted: Request) -> Decision {
+  // The reply is about the payee that was asked for, as it's stored now.
+  claim if succeeds {
+    last payees.find(_, wanted.payee_id) returned some(stored)
+      and result.approved == (stored.columns.state is :live)
+      and result.payee_state == stored.columns.state
+      and result.pay_to == if result.approved { some(stored.columns.bank) } else { none }
+  }
+
+  // It's recorded once, and as it was given.
+  claim if succeeds {
+    record.calls.size == 1 and record(_, wanted, result) returned _
+  }
+
   payee = error.found(payees.find(edit tx, wanted.payee_id)).standing()
   decision = decide(payee)
   record(edit tx, wanted, decision, payee.details_version)
