@@ -53,6 +53,8 @@ claim before payments.record(_, wanted, decision, details_version) inside db.cha
 }
 
 claim never uses holidays.save except [holidays.change]
+claim never uses payees.save except [payees.apply]
+claim never uses notices.announce except [payees.apply]
 
 // Only these functions write to our tables, and each table can only be named in its own module.
 claim never uses Db.write except [

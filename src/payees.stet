@@ -135,6 +135,26 @@ fn waiting_over(edit tx: Tx, day: Date) -> List<Payee> {
 }
 
 fn apply(edit tx: Tx, payee: Payee, event: Event, calendar: Calendar) -> Payee {
+  // The event is saved unless it's refused, and the caller gets what was saved.
+  claim before Standing.after(_, given, _, _) { given == event }
+  claim Standing.after called and (Standing.after failed or save called)
+  claim if succeeds { save(_, payee, result) returned _ }
+
+  // A change of state gets the next number, and is announced once. Nothing else is announced.
+  claim if succeeds {
+    changes = if result.columns.state == payee.columns.state { 0 } else { 1 }
+    result.state_changes == payee.state_changes + changes and notices.announce.calls.size == changes
+  }
+
+  claim before notices.announce(_, announced) { save(_, payee, announced) returned _ }
+
+  // A waiting payee's timer is set for the end of its last banking day, and no other has one.
+  claim if succeeds and result.columns.state is :waiting {
+    result.columns.last_banking_day is some(day) and policy.end_of(day) returned result.due_at
+  }
+
+  claim if succeeds and result.columns.state is not :waiting { result.due_at is none }
+
   next = payee.standing().after(event, calendar, policy.today()) catch refusal {
     fail error.conflict(refusal.message, code: "{refusal}")
   }
