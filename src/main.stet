@@ -55,6 +55,7 @@ claim before payments.record(_, wanted, decision, details_version) inside db.cha
 claim never uses holidays.save except [holidays.change]
 claim never uses payees.save except [payees.apply]
 claim never uses notices.announce except [payees.apply]
+claim never uses notices.queue_again except [notices.finish]
 
 // Only these functions write to our tables, and each table can only be named in its own module.
 claim never uses Db.write except [
@@ -66,7 +67,8 @@ claim never uses Db.write except [
   notices.announce,
   notices.begin,
   notices.hand_over,
-  notices.finish,
+  notices.queue_again,
+  notices.end,
 ]
 
 fn add_routes(edit router: http.Router<Text>, outgoing: Mailer) {

@@ -19,7 +19,7 @@ import server/row_ids { Id }
 import server/tables
 import server/verbs { Verbs }
 import ./access { Treasurer }
-import ./ach { ReturnCode }
+import ./ach { BankDetails, ReturnCode }
 import ./mailer { Mailer }
 import ./payees { Payee, Payees }
 
@@ -94,6 +94,15 @@ data Attempt { notice: Notice, payee: Payee }
 type Outcome = accepted | refused | not_taken | unknown | no_recipient
 
 fn begin(edit tx: Tx, notice: Notice, _was_cut_short: Bool) -> Attempt? {
+  // A mail that may have been handed over is never tried again.
+  claim if succeeds and notice.status is :handing_over { result is none }
+
+  // A try is for this notice and its payee.
+  claim if succeeds and result is some(attempt) {
+    attempt.notice == Notice { ..notice, tries: attempt.notice.tries }
+      and payees.find(_, notice.payee_id) returned some(attempt.payee)
+  }
+
   payee = payee_of(edit tx, notice)
   if notice.status is :handing_over {
     end(edit tx, notice, :unconfirmed)
@@ -120,6 +129,24 @@ fn Notice.is_stale(self, payee: Payee) -> Bool {
 }
 
 fn send(outgoing: Mailer, attempt: Attempt) -> Outcome {
+  // A try offers the relay one mail, which has this wording and goes to the recipient alone.
+  claim mail.try_send_smtp_if.calls.size <= 1
+  claim before mail.try_send_smtp_if(_, _, offered) {
+    last Attempt.recipient(attempt) returned some(person)
+      and offered.to is [only]
+      and smtp.Address.parse_international(person) == only.address
+      and offered.cc.is_empty()
+      and offered.bcc.is_empty()
+      and (offered.subject, offered.text) == attempt.wording()
+  }
+
+  // It asks for another try only if the relay is known not to have taken the mail.
+  claim if succeeds and result is :not_taken { mail.try_send_smtp_if returned :retry(_) | :busy(_) }
+
+  claim if succeeds {
+    (result is :accepted) == (mail.try_send_smtp_if returned :done(_))
+  }
+
   recipient = attempt.recipient() else return :no_recipient
   address = smtp.Address.parse_international(recipient) else return :refused
   (subject, text) = attempt.wording()
@@ -132,6 +159,10 @@ fn send(outgoing: Mailer, attempt: Attempt) -> Outcome {
 
   var may_be_marked = false
   verdict = mail.try_send_smtp_if(outgoing.relay, "", message, confirm: () => {
+    // The mail is only completed once its mark has been saved.
+    claim hand_over(_, attempt.notice) called or fails
+    claim if succeeds { db.transaction<Bool> returned result }
+
     may_be_marked = true
     db.transaction(tx => hand_over(edit tx, attempt.notice))
   })
@@ -151,6 +182,13 @@ fn send(outgoing: Mailer, attempt: Attempt) -> Outcome {
 }
 
 fn Attempt.recipient(self) -> Text? {
+  claim if @notice.kind is :went_live { succeeds and result == @payee.email }
+  claim if succeeds and @notice.kind is :returned {
+    last members_sql.get(@payee.added_by) returned found
+      and result
+        == if found is some(member) and not member.disabled { some(member.name) } else { none }
+  }
+
   if @notice.kind is :went_live { return @payee.email }
   treasurer = try members_sql.get(@payee.added_by)
   if treasurer.disabled { none } else { treasurer.name }
@@ -180,6 +218,15 @@ fn Attempt.wording(self) -> (Text, Text) {
   )
 }
 
+// An email reads the same whatever the payee's bank details are. Nothing calls this, but it's
+// proved.
+pub fn hides_bank_details(notice: Notice, payee: Payee, other: BankDetails) -> Bool fails nothing {
+  claim result
+
+  with_other = Payee { ..copy payee, columns: payees.Columns { ..copy payee.columns, bank: other } }
+  Attempt { notice, payee }.wording() == Attempt { notice, payee: with_other }.wording()
+}
+
 // Returns whether this try may complete the mail. Only the latest one may, in case an earlier one
 // is still running on a server that stalled.
 fn hand_over(edit tx: Tx, notice: Notice) -> Bool {
@@ -192,19 +239,26 @@ fn hand_over(edit tx: Tx, notice: Notice) -> Bool {
 }
 
 fn finish(edit tx: Tx, found: Notice?, outcome: Outcome) {
+  // Any other outcome ends the notice.
+  claim before queue_again { outcome is :not_taken }
+
   notice = found else panic("notices are never deleted")
   match outcome {
     :accepted => end(edit tx, notice, :sent)
     :unknown => end(edit tx, notice, :unconfirmed)
     :no_recipient => end(edit tx, notice, :dropped)
-    :not_taken if notice.tries < max_tries => {
-      due_at = Clock.now() + waits[min(notice.tries, waits.size) - 1]
-      tx.save(Notice.rows(), notice, Notice { ..notice, status: :queued, due_at })
-    }
+    :not_taken if notice.tries < max_tries => queue_again(edit tx, notice)
     :not_taken | :refused => end(edit tx, notice, :failed)
   }
 }
 
+fn queue_again(edit tx: Tx, notice: Notice) {
+  due_at = Clock.now() + waits[min(notice.tries, waits.size) - 1]
+  tx.save(Notice.rows(), notice, Notice { ..notice, status: :queued, due_at })
+}
+
 fn end(edit tx: Tx, notice: Notice, status: Status) {
+  proved require status is not :queued | :handing_over
+
   tx.save(Notice.rows(), notice, Notice { ..notice, status, due_at: none })
 }

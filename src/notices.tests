@@ -214,3 +214,26 @@ test "when the relay turns us away, the other notices hold back" {
     expect becomes_true(2m, () => admin.get("/payees/{other}/emails").int_at("items.0.tries") > 0)
   })
 }
+
+test "an odd name doesn't stop an email, or send it to anyone else" {
+  name = each(
+    "Acme\r\nBcc: thief@example.com",
+    "Acme\n.\nQUIT",
+    "Acme\rLtd",
+    "A\tB\u{7f}\u{1b}",
+    "é".repeat(200),
+  )
+  with_server(() => {
+    admin = logged_in("admin")
+    since = checkpoint()
+    id = add_payee(admin)
+    expect admin.patch("/payees/{id}", json.object().put("name", name).finish()).status() == 200
+    _ = send_test(admin, id, "2027-02-22")
+    wait(5s)
+    _ = return_test(admin, id)
+    wait(5s)
+    expect statuses(admin, id) == [:sent, :sent]
+    expect since.outgoing_calls("MAIL").size == 2
+    expect since.outgoing_calls("MAIL thief@example.com").is_empty()
+  })
+}
