@@ -1,9 +1,11 @@
 import server/access_test { Customer }
-import server/scenarios { anonymous }
+import server/scenarios { TestClient, anonymous }
 import server/test_db
+import server/two_worlds
+import ./ach { BankDetails }
 import ./holidays { put_holiday }
 import ./main { with_server }
-import ./payee_routes { add_live_payee, add_payee, bank, put_bank, return_test }
+import ./payee_routes { add_live_payee, add_payee, bank, put_bank, return_test, send_test }
 import ./payments { pay, payables }
 import ./treasurers { id_of, invited, logged_in }
 
@@ -32,4 +34,43 @@ fn set_up(name: Str) -> Customer {
 test "each route refuses those whom it isn't for" {
   set_time_limit(5m)
   access_test.run(with_server, set_up, [:shared("/*")], read_rows: test_db.rows)
+}
+
+// `two_worlds` tries the other routes by itself, but can't make up a body for this one.
+fn guess_code(outsider: TestClient) {
+  expect outsider.post("/password", `{"code":"1","password":"a thief's password"}`).status() == 403
+}
+
+test "the payables system can't tell a payee's bank details until they've passed their test" {
+  set_time_limit(5m)
+  two_worlds.run(with_server, worlds => {
+    admin = logged_in("admin")
+    id = add_live_payee(admin)
+    _ = worlds.secretly_either(
+      owner: admin,
+      outsiders: [payables(), anonymous()],
+      () => put_bank(admin, id, bank("77441188")),
+      () => put_bank(admin, id, BankDetails { ..bank("X-9"), routing_number: "011401533" }),
+    )
+
+    expect pay(id).text_at("payee_state") == "prenote"
+    _ = send_test(admin, id, "2027-03-01", version: 2)
+    expect pay(id).text_at("payee_state") == "waiting"
+    _ = return_test(admin, id, version: 2)
+    expect pay(id).text_at("payee_state") == "needs_details"
+    for outsider in [payables(), anonymous()] { guess_code(outsider) }
+  })
+}
+
+test "a stranger can't tell that there's a payee" {
+  set_time_limit(5m)
+  two_worlds.run(with_server, worlds => {
+    admin = logged_in("admin")
+    _ = worlds.secretly(owner: admin, outsiders: [anonymous()], () => {
+      _ = pay(add_live_payee(admin))
+      admin.get("/payees/1")
+    })
+
+    guess_code(anonymous())
+  })
 }
