@@ -101,5 +101,49 @@ pub Migrations is db.Schema {
         create index notice_by_due_at on notice (due_at, id) where status in ('queued', 'handing_over')
         """,
     ),
+    // Earlier builds keep the rules from here on, so it's safe to go back to one.
+    db_rules.on_insert("new_payee_is_untested", "payee", "new.state = 'prenote'").ignorable(),
+    // Only a new version of the details ends a return, and it starts untested and dated today. The
+    // database doesn't know the bank's zone, so "today" allows for any zone, and an hour's error.
+    db_rules.on_update(
+      "new_version_starts_again",
+      "payee",
+      """
+        case when new.details_version = old.details_version
+          then new.changed_on is not distinct from old.changed_on
+            and (old.state <> 'needs_details' or new.state = 'needs_details')
+          else new.details_version > old.details_version and new.state = 'prenote'
+            and new.changed_on >= (now() at time zone 'UTC' - interval '13 hours')::date
+        end
+        """,
+    ).ignorable(),
+    // The weekdays are counted from 0001-01-01, a Monday. A rule that also read the holidays would
+    // have all writes of payees take turns. The last check allows for any zone too, and once it's
+    // true it stays so.
+    db.step(
+      "check_waits",
+      """
+        alter table payee
+          add constraint entry_follows_details check (sent_on >= changed_on) not valid,
+          add constraint wait_has_its_weekdays check (
+            banking_days >= 1
+            and extract(isodow from last_banking_day) <= 5
+            and (last_banking_day - date '0001-01-01') / 7 * 5 + extract(isodow from last_banking_day)
+              - (sent_on - date '0001-01-01') / 7 * 5 - least(extract(isodow from sent_on), 5)
+              >= banking_days) not valid,
+          add constraint live_after_its_wait check (
+            state <> 'live'
+            or last_banking_day < (now() at time zone 'UTC' + interval '15 hours')::date) not valid
+        """,
+    ).ignorable(),
+    db.step(
+      "validate_waits",
+      """
+        alter table payee
+          validate constraint entry_follows_details,
+          validate constraint wait_has_its_weekdays,
+          validate constraint live_after_its_wait
+        """,
+    ).ignorable(),
   ]
 }

@@ -1,0 +1,121 @@
+// Sends the database writes that no route makes, as a later route or another program might. The
+// scenes begin on Monday 2027-03-01.
+import sql
+import server/db { Db }
+import server/scenarios { kill, start }
+import server/test_db
+import ./main { jump_to, with_server }
+import ./payee_routes { add_live_payee, add_payee, bank, put_bank, return_test, send_test }
+import ./payments { pay }
+import ./treasurers { logged_in }
+
+with scenarios
+
+// Returns the name of the rule that refuses this write, or none if it's saved.
+fn broken_by(statement: sql.Statement) -> Text? {
+  with Db = test_db.of_scene() {
+    _ = db.execute(statement) catch e {
+      if e.cause is :constraint(name) { return "{name}" }
+      return "{e.log_tag()}"
+    }
+  }
+
+  none
+}
+
+test "a payee can't be made live before its last banking day has ended anywhere" {
+  with_server(() => {
+    admin = logged_in("admin")
+    id = add_payee(admin)
+    expect broken_by("update payee set state = 'live'") == "tested_payee_has_entry"
+
+    _ = send_test(admin, id, "2027-03-01")
+    for moment in ["2027-03-01T23:59:00-05:00", "2027-03-04T22:59:00+14:00"] {
+      jump_to(moment)
+      expect broken_by("update payee set state = 'live'") == "live_after_its_wait"
+      expect pay(id).json_at("approved") == "false"
+    }
+
+    jump_to("2027-03-05T00:00:00+14:00")
+    expect broken_by("update payee set state = 'live'") is none
+  })
+}
+
+test "a wait can't have too few weekdays, or end at a weekend" {
+  with_server(() => {
+    admin = logged_in("admin")
+    _ = send_test(admin, add_payee(admin), "2027-03-01")
+    too_short = [(1, 3), (2, 4), (3, 5), (3, 6), (3, 7), (4, 8), (5, 9), (6, 9), (7, 9), (9, 1)]
+    long_enough = [(1, 4), (2, 5), (3, 8), (4, 9), (5, 10), (6, 10), (7, 10), (1, 31)]
+    for (sent, last) in too_short[..] + long_enough {
+      expect broken_by("""
+        update payee set sent_on = make_date(2027, 3, {sent}::int),
+          last_banking_day = make_date(2027, 3, {last}::int)
+        """)
+        == if too_short.has((sent, last)) { some("wait_has_its_weekdays") } else { none }
+    }
+
+    expect broken_by("update payee set last_banking_day = '2027-03-06'") == "wait_has_its_weekdays"
+    expect broken_by("update payee set banking_days = 0") == "wait_has_its_weekdays"
+  })
+}
+
+test "a payee can't be added as live" {
+  with_server(() => {
+    _ = add_live_payee(logged_in("admin"))
+    expect broken_by("""
+      insert into payee (name, email, added_by, routing_number, account_number, account_type, state,
+        sent_on, banking_days, last_banking_day)
+      select name, email, added_by, routing_number, '2222', account_type, state,
+        sent_on, banking_days, last_banking_day from payee
+      """)
+      == "new_payee_is_untested"
+  })
+}
+
+const pass_an_old_test: Sql = """
+  state = 'live', return_code = null,
+  sent_on = '2027-02-22', banking_days = 3, last_banking_day = '2027-02-25'
+  """
+
+test "a returned payee can't go on without a new version of its details" {
+  with_server(() => {
+    admin = logged_in("admin")
+    id = add_live_payee(admin)
+    _ = return_test(admin, id)
+    rule = "new_version_starts_again"
+    expect broken_by("update payee set {pass_an_old_test}") == rule
+    expect broken_by("update payee set {pass_an_old_test}, details_version = 2") == rule
+    expect broken_by("update payee set state = 'prenote', return_code = null") == rule
+    expect pay(id).text_at("payee_state") == "needs_details"
+  })
+}
+
+test "new details can't pass by a test entry from before they were entered" {
+  with_server(() => {
+    admin = logged_in("admin")
+    _ = put_bank(admin, add_live_payee(admin), bank("2222"))
+    expect broken_by("update payee set {pass_an_old_test}") == "entry_follows_details"
+
+    rule = "new_version_starts_again"
+    expect broken_by("update payee set changed_on = null") == rule
+    expect broken_by("update payee set details_version = 1") == rule
+    expect broken_by("update payee set details_version = 3, changed_on = null") == rule
+    expect broken_by("update payee set details_version = 3, changed_on = '2027-02-27'") == rule
+  })
+}
+
+test "the rules let a payee through in the first and the last zone" {
+  (zone, offset) = each(("Pacific/Kiritimati", "+14:00"), ("Etc/GMT+12", "-12:00"))
+  with_server(() => {
+    kill()
+    start(["BANK_TIME_ZONE={zone}"])
+    admin = logged_in("admin")
+    id = add_payee(admin)
+    jump_to("2027-03-02T23:59:50{offset}")
+    expect put_bank(admin, id, bank("2222")).status() == 200
+    expect send_test(admin, id, "2027-03-02", version: 2).status() == 200
+    jump_to("2027-03-06T00:00:00{offset}")
+    expect pay(id).json_at("approved") == "true"
+  })
+}
