@@ -145,5 +145,35 @@ pub Migrations is db.Schema {
           validate constraint live_after_its_wait
         """,
     ).ignorable(),
+    // As one of db_rules, this would have a payee's payments take turns, and slow each write of a
+    // payee. That isn't needed, since a change that overlaps a payment can count as coming after
+    // it.
+    db.step(
+      "approval_needs_live_payee",
+      """
+        create function check_approval() returns trigger language plpgsql as $$
+        begin
+          if new.payee_state <> 'live' or not exists (
+            select 1 from payee
+            where id = new.payee_id and state = 'live' and details_version = new.details_version)
+          then
+            raise check_violation using constraint = 'approval_needs_live_payee';
+          end if;
+          return null;
+        end $$;
+        create trigger approval_needs_live_payee after insert on payment
+          for each row when (new.approved) execute function check_approval()
+        """,
+    ).ignorable(),
+    db_rules.on_update("payment_is_final", "payment", "false").ignorable(),
+    db_rules.on_update(
+      "ended_notice_stays_ended",
+      "notice",
+      """
+        new.payee_id = old.payee_id and new.state_change = old.state_change
+        and (old.status in ('queued', 'handing_over') or new.status not in ('queued', 'handing_over'))
+        """,
+    ).ignorable(),
+    db_rules.on_delete("notice_is_kept", "notice", "false").ignorable(),
   ]
 }

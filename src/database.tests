@@ -2,7 +2,7 @@
 // scenes begin on Monday 2027-03-01.
 import sql
 import server/db { Db }
-import server/scenarios { kill, start }
+import server/scenarios { kill, start, wait }
 import server/test_db
 import ./main { jump_to, with_server }
 import ./payee_routes { add_live_payee, add_payee, bank, put_bank, return_test, send_test }
@@ -117,5 +117,49 @@ test "the rules let a payee through in the first and the last zone" {
     expect send_test(admin, id, "2027-03-02", version: 2).status() == 200
     jump_to("2027-03-06T00:00:00{offset}")
     expect pay(id).json_at("approved") == "true"
+  })
+}
+
+fn approval(payee_id: Int, payee_state: Str = "live", version: Int = 1) -> sql.Statement {
+  """
+    insert into payment (payee_id, amount_cents, reference, approved, payee_state, details_version)
+    values ({payee_id}, 100, 'INV-7', true, {payee_state}, {version})
+    """
+}
+
+test "an approval can only be recorded for a live payee's current details" {
+  with_server(() => {
+    admin = logged_in("admin")
+    (live, untested) = (add_live_payee(admin), add_payee(admin))
+    (waiting, returned) = (add_payee(admin), add_live_payee(admin))
+    _ = send_test(admin, waiting, "2027-03-01")
+    _ = return_test(admin, returned)
+
+    rule = "approval_needs_live_payee"
+    for id in [untested, waiting, returned] { expect broken_by(approval(id)) == rule }
+    expect broken_by(approval(untested, "prenote")) == rule
+    expect broken_by(approval(live, "prenote")) == rule
+    expect broken_by(approval(live, version: 2)) == rule
+    expect broken_by(approval(live)) is none
+  })
+}
+
+test "a refused payment can't be turned into an approval" {
+  with_server(() => {
+    _ = pay(add_payee(logged_in("admin")))
+    expect broken_by("update payment set approved = true") == "payment_is_final"
+  })
+}
+
+test "an email that has gone can't be queued again" {
+  with_server(() => {
+    _ = add_live_payee(logged_in("admin"))
+    wait(5s)
+    expect test_db.rows("select status from notice") == [[some("sent")]]
+    expect broken_by("update notice set status = 'queued'") == "ended_notice_stays_ended"
+    expect broken_by("update notice set state_change = 0") == "ended_notice_stays_ended"
+    expect broken_by("delete from notice") == "notice_is_kept"
+    again: sql.Statement = "insert into notice (payee_id, state_change, kind) select payee_id, state_change, kind from notice"
+    expect broken_by(again) == "duplicate"  // A unique constraint's failure doesn't have its name.
   })
 }
