@@ -160,8 +160,8 @@ fn send(outgoing: Mailer, attempt: Attempt) -> Outcome {
   var may_be_marked = false
   verdict = mail.try_send_smtp_if(outgoing.relay, "", message, confirm: () => {
     // The mail is only completed once its mark has been saved.
-    claim hand_over(_, attempt.notice) called or fails
     claim if succeeds { db.transaction<Bool> returned result }
+    claim if succeeds { last hand_over(_, attempt.notice) returned result }
 
     may_be_marked = true
     db.transaction(tx => hand_over(edit tx, attempt.notice))
