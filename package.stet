@@ -7,3 +7,9 @@ limits src/main.stet
 
   // Plain SQL can reach any row, even sessions and password hashes.
   nobody may use db.unchecked
+
+  // Only signing in and choosing a password are open to strangers.
+  only src/treasurers may use http.Anyone.admit
+
+  // Another module could declare a second line for one of these modules' tables.
+  only src/holidays, src/notices, src/payees, src/payments may use server/tables

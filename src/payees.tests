@@ -1,7 +1,7 @@
 // Scenes of payees' waits. They begin on Monday 2027-03-01, when it's 04:00 in New York.
 import tasks
 import server/db { Db }
-import server/scenarios { becomes_true, consistently, day, kill, start, wait }
+import server/scenarios { becomes_true, consistently, day, kill, move_clock, start, wait }
 import server/test_db
 import ./holidays { put_holiday }
 import ./main { jump_to, with_server }
@@ -153,6 +153,30 @@ test "details that change while a test entry is being recorded stay untested" {
 
     payee = admin.get("/payees/{id}")
     expect payee.text_at("state") == "prenote" and payee.text_at("bank.account_number") == "2222"
+  })
+}
+
+test "the timer doesn't undo a return, new details or a holiday that comes as the wait ends" {
+  state = each("needs_details", "prenote", "waiting")
+  with_server(() => {
+    admin = logged_in("admin")
+    id = add_payee(admin)
+    _ = send_test(admin, id, "2027-03-01")
+    jump_to("2027-03-04T23:59:00-05:00")
+    (_, reply) = simulate(
+      only: [],
+      () => tasks.all(
+        () => move_clock(1m),
+        () => match state {
+          "needs_details" => return_test(admin, id)
+          "prenote" => put_bank(admin, id, bank("2222"))
+          else => put_holiday(admin, "2027-03-04")
+        },
+      ),
+    )
+
+    wait(2s)
+    expect reply.status() < 300 and state_of(admin, id) == state
   })
 }
 
