@@ -62,9 +62,6 @@ pub proof fn Calendar.reaches_count_on(self, start: Date, day: Date, end: Int) {
       >= @banking_days(time.epoch_day(start), time.epoch_day(day)))
 
   time.epoch_day_round_trip(day)
-  if end >= time.epoch_day(day) {
-    @count_never_falls(time.epoch_day(start), time.epoch_day(day), end)
-  }
 }
 
 // A wait's last day stays its last day, however the calendar changes outside the wait. So when a
