@@ -21,7 +21,8 @@
 - The calendar starts empty. Removing a holiday shortens the waits that include it.
 - A test entry can't be dated in the future. Recording it again corrects its date, and the wait is counted afresh, even for a live payee.
 - A wait keeps the BANKING_DAYS that was set when its test entry was recorded.
-- A test entry or a return that names an older `details_version` is refused with 409.
+- If BANK_TIME_ZONE changes, a payee that's already waiting may not go live until its last day has ended in the old zone too.
+- A test entry or a return that names any `details_version` but the current one is refused with 409.
 - A return may be recorded in any state but `needs_details`, even after the payee has gone live. Any code from R00 to R99 is accepted, and the common ones are explained.
 - Entering the same bank details again changes nothing, except after a return, when it starts a new test. Changing a name or an email address never does.
 - A routing number has to have the right check digit, and an account number has 1 to 17 digits, letters or hyphens. A name or a reference has 1 to 200 characters, and an amount is above zero.
