@@ -73,14 +73,14 @@ Of the functions that decide:
 - Counting days returns a banking day, with exactly the required number of them after the start and up to it. It finds none only if the year 9999 ends first.
 - After any event, a payee with a test entry is live if, and only if, the required banking days have all ended before today. The date that's kept is the last of those days, and no holiday outside the wait can move it.
 - Any change of bank details puts a payee back in `prenote`. Entering the same details again keeps a waiting or live payee's test entry.
-- A test entry or a return is accepted if, and only if, it names the current details and those haven't been returned. A test entry also has to be dated between the day that they changed and today, and its wait has to end by the year 9999. Bank details are refused for no reason but that last one.
+- A test entry or a return is accepted if, and only if, it names the current details and those haven't been returned. A test entry also has to be dated between the day that they changed and today, and its wait has to end by the year 9999. New bank details are always accepted.
 - A return stops a payee until it's given details again, and those need a new test.
 - A payee's state and details read back from its columns as they were.
 
 Of every route and job, including any that's added later:
 - Only the functions that src/main.stet lists write to the payees, holidays, payments and emails. The compiler checks that.
 - A saved payee's state and details are what those rules make of the stored ones, by the calendar that was read in the same transaction and by today's date. A new test entry waits for BANKING_DAYS. Adding a payee and correcting its name or address are plain SQL, which this leaves out.
-- Saving a wait sets its timer for the last banking day's end. A change of state is announced once, and nothing else is.
+- Saving a wait sets its timer for the last banking day's end. Each change of state is handed on for emailing once, and nothing else is.
 - A change to the calendar is followed by a recount for that day.
 - A payment is recorded as approved if, and only if, its payee was read as live in the same transaction.
 
