@@ -1,6 +1,6 @@
 import json
 import server/scenarios {
-  Reply, TestClient, anonymous, as_user, becomes_true, checkpoint, last_as_reply,
+  Reply, TestClient, anonymous, as_user, becomes_true, checkpoint, kill, last_as_reply, start,
 }
 import ./main { with_server }
 
@@ -79,5 +79,21 @@ test "a forgotten password is replaced by a mailed code, which works once" {
     expect set_password(code, "a thief's password").status() == 403
     expect admin.get("/holidays").status() == 401
     expect try_login("admin", "a new password").status() == 200
+  })
+}
+
+// Restarts the server with a new name in ADMIN_EMAIL, and signs in as that admin.
+fn new_admin(name: Str) -> TestClient {
+  kill()
+  start(["ADMIN_EMAIL={name}@example.com", "ADMIN_PASSWORD=the password of {name}"])
+  logged_in(name)
+}
+
+test "an admin who has left is disabled by the next one" {
+  with_server(() => {
+    (leaver, id) = (logged_in("admin"), id_of("admin"))
+    expect new_admin("bo").post("/treasurers/{id}/disable", "").status() == 204
+    expect leaver.get("/payees").status() == 401
+    expect try_login("admin", "the password of admin").status() == 403
   })
 }
