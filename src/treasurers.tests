@@ -97,3 +97,40 @@ test "an admin who has left is disabled by the next one" {
     expect try_login("admin", "the password of admin").status() == 403
   })
 }
+
+test "the newest admin can shut out every other account, and nobody can shut them out" {
+  successors = each(0..=3)
+  is_shut_out_at_once = each(false, true)
+  with_server(() => {
+    var names: List<Text> = ["admin", "ann"], newest: Text = "admin"
+    _ = invited("ann")
+    for n in 0..successors {
+      newest = "admin{n}"
+      admin = new_admin(newest)
+      if is_shut_out_at_once {
+        shut_out(admin, names)
+        names.clear()
+      }
+
+      names.push(newest)
+    }
+
+    for name in names {
+      expect logged_in(name).post("/treasurers/{id_of(newest)}/disable", "").status() == 403
+    }
+
+    shut_out(logged_in(newest), names.filter(name => name != newest))
+    listed = json.decode<Accounts>(logged_in(newest).get("/treasurers").body).items
+    expect listed.filter(it => not it.is_disabled).map(it => it.email) == ["{newest}@example.com"]
+  })
+}
+
+// Disables these people, and checks that their sessions and passwords no longer work.
+fn shut_out(admin: TestClient, names: [Text]) {
+  for name in names {
+    leaver = logged_in(name)
+    expect admin.post("/treasurers/{id_of(name)}/disable", "").status() == 204
+    expect leaver.get("/payees").status() == 401
+    expect try_login(name, "the password of {name}").status() == 403
+  }
+}
