@@ -18,6 +18,7 @@
 
 ## Other rules
 - All treasurers share one company's payees and calendar, and see full bank details. No email has any.
+- An admin can disable or enable any treasurer or earlier admin, but not themselves or a later admin.
 - The calendar starts empty. Removing a holiday shortens the waits that include it.
 - A test entry can't be dated in the future. Recording it again corrects its date, and the wait is counted afresh, even for a live payee.
 - A wait keeps the BANKING_DAYS that was set when its test entry was recorded.

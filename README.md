@@ -15,13 +15,15 @@ Build it with `stet build`, which writes tmp/main. Any number of copies can shar
 | Setting | |
 |-|-|
 | `DATABASE_URL` | Postgres 14 or later. The server makes its own tables |
-| `ADMIN_EMAIL`, `ADMIN_PASSWORD` | The first treasurer, who invites the others |
+| `ADMIN_EMAIL`, `ADMIN_PASSWORD` | The admin, a treasurer who invites and disables the others |
 | `PAYABLES_TOKEN` | The payables system's bearer token, of 16 bytes or more |
 | `SMTP`, `MAIL_FROM` | The relay's HOST:PORT, or `log` to print mail, and the sender's address |
 | `SMTP_LOGIN` | user:password@HOST, if the relay needs a login |
 | `BANKING_DAYS` | How many have to pass, from 1 to 365. The default is 3 |
 | `BANK_TIME_ZONE` | Where days begin and end. The default is America/New_York |
 | `HOST`, `PORT`, `HOSTS` | Where it listens (127.0.0.1 and 8080), and the host names that it answers to |
+
+To replace an admin, restart with an `ADMIN_EMAIL` that has no account yet. The new admin can then disable the old one, and anyone whom they invited.
 
 To try it on a development database:
 

@@ -11,7 +11,7 @@ pub const accounts: members_sql.Accounts = members_sql.Accounts {
   options: members.Options { names: :emails },
 }
 
-// An admin is a treasurer who also decides who the others are.
+// An admin is a treasurer who also decides who the others are. Later admins have higher roles.
 pub const admin_role = 1
 
 pub type Treasurer = http.SignedIn<Text>

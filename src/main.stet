@@ -103,7 +103,7 @@ fn main() {
   // handler has checked is still true when it commits.
   var opened = db.open_from_settings(db.all_serializable())
   opened.migrate<database.Migrations>()
-  with Db = opened { treasurers.add_first_admin() }
+  with Db = opened { treasurers.add_admin() }
 
   cores.each(config.core_count(port), _ => {
     outgoing = mailer.from_settings()  // Each core needs its own.

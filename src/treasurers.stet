@@ -26,8 +26,12 @@ pub fn add_routes(edit router: http.Router<Text>) {
   })
 }
 
-pub fn add_first_admin() {
-  members.add_admin_from_env("ADMIN_EMAIL", "ADMIN_PASSWORD", accounts, access.admin_role)
+// Adds the admin whom the settings name, if that name is new. They outrank every earlier admin,
+// since only a higher role can disable one who has left.
+pub fn add_admin() {
+  highest = members_sql.list().items.map(member => member.role).max()
+  role = if highest is some(taken) { taken + 1 } else { access.admin_role }
+  members.add_admin_from_env("ADMIN_EMAIL", "ADMIN_PASSWORD", accounts, role)
 }
 
 data Account is Json { id: Text, email: Text, is_admin: Bool, is_invited: Bool, is_disabled: Bool }

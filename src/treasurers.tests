@@ -95,6 +95,11 @@ test "an admin who has left is disabled by the next one" {
     expect new_admin("bo").post("/treasurers/{id}/disable", "").status() == 204
     expect leaver.get("/payees").status() == 401
     expect try_login("admin", "the password of admin").status() == 403
+
+    // A copy that still has the old settings doesn't bring them back.
+    kill()
+    start(["ADMIN_EMAIL=admin@example.com", "ADMIN_PASSWORD=the password of admin"])
+    expect try_login("admin", "the password of admin").status() == 403
   })
 }
 
