@@ -1,8 +1,9 @@
 #!/usr/bin/env python3
-# Runs two copies of the built server on one database, with a mail relay. One change to the calendar
-# makes many payees live at once, and each has to be emailed exactly once.
+# Runs two copies of the built server on one database, with a mail relay, and changes the calendar
+# under many payees.
 import collections
 import concurrent.futures
+import contextlib
 import datetime
 import http.client
 import json
@@ -14,6 +15,7 @@ import threading
 import time
 
 PAYEES = int(os.environ.get("PAYEES", 500))
+WAITING = int(os.environ.get("WAITING", 30_000))
 PORTS = [int(os.environ["PORT"]), int(os.environ["PORT"]) + 1]
 PAYABLES_TOKEN = "the-payables-token-for-tests"
 ADMIN = {"email": "admin@example.com", "password": "the password of admin"}
@@ -74,9 +76,31 @@ def pay(payee):
     return call("POST", "/payments", payment, PAYABLES_TOKEN, copy=payee)
 
 
-def scene():
-    token = call("POST", "/login", ADMIN)["token"]
+def sql(statement):
+    command = ["psql", "-XqAt", "-c", statement, os.environ["DATABASE_URL"]]
+    return subprocess.run(command, check=True, stdout=subprocess.PIPE, text=True).stdout.split()
 
+
+@contextlib.contextmanager
+def meanwhile(step):
+    """Repeats a step ten times a second, until the block ends."""
+    is_over = threading.Event()
+
+    def repeat():
+        while not is_over.wait(0.1):
+            step()
+
+    with concurrent.futures.ThreadPoolExecutor(1) as pool:
+        repeating = pool.submit(repeat)
+        try:
+            yield
+        finally:
+            is_over.set()
+        repeating.result()
+
+
+def many_go_live(token):
+    """One change to the calendar makes many payees live, and each is emailed exactly once."""
     # The test entries went out on a Monday, and every day since that Wednesday has been a holiday.
     today = datetime.date.today()
     monday = today - datetime.timedelta(days=today.weekday() + 14)
@@ -110,6 +134,39 @@ def scene():
     assert collections.Counter(delivered) == collections.Counter(everyone)
 
 
+def calendar_changes_while_busy(token):
+    """A holiday is saved, and moves every wait that includes it, while other work goes on."""
+    yesterday = str(datetime.date.today() - datetime.timedelta(days=1))
+
+    def add_waiting():
+        new = {"name": "Employee", "email": "employee@example.com", "bank": BANK}
+        payee = call("POST", "/payees", new, token, copy=1)["id"]
+        sent = {"details_version": 1, "sent_on": yesterday}
+        return call("PUT", f"/payees/{payee}/test-entry", sent, token, copy=1)
+
+    def last_days():
+        return sql("select distinct last_banking_day from payee where state = 'waiting'")
+
+    # Copying one payee is much faster than adding them all by its route.
+    first = add_waiting()
+    details = "name, email, added_by, routing_number, account_number, account_type"
+    wait = "state, state_changes, sent_on, banking_days, last_banking_day, due_at"
+    sql(f"""
+        insert into payee ({details})
+          select {details} from payee, generate_series(2, {WAITING}) where id = {first["id"]};
+        update payee set ({wait}) = (select {wait} from payee where id = {first["id"]})
+          where state = 'prenote';
+        analyze payee""")
+
+    day = first["last_banking_day"]
+    with meanwhile(add_waiting):
+        began = time.monotonic()
+        call("PUT", f"/holidays/{day}", {"name": "Closed"}, token)
+        print(f"a holiday moved {WAITING} waits in {time.monotonic() - began:.1f} s")
+    [moved] = last_days()
+    assert moved > day
+
+
 relay = RelayServer(("127.0.0.1", 0), Relay)
 threading.Thread(target=relay.serve_forever, daemon=True).start()
 settings = {
@@ -129,7 +186,9 @@ with open("servers.log", "w") as log:
     servers = [subprocess.Popen([os.environ["PROGRAM"]], env={**settings, "PORT": str(port)}, stderr=log) for port in PORTS]
 try:
     wait_until(lambda: all(map(is_listening, PORTS)), "the servers")
-    scene()
+    admin = call("POST", "/login", ADMIN)["token"]
+    many_go_live(admin)
+    calendar_changes_while_busy(admin)
 except BaseException:
     with open("servers.log") as log:
         print("".join(log.readlines()[-30:]))
