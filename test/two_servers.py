@@ -8,6 +8,7 @@ import datetime
 import http.client
 import json
 import os
+import random
 import socket
 import socketserver
 import subprocess
@@ -135,7 +136,7 @@ def many_go_live(token):
 
 
 def calendar_changes_while_busy(token):
-    """A holiday is saved, and moves every wait that includes it, while other work goes on."""
+    """Whatever else is going on, a change to the calendar is saved and moves all of its waits."""
     yesterday = str(datetime.date.today() - datetime.timedelta(days=1))
 
     def add_waiting():
@@ -158,13 +159,26 @@ def calendar_changes_while_busy(token):
           where state = 'prenote';
         analyze payee""")
 
+    # Each kind of write to a payee. The later ones go to rows that the calendar's change also saves.
+    untouched = [int(id) for id in sql("select id from payee where state = 'waiting'")]
+    random.Random(1).shuffle(untouched)
+
+    def other_work():
+        add_waiting()
+        call("PATCH", f"/payees/{untouched.pop()}", {"name": "Renamed"}, token)
+        call("PUT", f"/payees/{untouched.pop()}/bank", {**BANK, "account_number": "1"}, token, copy=1)
+        call("POST", f"/payees/{untouched.pop()}/return", {"details_version": 1, "code": "R03"}, token)
+        assert pay(untouched.pop()) == {"approved": False, "payee_state": "waiting"}
+
     day = first["last_banking_day"]
-    with meanwhile(add_waiting):
-        began = time.monotonic()
-        call("PUT", f"/holidays/{day}", {"name": "Closed"}, token)
-        print(f"a holiday moved {WAITING} waits in {time.monotonic() - began:.1f} s")
-    [moved] = last_days()
-    assert moved > day
+    for method, body in [("PUT", {"name": "Closed"}), ("DELETE", None)]:
+        with meanwhile(other_work):
+            began = time.monotonic()
+            call(method, f"/holidays/{day}", body, token)
+            print(f"{method} moved {WAITING} waits in {time.monotonic() - began:.1f} s")
+        [last_day] = last_days()
+        assert last_day == add_waiting()["last_banking_day"]
+        assert (last_day > day) == (method == "PUT")
 
 
 relay = RelayServer(("127.0.0.1", 0), Relay)
