@@ -20,6 +20,7 @@
 - All treasurers share one company's payees and calendar, and see full bank details. No email has any.
 - An admin can disable or enable any treasurer or earlier admin, but not themselves or a later admin.
 - The calendar starts empty. Removing a holiday shortens the waits that include it.
+- A change to the calendar takes about a second for each 10,000 waits that include its day. If treasurers are changing payees meanwhile, it may take several times as long, and hold up payments and other writes for up to 15 s. With well over 100,000 waits it may then get 503, and save nothing.
 - A test entry can't be dated in the future. Recording it again corrects its date, and the wait is counted afresh, even for a live payee.
 - A wait keeps the BANKING_DAYS that was set when its test entry was recorded.
 - If BANK_TIME_ZONE changes, a payee that's already waiting may not go live until its last day has ended in the old zone too.

@@ -13,8 +13,12 @@ import ./payees
 
 pub fn add_routes(edit router: http.Router<Text>) {
   router.read("GET /holidays", list)
-  router.change("PUT /holidays/:day", put)
-  router.change("DELETE /holidays/:day", remove)
+
+  // One change may recount a whole payroll, and start again a few times if it meets other writes.
+  router.with(http.Options { cpu: 5s, time_limit: 5m }, group => {
+    group.change("PUT /holidays/:day", put)
+    group.change("DELETE /holidays/:day", remove)
+  })
 }
 
 data Holiday is Json, Row { day: Date, name: Text }

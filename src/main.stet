@@ -102,6 +102,9 @@ fn main() {
   // Transactions behave as if they ran one at a time, across all copies of the server. So what a
   // handler has checked is still true when it commits.
   var opened = db.open_from_settings(db.all_serializable())
+
+  // A long change to the calendar loses to every write of a payee, unless those wait for it.
+  opened.max_write_pause = 15s
   opened.migrate<database.Migrations>()
   with Db = opened { treasurers.add_admin() }
 
