@@ -94,8 +94,11 @@ data Attempt { notice: Notice, payee: Payee }
 type Outcome = accepted | refused | not_taken | unknown | no_recipient
 
 fn begin(edit tx: Tx, notice: Notice, _was_cut_short: Bool) -> Attempt? {
-  // A mail that may have been handed over is never tried again.
+  // A mail that may have been handed over is never tried again, now or later.
   claim if succeeds and notice.status is :handing_over { result is none }
+  claim before Tx.save<Notice, sql.Everyone, Notice>(_, _, _, now) {
+    if notice.status is :handing_over { now.status is :unconfirmed }
+  }
 
   // A try is for this notice and its payee.
   claim if succeeds and result is some(attempt) {
@@ -241,6 +244,9 @@ fn hand_over(edit tx: Tx, notice: Notice) -> Bool {
 fn finish(edit tx: Tx, found: Notice?, outcome: Outcome) {
   // Any other outcome ends the notice.
   claim before queue_again { outcome is :not_taken }
+  claim before Tx.save<Notice, sql.Everyone, Notice>(_, _, _, now) {
+    if now.status is :queued { outcome is :not_taken }
+  }
 
   notice = found else panic("notices are never deleted")
   match outcome {

@@ -124,6 +124,11 @@ pub fn record(edit tx: Tx, id: Id<Payees>, event: Event) -> Payee {
 // Counts again each wait that includes `day`, after the calendar has changed for that day. So a
 // holiday that's entered late can send a live payee back to finish its wait.
 pub fn recount_waits_over(edit tx: Tx, day: Date) {
+  claim if succeeds {
+    last waiting_over(_, day) returned affected
+      and every payee in affected { apply(_, payee, :recount) returned _ }
+  }
+
   calendar = holidays.load_calendar(edit tx)
   for payee in waiting_over(edit tx, day) { _ = apply(edit tx, payee, :recount, calendar) }
 }
