@@ -4,9 +4,10 @@
 - **How many banking days are required?** SPEC.md gives no number. It's the setting BANKING_DAYS, and 3 if that isn't set.
 - **When has the last banking day passed?** We take the safer reading: once it has ended, at midnight in BANK_TIME_ZONE. So with three days, a test entry on Monday makes the payee live as Friday begins, and not on Thursday.
 - **Which country's banks?** "Prenote" and "return code" are terms of the US ACH network. So bank details are a routing number, an account number and an account type, a return code looks like R03, and the time zone is New York's unless it's set.
-- **How far back may a test entry be dated?** For a payee's first details we take the treasurer's word, since the entry may have gone out before the payee was typed in. So an old date, even a mistyped one, makes a new payee live at once. After a change of details, the date can't be before the day of the change.
+- **How far back may a test entry be dated?** For a payee's first details we take the treasurer's word, since the entry may have gone out before the payee was typed in. So an old date, even a mistyped year, makes a new payee live at once, and one treasurer can add a payee and have it paid within seconds. Correcting a waiting payee's date can do the same. After a change of details, the date can't be before the day of the change. Should it likewise never be before the day that the payee was added? That's safer, but a payee that was tested earlier would have to wait again.
+- **Should raising BANKING_DAYS lengthen the waits that have begun?** It doesn't. A wait keeps the number that was set when its test entry was recorded.
 - **What about a holiday that's entered late?** If it means that a live payee's banking days haven't passed after all, the payee goes back to waiting, and is emailed again when it goes live again. Payments that were already approved aren't recalled.
-- **Who hears of a return if the treasurer who added the payee has been disabled?** Nobody is emailed. The payee is listed under `needs_details`, with the reason.
+- **Who hears of a return if the treasurer who added the payee has been disabled?** Nobody is emailed. The payee is listed under `needs_details`, with the reason. The admin could be emailed instead.
 
 ## Rules that must always hold
 1. A payee never becomes live before the required number of banking days has passed since its test entry.
@@ -22,7 +23,6 @@
 - The calendar starts empty. Removing a holiday shortens the waits that include it.
 - A change to the calendar takes about a second for each 10,000 waits that include its day. If treasurers are changing payees meanwhile, it may take several times as long, and hold up payments and other writes for up to 15 s. With well over 100,000 waits it may then get 503, and save nothing.
 - A test entry can't be dated in the future. Recording it again corrects its date, and the wait is counted afresh, even for a live payee.
-- A wait keeps the BANKING_DAYS that was set when its test entry was recorded.
 - If BANK_TIME_ZONE changes, a payee that's already waiting may not go live until its last day has ended in the old zone too.
 - A test entry or a return that names any `details_version` but the current one is refused with 409.
 - A return may be recorded in any state but `needs_details`, even after the payee has gone live. Any code from R00 to R99 is accepted, and the common ones are explained.

@@ -75,7 +75,7 @@ Of the functions that decide:
 - Counting days returns a banking day, with exactly the required number of them after the start and up to it. It finds none only if the year 9999 ends first.
 - After any event, a payee with a test entry is live if, and only if, the required banking days have all ended before today. The date that's kept is the last of those days, and no holiday outside the wait can move it.
 - Any change of bank details puts a payee back in `prenote`. Entering the same details again keeps a waiting or live payee's test entry.
-- A test entry or a return is accepted if, and only if, it names the current details and those haven't been returned. A test entry also has to be dated between the day that they changed and today, and its wait has to end by the year 9999. New bank details are always accepted.
+- A test entry or a return is accepted if, and only if, it names the current details and those haven't been returned. A test entry also can't be dated after today, or before a change of details, and its wait has to end by the year 9999. New bank details are always accepted.
 - A return stops a payee until it's given details again, and those need a new test.
 - A payee's state and details read back from its columns as they were.
 
@@ -83,7 +83,7 @@ Of every route and job, including any that's added later:
 - Only the functions that src/main.stet lists write to the payees, holidays, payments and emails. The compiler checks that.
 - A saved payee's state and details are what those rules make of the stored ones, by the calendar that was read in the same transaction and by today's date. A new test entry waits for BANKING_DAYS. Adding a payee and correcting its name or address are plain SQL, which this leaves out.
 - Saving a wait sets its timer for the last banking day's end. Each change of state is handed on for emailing once, and nothing else is.
-- A change to the calendar is followed by a recount for that day.
+- After a change to the calendar, every wait that's found to include that day is counted again.
 - A payment is recorded as approved if, and only if, its payee was read as live in the same transaction.
 
 Of `POST /payments` and the emails:
@@ -91,20 +91,23 @@ Of `POST /payments` and the emails:
 - A try sends at most one mail, to one address: the payee's if it has gone live, or for a return, that of the treasurer who added it. Its subject and text don't depend on the bank details.
 - The server only agrees to complete a mail once the transaction that marks it has committed. A marked mail isn't tried again, unless the relay is known not to have taken it.
 
-**The proofs stop** at each SQL statement, at the clock and its zones, and at Stet's libraries. They know which statements are sent, and with which values, but not which rows those read or change.
+**The proofs stop** at the small functions that send SQL, such as `payees.save` and `holidays.load_calendar`. They cover what those are given and what's done with their answers, but not that they save or read the right thing. They also stop at the settings, the clock and its zones, and Stet's libraries.
+
+**A wait is counted from the date that the treasurer gives.** Nothing checks that the test entry really went out then. For a payee's first details, any past date is accepted, so a mistyped year makes it live at once.
 
 ### Checked by the database
 These hold for each write, even another program's:
 - A new payee is in `prenote`, and so is one whose details change. A returned payee can only go there, with a new version of its details.
-- New details are dated no earlier than today, and their test entry no earlier than that.
+- A change of details is dated no earlier than today, and their test entry no earlier than that.
 - A wait has at least the required number of weekdays, and a payee isn't live until the last has ended.
-- An approval is only recorded for a live payee's current details, and no payment's record is edited.
+- An approval is only recorded for a live payee's current details, and no payment's record is edited. One can be deleted.
 - Each numbered change of state has at most one email. That isn't deleted, or queued again once it has ended.
 
-The database doesn't count holidays, and takes the row's word for the number of days. Nor does it know BANK_TIME_ZONE, so it allows any zone's date. In New York, another program could therefore make a payee live up to 20 hours early, or date new details a day back.
+These catch slips, but don't make it safe for another program to write. The database doesn't count holidays, and takes the row's word for the number of days and the test entry's date. Nor does it know BANK_TIME_ZONE, so it allows any zone's date. In New York, that lets a payee be made live up to 20 hours early, or new details be dated a day back.
 
 ### Only tested
-- That the SQL reads and saves what it should. That includes which payees are counted again when the calendar changes, and which kind of email is queued. A model compares five payees with the server through random histories.
-- That each route turns its request into the right event, that "today" is the bank's, and that the timer fires.
+- That the SQL reads and saves what it should. That includes which waits are found when the calendar changes, and which kind of email is queued. A model compares five payees with the server through random histories.
+- That each route turns its request into the right event, that BANKING_DAYS is read right, that days begin and end in the bank's zone, and that the timer fires.
+- That the calendar can be changed under 30,000 waiting payees, while treasurers go on working.
 - That an email goes at most once through crashes, races and a failing relay, and that requests which overlap behave as if they took turns.
-- Who may call each route, that a stranger can't tell that a payee exists, and that the payables system can't tell bank details that haven't passed their test.
+- Who may call each route, that the newest admin can disable anyone else, that a stranger can't tell that a payee exists, and that the payables system can't tell bank details that haven't passed their test.
