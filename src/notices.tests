@@ -6,7 +6,9 @@ import server/scenarios {
 }
 import server/test_db
 import ./main { jump_to, with_server }
-import ./payee_routes { add_live_payee, add_payee, bank, put_bank, return_test, send_test }
+import ./payee_routes {
+  add_live_payee, add_payee, add_payee_last_week, bank, put_bank, return_test, send_test,
+}
 import ./treasurers { id_of, invited, logged_in }
 
 with scenarios
@@ -92,7 +94,7 @@ test "whatever fails, nobody gets an email twice, and none is lost unnoticed" {
   set_time_limit(10m)
   with_server(() => {
     admin = logged_in("admin")
-    id = add_payee(admin)
+    id = add_payee_last_week(admin)
     since = checkpoint()
     simulate(() => {
       _ = send_test(admin, id, "2027-02-22")
@@ -226,7 +228,7 @@ test "an odd name doesn't stop an email, or send it to anyone else" {
   with_server(() => {
     admin = logged_in("admin")
     since = checkpoint()
-    id = add_payee(admin)
+    id = add_payee_last_week(admin)
     expect admin.patch("/payees/{id}", json.object().put("name", name).finish()).status() == 200
     _ = send_test(admin, id, "2027-02-22")
     wait(5s)

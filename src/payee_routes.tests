@@ -1,4 +1,4 @@
-import server/scenarios { Reply, TestClient, kill, start }
+import server/scenarios { Reply, TestClient, day, kill, move_clock, start }
 import ./main { with_server }
 import ./treasurers { id_of, logged_in }
 
@@ -20,13 +20,21 @@ pub fn add_payee(treasurer: TestClient, name: Str = "acme") -> Int {
   treasurer.post("/payees", new_payee(name)).int_at("id")
 }
 
+// Adds a payee on Monday 2027-02-22, so that a test entry on that day has had its wait.
+pub fn add_payee_last_week(treasurer: TestClient, name: Str = "acme") -> Int {
+  move_clock(day * -7)
+  id = add_payee(treasurer, name)
+  move_clock(day * 7)
+  id
+}
+
 pub fn send_test(treasurer: TestClient, id: Int, sent_on: Str, version: Int = 1) -> Reply {
   body = json.object().put("details_version", version).put("sent_on", sent_on).finish()
   treasurer.put("/payees/{id}/test-entry", body)
 }
 
 pub fn add_live_payee(treasurer: TestClient, name: Str = "acme") -> Int {
-  id = add_payee(treasurer, name)
+  id = add_payee_last_week(treasurer, name)
   expect send_test(treasurer, id, "2027-02-22").text_at("state") == "live"
   id
 }

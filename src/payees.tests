@@ -6,7 +6,7 @@ import server/test_db
 import ./holidays { put_holiday }
 import ./main { jump_to, with_server }
 import ./payee_routes {
-  add_live_payee, add_payee, bank, put_bank, return_test, send_test, state_of,
+  add_live_payee, add_payee, add_payee_last_week, bank, put_bank, return_test, send_test, state_of,
 }
 import ./treasurers { logged_in }
 
@@ -56,7 +56,7 @@ test "a wait that ended while the server was off ends when it starts" {
 test "a test entry's date is a day in the bank's zone that has come" {
   with_server(() => {
     admin = logged_in("admin")
-    id = add_payee(admin)
+    id = add_payee_last_week(admin)
     jump_to("2027-03-02T01:00:00Z")
     refused = send_test(admin, id, "2027-03-02")
     expect refused.status() == 409 and refused.text_at("code") == "sent_in_future"
@@ -143,7 +143,7 @@ test "a returned payee doesn't go live until new details pass a new test" {
 test "details that change while a test entry is being recorded stay untested" {
   with_server(() => {
     admin = logged_in("admin")
-    id = add_payee(admin)
+    id = add_payee_last_week(admin)
     simulate(only: [], () => {
       _ = tasks.all(
         () => send_test(admin, id, "2027-02-22"),

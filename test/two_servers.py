@@ -22,6 +22,10 @@ PAYABLES_TOKEN = "the-payables-token-for-tests"
 ADMIN = {"email": "admin@example.com", "password": "the password of admin"}
 BANK = {"routing_number": "021000021", "account_number": "12345678901234567", "account_type": "savings"}
 
+# In this zone it's about noon, so the bank's day doesn't end during a run.
+STARTED = datetime.datetime.now(datetime.timezone.utc)
+TODAY, ZONE = STARTED.date(), f"Etc/GMT{STARTED.hour - 12:+d}"
+
 delivered = []
 
 
@@ -103,21 +107,27 @@ def meanwhile(step):
 def many_go_live(token):
     """One change to the calendar makes many payees live, and each is emailed exactly once."""
     # The test entries went out on a Monday, and every day since that Wednesday has been a holiday.
-    today = datetime.date.today()
-    monday = today - datetime.timedelta(days=today.weekday() + 14)
+    monday = TODAY - datetime.timedelta(days=TODAY.weekday() + 14)
     holidays = [monday + datetime.timedelta(days=n) for n in range(3, 28)]
     for day in holidays:
         call("PUT", f"/holidays/{day}", {"name": "Closed"}, token)
 
     def add(n):
         new = {"name": "é" * 200, "email": f"payee{n}@example.com", "bank": BANK}
-        payee = call("POST", "/payees", new, token, copy=n)["id"]
+        return call("POST", "/payees", new, token, copy=n)["id"]
+
+    def send_test(payee):
         sent = {"details_version": 1, "sent_on": str(monday)}
-        assert call("PUT", f"/payees/{payee}/test-entry", sent, token, copy=n + 1)["state"] == "waiting"
-        return payee
+        return call("PUT", f"/payees/{payee}/test-entry", sent, token, copy=payee)["state"]
 
     with concurrent.futures.ThreadPoolExecutor(4) as pool:
         payees = list(pool.map(add, range(PAYEES)))
+        # The real clock can't be set back, so go around the table's rules to have added them then.
+        sql(f"""
+            alter table payee disable trigger user;
+            update payee set changed_on = '{monday}';
+            alter table payee enable trigger user""")
+        assert set(pool.map(send_test, payees)) == {"waiting"}
     assert pay(payees[0]) == {"approved": False, "payee_state": "waiting"}
 
     began = time.monotonic()
@@ -137,12 +147,11 @@ def many_go_live(token):
 
 def calendar_changes_while_busy(token):
     """Whatever else is going on, a change to the calendar is saved and moves all of its waits."""
-    yesterday = str(datetime.date.today() - datetime.timedelta(days=1))
 
     def add_waiting():
         new = {"name": "Employee", "email": "employee@example.com", "bank": BANK}
         payee = call("POST", "/payees", new, token, copy=1)["id"]
-        sent = {"details_version": 1, "sent_on": yesterday}
+        sent = {"details_version": 1, "sent_on": str(TODAY)}
         return call("PUT", f"/payees/{payee}/test-entry", sent, token, copy=1)
 
     def last_days():
@@ -150,7 +159,7 @@ def calendar_changes_while_busy(token):
 
     # Copying one payee is much faster than adding them all by its route.
     first = add_waiting()
-    details = "name, email, added_by, routing_number, account_number, account_type"
+    details = "name, email, added_by, routing_number, account_number, account_type, changed_on"
     wait = "state, state_changes, sent_on, banking_days, last_banking_day, due_at"
     sql(f"""
         insert into payee ({details})
@@ -190,6 +199,7 @@ settings = {
     "PAYABLES_TOKEN": PAYABLES_TOKEN,
     "SMTP": f"127.0.0.1:{relay.server_address[1]}",
     "MAIL_FROM": "accounts@example.com",
+    "BANK_TIME_ZONE": ZONE,
 }
 
 for name, bad in [("BANKING_DAYS", "0"), ("BANK_TIME_ZONE", "Mars"), ("PAYABLES_TOKEN", "short"), ("MAIL_FROM", "me")]:
