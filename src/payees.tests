@@ -1,13 +1,16 @@
 // Scenes of payees' waits. They begin on Monday 2027-03-01, when it's 04:00 in New York.
 import tasks
 import server/db { Db }
-import server/scenarios { becomes_true, consistently, day, kill, move_clock, start, wait }
+import server/scenarios {
+  becomes_true, checkpoint, consistently, day, kill, move_clock, start, wait,
+}
 import server/test_db
 import ./holidays { put_holiday }
 import ./main { jump_to, with_server }
 import ./payee_routes {
   add_live_payee, add_payee, add_payee_last_week, bank, put_bank, return_test, send_test, state_of,
 }
+import ./payments { pay }
 import ./treasurers { logged_in }
 
 with scenarios
@@ -63,6 +66,75 @@ test "a test entry's date is a day in the bank's zone that has come" {
     expect send_test(admin, 99, "2027-03-01").status() == 404
     expect send_test(admin, id, "2027-02-22").text_at("state") == "live"
     expect send_test(admin, id, "2027-03-01").text_at("state") == "waiting"
+  })
+}
+
+pub fn is_too_early(reply: scenarios.Reply) -> Bool {
+  reply.status() == 409 and reply.text_at("code") == "sent_too_early"
+}
+
+test "a test entry can't be dated before its payee was added, even by a correction" {
+  with_server(() => {
+    jump_to("2027-01-07T12:00:00-05:00")
+    admin = logged_in("admin")
+    since = checkpoint()
+    id = add_payee(admin)
+    untested = admin.get("/payees/{id}")
+    for sent_on in ["2026-01-07", "0001-01-01", "2027-01-06"] {
+      refused = send_test(admin, id, sent_on)
+      expect is_too_early(refused) and refused.contains("before the bank details were entered")
+      expect admin.get("/payees/{id}").body == untested.body
+      expect pay(id).body == `{"approved":false,"payee_state":"prenote"}`
+    }
+
+    waiting = send_test(admin, id, "2027-01-07")
+    expect waiting.text_at("state") == "waiting"
+    expect waiting.text_at("last_banking_day") == "2027-01-12"
+    expect is_too_early(send_test(admin, id, "2026-12-07"))
+    expect admin.get("/payees/{id}").body == waiting.body
+
+    wait(5s)
+    expect since.outgoing_calls("MAIL").is_empty()
+  })
+}
+
+test "a new name or address, or the same details again, doesn't move the earliest date" {
+  with_server(() => {
+    jump_to("2027-01-04T12:00:00-05:00")
+    id = add_payee(logged_in("admin"))
+    jump_to("2027-01-08T12:00:00-05:00")
+    admin = logged_in("admin")
+    expect admin.patch("/payees/{id}", `{"name":"Acme Ltd","email":"ap@acme.example"}`).status()
+      == 200
+    expect put_bank(admin, id, bank("1111")).status() == 200
+
+    expect is_too_early(send_test(admin, id, "2027-01-03"))
+    live = send_test(admin, id, "2027-01-04")
+    expect live.text_at("state") == "live" and live.text_at("last_banking_day") == "2027-01-07"
+  })
+}
+
+test "the day on which a payee was added is a day in the bank's zone" {
+  with_server(() => {
+    jump_to("2027-01-07T23:30:00-05:00")
+    admin = logged_in("admin")
+    before_midnight = add_payee(admin)
+    jump_to("2027-01-08T00:30:00-05:00")
+    after_midnight = add_payee(admin)
+
+    jump_to("2027-01-08T12:00:00-05:00")
+    expect send_test(admin, before_midnight, "2027-01-07").text_at("state") == "waiting"
+    expect is_too_early(send_test(admin, after_midnight, "2027-01-07"))
+  })
+}
+
+test "the other refusals come before that of a date that's too early" {
+  with_server(() => {
+    admin = logged_in("admin")
+    id = add_payee(admin)
+    expect send_test(admin, id, "2026-03-01", version: 2).text_at("code") == "details_changed"
+    _ = return_test(admin, id)
+    expect send_test(admin, id, "2026-03-01").text_at("code") == "needs_details"
   })
 }
 
