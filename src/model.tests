@@ -30,7 +30,7 @@ data ModelPayee {
   added_by: Text,
   account: Text = "1111",
   version: Int = 1,
-  changed_on: Int? = none,
+  entered_on: Int = 0,
   sent_on: Int? = none,
   banking_days: Int = 0,
   is_returned: Bool = false,
@@ -77,7 +77,7 @@ fn Model.step(edit self, edit rng: random.Rng, treasurer: TestClient) {
       if account == payee.account and not payee.is_returned { return }
       payee.account = account
       payee.version += 1
-      payee.changed_on = @today
+      payee.entered_on = @today
       payee.sent_on = none
       payee.is_returned = false
     }
@@ -89,7 +89,7 @@ fn Model.step(edit self, edit rng: random.Rng, treasurer: TestClient) {
       payee.sent_on = none
     }
     4..=9 => {
-      is_allowed = takes_news and (payee.changed_on else day) <= day <= @today
+      is_allowed = takes_news and payee.entered_on <= day <= @today
       expect send_test(treasurer, payee.id, day_text(day), version).status()
         == if is_allowed { 200 } else { 409 }
       if not is_allowed { return }

@@ -69,6 +69,11 @@ pub spec fn TestEntry.ends_on(self, calendar: Calendar, day: Date) -> Bool {
     and calendar.banking_days(time.epoch_day(@sent_on), time.epoch_day(day)) == @banking_days
 }
 
+// Whether its test entry, if it has one, is dated no earlier than its details.
+spec fn Standing.entry_follows_details(self) -> Bool {
+  if @stage.test_entry() is some(entry) { @changed_on is some(day) and day <= entry.sent_on }
+}
+
 // The claims use the next four, which are written from NOTES.md. The code has `refusal`.
 spec fn Event.is_news(self) -> Bool { self is :test_sent(_, _) | :test_returned(_, _) }
 
@@ -103,6 +108,13 @@ pub fn Standing.after(self, event: Event, calendar: Calendar, today: Date) -> St
   // A payee is live only once the banking days have passed, and waits no longer than that.
   claim if succeeds and result.stage is :live(entry, _) { entry.has_waited(calendar, today) }
   claim if succeeds and result.stage is :waiting(entry, _) { not entry.has_waited(calendar, today) }
+
+  // Whatever dates are typed, a live payee has had its details for that many banking days too.
+  claim if succeeds and @entry_follows_details() { result.entry_follows_details() }
+  claim if succeeds and @entry_follows_details() and result.stage is :live(entry, _) {
+    result.changed_on is some(day)
+      and calendar.banking_days(time.epoch_day(day), time.epoch_day(today) - 1) >= entry.banking_days
+  }
 
   // The date that's kept is the last banking day of the wait, and the payee is live from the next.
   claim if succeeds and result.stage is :waiting(entry, last_day) {
