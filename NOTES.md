@@ -4,7 +4,6 @@
 - **How many banking days are required?** SPEC.md gives no number. It's the setting BANKING_DAYS, and 3 if that isn't set.
 - **When has the last banking day passed?** We take the safer reading: once it has ended, at midnight in BANK_TIME_ZONE. So with three days, a test entry on Monday makes the payee live as Friday begins, and not on Thursday.
 - **Which country's banks?** "Prenote" and "return code" are terms of the US ACH network. So bank details are a routing number, an account number and an account type, a return code looks like R03, and the time zone is New York's unless it's set.
-- **How far back may a test entry be dated?** For a payee's first details we take the treasurer's word, since the entry may have gone out before the payee was typed in. So an old date, even a mistyped year, makes a new payee live at once, and one treasurer can add a payee and have it paid within seconds. Correcting a waiting payee's date can do the same. After a change of details, the date can't be before the day of the change. Should it likewise never be before the day that the payee was added? That's safer, but a payee that was tested earlier would have to wait again.
 - **Should raising BANKING_DAYS lengthen the waits that have begun?** It doesn't. A wait keeps the number that was set when its test entry was recorded.
 - **What about a holiday that's entered late?** If it means that a live payee's banking days haven't passed after all, the payee goes back to waiting, and is emailed again when it goes live again. Payments that were already approved aren't recalled.
 - **Who hears of a return if the treasurer who added the payee has been disabled?** Nobody is emailed. The payee is listed under `needs_details`, with the reason. The admin could be emailed instead.
@@ -16,17 +15,20 @@
 4. A payee whose test entry came back isn't paid until it has been given details again, and they've passed a new test.
 5. Nobody gets two emails about one change of state.
 6. Only treasurers see or change payees and holidays, and only the payables system asks for payments.
+7. Whatever date is typed, a payee isn't paid until the required banking days have passed since its bank details were entered. For first details that an earlier build stored, that counts from the day given below.
 
 ## Other rules
 - All treasurers share one company's payees and calendar, and see full bank details. No email has any.
 - An admin can disable or enable any treasurer or earlier admin, but not themselves or a later admin.
 - The calendar starts empty. Removing a holiday shortens the waits that include it.
 - A change to the calendar takes about a second for each 10,000 waits that include its day. If treasurers are changing payees meanwhile, it may take several times as long, and hold up payments and other writes for up to 15 s. With well over 100,000 waits it may then get 503, and save nothing.
-- A test entry can't be dated in the future. Recording it again corrects its date, and the wait is counted afresh, even for a live payee.
-- If BANK_TIME_ZONE changes, a payee that's already waiting may not go live until its last day has ended in the old zone too.
+- Recording a test entry again corrects its date, and the wait is counted afresh, even for a live payee.
+- A date before the day that the details were entered gets 409 `sent_too_early`, unless another refusal applies. That goes for a correction too, and for a payee that was tested before it was typed in.
+- First details that an earlier build stored without a date count as entered on the day of the test entry that they had at the upgrade. If they had none, it's the day on which this build first started.
+- If BANK_TIME_ZONE changes, a payee that's already waiting may not go live until its last day has ended in the old zone too. The day on which details were entered stays as it was in the old zone.
 - A test entry or a return that names any `details_version` but the current one is refused with 409.
 - A return may be recorded in any state but `needs_details`, even after the payee has gone live. Any code from R00 to R99 is accepted, and the common ones are explained.
-- Entering the same bank details again changes nothing, except after a return, when it starts a new test. Changing a name or an email address never does.
+- Entering the same bank details again changes nothing, except after a return, when it starts a new test. Changing a name or an email address never does, and doesn't move the day on which the details were entered.
 - A routing number has to have the right check digit, and an account number has 1 to 17 digits, letters or hyphens. A name or a reference has 1 to 200 characters, and an amount is above zero.
 - Each payment request is decided afresh and recorded, even a repeat. The service doesn't look for duplicate payments. A request for an unknown payee gets 404.
 - An email is lost rather than repeated. If the relay may or may not have taken it, it's listed as `unconfirmed`, and isn't sent again.

@@ -9,6 +9,8 @@ An HTTP service on Postgres that holds each new payee until its zero-value test 
 | `live` | They have, so payments are approved | The payee |
 | `needs_details` | The bank returned the test entry | The treasurer who added it |
 
+A test entry can be dated from the day on which its bank details were entered up to today, in the bank's time zone. For a payee's first details, that's the day on which it was added.
+
 ## Running it
 Build it with `stet build`, which writes tmp/main. Any number of copies can share a database.
 
@@ -40,9 +42,12 @@ And in another shell:
     ann -X PUT $URL/holidays/2027-01-01 --json '{"name": "New Year"}'
     ann $URL/payees --json '{"name": "Acme", "email": "ap@acme.example",
       "bank": {"routing_number": "021000021", "account_number": "123456", "account_type": "checking"}}'
-    ann -X PUT $URL/payees/1/test-entry --json '{"details_version": 1, "sent_on": "2026-12-29"}'
+    TODAY=$(TZ=America/New_York date +%F)
+    ann -X PUT $URL/payees/1/test-entry --json '{"details_version": 1, "sent_on": "'$TODAY'"}'
     curl -H "Authorization: Bearer [REDACTED]" $URL/payments \
       --json '{"payee_id": 1, "amount_cents": 12500, "reference": "INV-7"}'
+
+That payment is refused, since the payee is `waiting`. It's approved once the payee's `last_banking_day` has ended.
 
 ## Routes
 Bodies are JSON. A list of holidays, payees, payments or emails takes `limit`, and the last page's `next` as `after`.
@@ -74,14 +79,15 @@ A payment request gets 200 whether it's approved or refused, so read `approved`.
 Of the functions that decide:
 - Counting days returns a banking day, with exactly the required number of them after the start and up to it. It finds none only if the year 9999 ends first.
 - After any event, a payee with a test entry is live if, and only if, the required banking days have all ended before today. The date that's kept is the last of those days, and no holiday outside the wait can move it.
+- No event leaves a test entry dated before its details, or a payee live until the required banking days have ended since those were entered. That assumes that the stored entry wasn't dated before them, which the database checks.
 - Any change of bank details puts a payee back in `prenote`. Entering the same details again keeps a waiting or live payee's test entry.
-- A test entry or a return is accepted if, and only if, it names the current details and those haven't been returned. A test entry also can't be dated after today, or before a change of details, and its wait has to end by the year 9999. New bank details are always accepted.
+- A test entry or a return is accepted if, and only if, it names the current details and those haven't been returned. A test entry also can't be dated after today, or before the day that its details were entered, and its wait has to end by the year 9999. New bank details are always accepted.
 - A return stops a payee until it's given details again, and those need a new test.
 - A payee's state and details read back from its columns as they were.
 
 Of every route and job, including any that's added later:
 - Only the functions that src/main.stet lists write to the payees, holidays, payments and emails. The compiler checks that.
-- A saved payee's state and details are what those rules make of the stored ones, by the calendar that was read in the same transaction and by today's date. A new test entry waits for BANKING_DAYS. Adding a payee and correcting its name or address are plain SQL, which this leaves out.
+- A saved payee's state and details are what those rules make of the stored ones, by the calendar that was read in the same transaction and by today's date. A new test entry waits for BANKING_DAYS. Adding a payee, correcting its name or address, and dating an earlier build's payees are plain SQL, which this leaves out.
 - Saving a wait sets its timer for the last banking day's end. Each change of state is handed on for emailing once, and nothing else is.
 - After a change to the calendar, every wait that's found to include that day is counted again.
 - A payment is recorded as approved if, and only if, its payee was read as live in the same transaction.
@@ -93,7 +99,7 @@ Of `POST /payments` and the emails:
 
 **The proofs stop** at the small functions that send SQL, such as `payees.save` and `holidays.load_calendar`. They cover what those are given and what's done with their answers, but not that they save or read the right thing. They also stop at the settings, the clock and its zones, and Stet's libraries.
 
-**A wait is counted from the date that the treasurer gives.** Nothing checks that the test entry really went out then. For a payee's first details, any past date is accepted, so a mistyped year makes it live at once.
+**A wait is counted from the date that the treasurer gives.** Nothing checks that the test entry really went out then. Any date from the day that the details were entered to today is taken on their word, so a payee that was added long ago can still go live at once.
 
 ### Checked by the database
 These hold for each write, even another program's:
@@ -108,6 +114,7 @@ These catch slips, but don't make it safe for another program to write. The data
 ### Only tested
 - That the SQL reads and saves what it should. That includes which waits are found when the calendar changes, and which kind of email is queued. A model compares five payees with the server through random histories.
 - That each route turns its request into the right event, that BANKING_DAYS is read right, that days begin and end in the bank's zone, and that the timer fires.
+- That a new payee's details are dated on the day that it's added, and that an upgrade dates those of the stored payees once and changes nothing else.
 - That the calendar can be changed under 30,000 waiting payees, while treasurers go on working.
 - That an email goes at most once through crashes, races and a failing relay, and that requests which overlap behave as if they took turns.
 - Who may call each route, that the newest admin can disable anyone else, that a stranger can't tell that a payee exists, and that the payables system can't tell bank details that haven't passed their test.

@@ -175,5 +175,22 @@ pub Migrations is db.Schema {
         """,
     ).ignorable(),
     db_rules.on_delete("notice_is_kept", "notice", "false").ignorable(),
+    // This takes the place of new_version_starts_again. It also lets details that have no date be
+    // given one, which is that of their test entry, or else today's.
+    db_rules.on_update(
+      "details_keep_their_date",
+      "payee",
+      """
+        case when new.details_version = old.details_version
+          then (new.changed_on is not distinct from old.changed_on
+              or old.changed_on is null and new.changed_on
+                >= coalesce(old.sent_on, (now() at time zone 'UTC' - interval '13 hours')::date))
+            and (old.state <> 'needs_details' or new.state = 'needs_details')
+          else new.details_version > old.details_version and new.state = 'prenote'
+            and new.changed_on >= (now() at time zone 'UTC' - interval '13 hours')::date
+        end
+        """,
+    ),
+    db_rules.drop("new_version_starts_again"),
   ]
 }

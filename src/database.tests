@@ -83,7 +83,7 @@ test "a returned payee can't go on without a new version of its details" {
     admin = logged_in("admin")
     id = add_live_payee(admin)
     _ = return_test(admin, id)
-    rule = "new_version_starts_again"
+    rule = "details_keep_their_date"
     expect broken_by("update payee set {pass_an_old_test}") == rule
     expect broken_by("update payee set {pass_an_old_test}, details_version = 2") == rule
     expect broken_by("update payee set state = 'prenote', return_code = null") == rule
@@ -97,7 +97,7 @@ test "new details can't pass by a test entry from before they were entered" {
     _ = put_bank(admin, add_live_payee(admin), bank("2222"))
     expect broken_by("update payee set {pass_an_old_test}") == "entry_follows_details"
 
-    rule = "new_version_starts_again"
+    rule = "details_keep_their_date"
     expect broken_by("update payee set changed_on = null") == rule
     expect broken_by("update payee set details_version = 1") == rule
     expect broken_by("update payee set details_version = 3, changed_on = null") == rule

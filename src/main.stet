@@ -60,6 +60,7 @@ claim never uses notices.queue_again except [notices.finish]
 // Only these functions write to our tables, and each table can only be named in its own module.
 claim never uses Db.write except [
   payees.add,
+  payees.date_first_details,
   payees.set_contact,
   payees.save,
   holidays.save,
@@ -106,7 +107,10 @@ fn main() {
   // A long change to the calendar loses to every write of a payee, unless those wait for it.
   opened.max_write_pause = 15s
   opened.migrate<database.Migrations>()
-  with Db = opened { treasurers.add_admin() }
+  with Db = opened, settings.Given = settings.give(given_policy) {
+    payees.date_first_details()
+    treasurers.add_admin()
+  }
 
   cores.each(config.core_count(port), _ => {
     outgoing = mailer.from_settings()  // Each core needs its own.

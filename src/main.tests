@@ -1,5 +1,6 @@
 // Starts the scenes of every tests file. They run the real server beside an empty database, on a
 // simulated network and clock.
+import sql
 import time
 import server/db { Schema }
 import server/scenarios { checkpoint, move_clock, wait }
@@ -8,7 +9,14 @@ import server/test_db
 pub const payables_token: Str = "the-payables-token-for-tests"
 
 // The clock starts on Monday 2027-03-01, just after 09:00 UTC.
-pub fn with_server(scene: fn()) {
+pub fn with_server(scene: fn()) { run(database.Migrations.steps, [], autostart: true, scene) }
+
+// The database is as an earlier build left it, and the scene has to start the server.
+pub fn with_old_database(migration_count: Size, rows: Sql, scene: fn()) {
+  run(database.Migrations.steps[..migration_count], [rows], autostart: false, scene)
+}
+
+fn run(migrations: [db.Step], inserts: [Sql], autostart: Bool, scene: fn()) {
   settings: [Str] = [
     "ADMIN_EMAIL=admin@example.com",
     "ADMIN_PASSWORD=the password of admin",
@@ -17,7 +25,7 @@ pub fn with_server(scene: fn()) {
     "MAIL_FROM=accounts@example.com",
   ]
 
-  test_db.run(main, database.Migrations.steps, settings: settings, scene)
+  test_db.run(main, migrations, autostart, settings, inserts: inserts, scene)
 }
 
 // Sets the clock, and lets the jobs that are then due run.

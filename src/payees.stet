@@ -44,10 +44,10 @@ pub data Payee is Row {
 }
 
 // A `Standing`, as it's stored.
-pub data Columns is Row {
+pub data Columns {
   bank: BankDetails,
   details_version: Int,
-  changed_on: Date?,
+  entered_on: Date?,  // Every row has one, once `date_first_details` has run.
   state: State,
   sent_on: Date? = none,
   banking_days: BankingDays? = none,
@@ -55,11 +55,13 @@ pub data Columns is Row {
   return_code: ReturnCode? = none,
 }
 
+pub Columns is Row { entered_on as "changed_on" }
+
 fn Columns.of(standing: Standing) -> Columns {
   claim result.to_standing() == standing
 
-  Standing { bank, details_version, changed_on, stage } = standing
-  always = Columns { bank, details_version, changed_on, state: stage.state() }
+  Standing { bank, details_version, entered_on, stage } = standing
+  always = Columns { bank, details_version, entered_on, state: stage.state() }
   match stage {
     :prenote => always
     :waiting(entry, last_day) | :live(entry, last_day) => Columns {
@@ -80,7 +82,7 @@ pub fn Columns.to_standing(self) -> Standing? {
     :needs_details => :needs_details(try @return_code)
   }
 
-  Standing { bank: @bank, details_version: @details_version, changed_on: @changed_on, stage }
+  Standing { bank: @bank, details_version: @details_version, entered_on: try @entered_on, stage }
 }
 
 fn Columns.test_entry(self) -> TestEntry? {
@@ -101,10 +103,20 @@ pub fn page(edit tx: Tx, state: State?, wanted: db.PageRequest) -> Page<Payee> {
 
 pub fn add(edit tx: Tx, name: Name, email: Email, bank: BankDetails, added_by: Str) -> Payee {
   row.required(tx.execute_one<Payee>("""
-    insert into {Payees.rows()} (name, email, added_by, routing_number, account_number, account_type)
-    values ({name}, {email}, {added_by}, {bank.routing_number}, {bank.account_number}, {bank.account_type})
+    insert into {Payees.rows()} (name, email, added_by, routing_number, account_number, account_type,
+      changed_on)
+    values ({name}, {email}, {added_by}, {bank.routing_number}, {bank.account_number}, {bank.account_type},
+      {policy.today()})
     returning *
     """))
+}
+
+// Earlier builds didn't date a payee's first details. This runs at startup and not as a migration,
+// because the database doesn't know the bank's zone.
+pub fn date_first_details() {
+  _ = db.execute(
+    "update {Payees.rows()} set changed_on = coalesce(sent_on, {policy.today()}) where changed_on is null"
+  )
 }
 
 pub fn set_contact(edit tx: Tx, id: Id<Payees>, name: Name?, email: Email?) -> Payee {

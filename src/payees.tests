@@ -2,11 +2,11 @@
 import tasks
 import server/db { Db }
 import server/scenarios {
-  becomes_true, checkpoint, consistently, day, kill, move_clock, start, wait,
+  anonymous, becomes_true, checkpoint, consistently, day, kill, move_clock, start, wait,
 }
 import server/test_db
 import ./holidays { put_holiday }
-import ./main { jump_to, with_server }
+import ./main { jump_to, with_old_database, with_server }
 import ./payee_routes {
   add_live_payee, add_payee, add_payee_last_week, bank, put_bank, return_test, send_test, state_of,
 }
@@ -69,7 +69,7 @@ test "a test entry's date is a day in the bank's zone that has come" {
   })
 }
 
-pub fn is_too_early(reply: scenarios.Reply) -> Bool {
+fn is_too_early(reply: scenarios.Reply) -> Bool {
   reply.status() == 409 and reply.text_at("code") == "sent_too_early"
 }
 
@@ -135,6 +135,56 @@ test "the other refusals come before that of a date that's too early" {
     expect send_test(admin, id, "2026-03-01", version: 2).text_at("code") == "details_changed"
     _ = return_test(admin, id)
     expect send_test(admin, id, "2026-03-01").text_at("code") == "needs_details"
+  })
+}
+
+// Payees 1 to 4 are on their first details, and are live, untested, waiting and returned. Payee 5's
+// were changed on 2026-12-15.
+const undated_payees: Sql = """
+  insert into st_member (id, name, login_name, stamp) values ('m1', 'bo@example.com', 'bo@example.com', '');
+  insert into payee (name, email, added_by, routing_number, account_number, account_type, changed_on)
+    select 'acme', 'acme@payee.example', 'm1', '021000021', '1111', 'checking',
+      case when n = 5 then date '2026-12-15' end
+    from generate_series(1, 5) n;
+  update payee set state = 'live', state_changes = 1,
+    sent_on = '2026-12-01', banking_days = 3, last_banking_day = '2026-12-04' where id = 1;
+  update payee set state = 'waiting', state_changes = 1, due_at = '2027-01-14 00:00-05',
+    sent_on = '2027-01-06', banking_days = 5, last_banking_day = '2027-01-13' where id = 3;
+  update payee set state = 'needs_details', state_changes = 1, return_code = 'R03' where id = 4
+  """
+
+test "an upgrade keeps the payees as they are, and dates their first details once" {
+  with_old_database(21, undated_payees, () => {
+    standings: Sql = """
+      select state, state_changes, sent_on, banking_days, last_banking_day, due_at, return_code
+      from payee order by id
+      """
+    (stored, since) = (test_db.rows(standings), checkpoint())
+
+    // The first start is on the 8th in UTC.
+    for moment in ["2027-01-07T23:30:00-05:00", "2027-01-11T12:00:00-05:00"] {
+      jump_to(moment)
+      start([])
+      expect becomes_true(5s, () => anonymous().get("/healthz").end is :status(200))
+    }
+
+    expect test_db.rows(standings) == stored
+    expect pay(1).json_at("approved") == "true"
+
+    admin = logged_in("admin")
+    expect send_test(admin, 1, "2026-12-02").text_at("state") == "live"
+    expect is_too_early(send_test(admin, 1, "2026-11-30"))
+    expect send_test(admin, 1, "2026-12-01").text_at("state") == "live"
+    expect is_too_early(send_test(admin, 2, "2027-01-06"))
+    expect send_test(admin, 2, "2027-01-07").text_at("state") == "waiting"
+    expect is_too_early(send_test(admin, 3, "2027-01-05"))
+    expect send_test(admin, 3, "2027-01-06").text_at("state") == "waiting"
+    expect put_bank(admin, 4, bank("1111")).text_at("state") == "prenote"
+    wait(5s)
+    expect since.outgoing_calls("MAIL").is_empty()
+
+    expect is_too_early(send_test(admin, 5, "2026-12-14"))
+    expect send_test(admin, 5, "2026-12-15").text_at("state") == "live"
   })
 }
 

@@ -6,11 +6,12 @@ import time { Date }
 import ./ach { BankDetails, ReturnCode }
 import ./calendar { BankingDays, Calendar }
 
-// `details_version` goes up whenever new details are entered, and `changed_on` is the day of that.
+// `details_version` goes up whenever new details are entered. `entered_on` is the day of that, or
+// for the first details, the day on which the payee was added.
 pub data Standing {
   bank: BankDetails,
   details_version: Int = 1,
-  changed_on: Date? = none,
+  entered_on: Date,
   stage: Stage = :prenote,
 }
 
@@ -46,7 +47,7 @@ pub table Refusal | message: error.Sentence {
   details_changed | "That isn't the current version of the payee's bank details."
   needs_details   | "The test entry was returned, so the payee needs new bank details."
   sent_in_future  | "That date hasn't come yet."
-  sent_too_early  | "That date is before the bank details were changed, so send a new test entry."
+  sent_too_early  | "That date is before the bank details were entered. Correct it, or test again."
   wait_never_ends | "The wait wouldn't end before the year 10000."
 }
 
@@ -71,7 +72,7 @@ pub spec fn TestEntry.ends_on(self, calendar: Calendar, day: Date) -> Bool {
 
 // Whether its test entry, if it has one, is dated no earlier than its details.
 spec fn Standing.entry_follows_details(self) -> Bool {
-  if @stage.test_entry() is some(entry) { @changed_on is some(day) and day <= entry.sent_on }
+  if @stage.test_entry() is some(entry) { @entered_on <= entry.sent_on }
 }
 
 // The claims use the next four, which are written from NOTES.md. The code has `refusal`.
@@ -86,9 +87,8 @@ spec fn Standing.allows(self, event: Event, today: Date) -> Bool {
   match event {
     :details_entered(_) | :recount => true
     :test_returned(version, _) => is_under_test and version == @details_version
-    :test_sent(version, entry) => is_under_test
-      and version == @details_version
-      and (@changed_on else entry.sent_on) <= entry.sent_on <= today
+    :test_sent(version, entry) =>
+      is_under_test and version == @details_version and @entered_on <= entry.sent_on <= today
   }
 }
 
@@ -112,8 +112,8 @@ pub fn Standing.after(self, event: Event, calendar: Calendar, today: Date) -> St
   // Whatever dates are typed, a live payee has had its details for that many banking days too.
   claim if succeeds and @entry_follows_details() { result.entry_follows_details() }
   claim if succeeds and @entry_follows_details() and result.stage is :live(entry, _) {
-    result.changed_on is some(day)
-      and calendar.banking_days(time.epoch_day(day), time.epoch_day(today) - 1) >= entry.banking_days
+    calendar.banking_days(time.epoch_day(result.entered_on), time.epoch_day(today) - 1)
+      >= entry.banking_days
   }
 
   // The date that's kept is the last banking day of the wait, and the payee is live from the next.
@@ -129,24 +129,23 @@ pub fn Standing.after(self, event: Event, calendar: Calendar, today: Date) -> St
   claim if succeeds and result.bank != @bank {
     result.stage is :prenote
       and result.details_version > @details_version
-      and result.changed_on == today
+      and result.entered_on == today
   }
 
   claim if succeeds { result.details_version >= @details_version }
-  claim if succeeds and result.changed_on != @changed_on { result.changed_on == today }
+  claim if succeeds and result.entered_on != @entered_on { result.entered_on == today }
 
   // A test entry is the one that the payee had, or one that was sent to these details since they
   // were entered.
   claim if succeeds and result.stage.test_entry() is some(entry) {
     @stage.test_entry() == entry
-      or event == :test_sent(@details_version, entry)
-        and (@changed_on else entry.sent_on) <= entry.sent_on <= today
+      or event == :test_sent(@details_version, entry) and @entered_on <= entry.sent_on <= today
   }
 
   // A return stops the payee until it's given details again, and those need a new test.
   claim if succeeds and event is :test_returned(_, code) { result.stage == :needs_details(code) }
   claim if succeeds and @stage is :needs_details(_) and result != self {
-    event is :details_entered(_) and result.stage is :prenote and result.changed_on == today
+    event is :details_entered(_) and result.stage is :prenote and result.entered_on == today
   }
 
   claim if @stage is :needs_details(_) and event is :details_entered(_) {
@@ -178,7 +177,7 @@ pub fn Standing.after(self, event: Event, calendar: Calendar, today: Date) -> St
   claim if fails Refusal.needs_details { @stage is :needs_details(_) and event.is_news() }
   claim if fails Refusal.sent_in_future { event is :test_sent(_, entry) and entry.sent_on > today }
   claim if fails Refusal.sent_too_early {
-    event is :test_sent(_, entry) and @changed_on is some(day) and entry.sent_on < day
+    event is :test_sent(_, entry) and entry.sent_on < @entered_on
   }
 
   claim if fails Refusal.wait_never_ends { @counts_endless_wait(event, calendar) }
@@ -190,7 +189,7 @@ pub fn Standing.after(self, event: Event, calendar: Calendar, today: Date) -> St
   if @refusal(event, today) is some(reason) { fail reason }
   match event {
     :details_entered(bank) if bank != @bank or @stage is :needs_details(_) => {
-      Standing { bank, details_version: @details_version + 1, changed_on: today }
+      Standing { bank, details_version: @details_version + 1, entered_on: today }
     }
     :test_sent(_, entry) => Standing { ..self, stage: entry.stage_on(today, calendar) }
     :test_returned(_, code) => Standing { ..self, stage: :needs_details(code) }
@@ -208,7 +207,7 @@ fn Standing.refusal(self, event: Event, today: Date) -> Refusal? {
       :details_changed
     :test_sent(_, _) | :test_returned(_, _) if @stage is :needs_details(_) => :needs_details
     :test_sent(_, entry) if entry.sent_on > today => :sent_in_future
-    :test_sent(_, entry) if @changed_on is some(day) and entry.sent_on < day => :sent_too_early
+    :test_sent(_, entry) if entry.sent_on < @entered_on => :sent_too_early
     :test_sent(_, _) | :test_returned(_, _) => none
   }
 }

@@ -12,8 +12,11 @@ fn Standing.on(self, today: Str, event: Event, holidays: [Str] = []) -> Standing
   @after(event, with_holidays(holidays), date(today))
 }
 
-// 2027-03-01 is a Monday.
-fn new_payee() -> Standing { Standing { bank: account("1111") } }
+// 2027-02-22 and 2027-03-01 are Mondays.
+fn new_payee() -> Standing {
+  Standing { bank: account("1111"), entered_on: date("2027-02-22") }
+}
+
 fn waiting_payee() -> Standing { new_payee().on("2027-03-01", sent("2027-03-01")) }
 fn live_payee() -> Standing { waiting_payee().on("2027-03-05", :recount) }
 
@@ -24,10 +27,12 @@ test "a payee waits until the last banking day has ended" {
   expect new_payee().on("2030-01-01", :recount).stage is :prenote
 }
 
-test "a test entry can't be dated in the future, and its date can be corrected" {
+test "a test entry can't be dated in the future or before its details, and its date can be corrected" {
   expect new_payee().on("2027-03-01", sent(each("2027-03-02", "9999-12-31"))) fails :sent_in_future
+  expect each(new_payee(), waiting_payee())
+    .on("2027-03-01", sent(each("2027-02-21", "2026-03-01"))) fails :sent_too_early
 
-  mistyped = new_payee().on("2027-03-01", sent("2026-03-01"))
+  mistyped = new_payee().on("2027-03-01", sent("2027-02-22"))
   expect mistyped.stage is :live(_, _)
   expect mistyped.on("2027-03-01", sent("2027-03-01")) == waiting_payee()
 }
