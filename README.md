@@ -25,6 +25,8 @@ Build it with `stet build`, which writes tmp/main. Any number of copies can shar
 | `BANK_TIME_ZONE` | Where days begin and end. The default is America/New_York |
 | `HOST`, `PORT`, `HOSTS` | Where it listens (127.0.0.1 and 8080), and the host names that it answers to |
 
+An earlier build, which doesn't date a new payee's details, gets 500 for `POST /payees` once this one has started on its database. So replace all of the copies together.
+
 To replace an admin, restart with an `ADMIN_EMAIL` that has no account yet. The new admin can then disable the old one, and anyone whom they invited.
 
 To try it on a development database:
@@ -104,7 +106,7 @@ Of `POST /payments` and the emails:
 ### Checked by the database
 These hold for each write, even another program's:
 - A new payee is in `prenote`, and so is one whose details change. A returned payee can only go there, with a new version of its details.
-- A change of details is dated no earlier than today, and their test entry no earlier than that.
+- A new payee's details, or changed ones, are dated no earlier than today, and their test entry no earlier than that. The date then stays.
 - A wait has at least the required number of weekdays, and a payee isn't live until the last has ended.
 - An approval is only recorded for a live payee's current details, and no payment's record is edited. One can be deleted.
 - Each numbered change of state has at most one email. That isn't deleted, or queued again once it has ended.

@@ -192,5 +192,11 @@ pub Migrations is db.Schema {
         """,
     ),
     db_rules.drop("new_version_starts_again"),
+    // An earlier build can't add a payee after this, since it would leave it undated.
+    db_rules.on_insert(
+      "new_payee_is_dated_today",
+      "payee",
+      "new.changed_on >= (now() at time zone 'UTC' - interval '13 hours')::date",
+    ),
   ]
 }

@@ -63,13 +63,36 @@ test "a wait can't have too few weekdays, or end at a weekend" {
 test "a payee can't be added as live" {
   with_server(() => {
     _ = add_live_payee(logged_in("admin"))
+
+    // No other rule refuses this row then.
+    jump_to("2027-03-02T12:00:00Z")
     expect broken_by("""
       insert into payee (name, email, added_by, routing_number, account_number, account_type, state,
-        sent_on, banking_days, last_banking_day)
+        changed_on, sent_on, banking_days, last_banking_day)
       select name, email, added_by, routing_number, '2222', account_type, state,
-        sent_on, banking_days, last_banking_day from payee
+        date '2027-03-01', date '2027-03-01', 1, date '2027-03-02' from payee
       """)
       == "new_payee_is_untested"
+  })
+}
+
+fn copy_of_payee(entered_on: Str?) -> sql.Statement {
+  """
+    insert into payee (name, email, added_by, routing_number, account_number, account_type, changed_on)
+    select name, email, added_by, routing_number, account_number, account_type, {entered_on}::text::date
+    from payee
+    """
+}
+
+test "a payee's first details are dated when it's added, and no test entry is older" {
+  with_server(() => {
+    _ = add_payee(logged_in("admin"))
+    expect broken_by("update payee set {pass_an_old_test}") == "entry_follows_details"
+    expect broken_by("update payee set changed_on = '2027-02-22'") == "details_keep_their_date"
+
+    expect broken_by(copy_of_payee(none)) == "new_payee_is_dated_today"
+    expect broken_by(copy_of_payee("2027-02-27")) == "new_payee_is_dated_today"
+    expect broken_by(copy_of_payee("2027-03-01")) is none
   })
 }
 
@@ -113,6 +136,7 @@ test "the rules let a payee through in the first and the last zone" {
     admin = logged_in("admin")
     id = add_payee(admin)
     jump_to("2027-03-02T23:59:50{offset}")
+    expect send_test(admin, add_payee(admin), "2027-03-02").status() == 200
     expect put_bank(admin, id, bank("2222")).status() == 200
     expect send_test(admin, id, "2027-03-02", version: 2).status() == 200
     jump_to("2027-03-06T00:00:00{offset}")
