@@ -9,7 +9,7 @@ import ./main { jump_to, with_server }
 import ./payee_routes {
   add_live_payee, add_payee, add_payee_last_week, bank, put_bank, return_test, send_test,
 }
-import ./treasurers { id_of, invited, logged_in }
+import ./treasurers { invited, logged_in, new_admin, set_disabled }
 
 with scenarios
 
@@ -58,15 +58,104 @@ test "the treasurer who added a payee is emailed why it was returned" {
   })
 }
 
-test "a treasurer who has left isn't emailed" {
+// Returns the one email that has gone out, which has to be to this treasurer.
+fn only_email(since: scenarios.Checkpoint, name: Str) -> scenarios.Reply {
+  sent = since.outgoing_calls("MAIL {name}@example.com")
+  expect sent.size == 1 and since.outgoing_calls("MAIL").size == 1
+  last_as_reply(sent)
+}
+
+// Records a return, and returns its email, which has to go to `name` alone.
+fn email_of_return(treasurer: TestClient, id: Int, name: Str, version: Int = 1) -> scenarios.Reply {
+  since = checkpoint()
+  expect return_test(treasurer, id, "R03", version).status() == 200
+  wait(10s)
+  expect statuses(treasurer, id) == [:sent]
+  only_email(since, name)
+}
+
+test "the admin is emailed in place of a treasurer who has left" {
   with_server(() => {
-    (admin, ann) = (logged_in("admin"), invited("ann"))
-    id = add_payee(ann)
-    _ = admin.post("/treasurers/{id_of("ann")}/disable", "")
+    (admin, bob) = (logged_in("admin"), invited("bob"))
+    (first, second) = (add_payee(bob, "acme"), add_payee(bob, "bolt"))
+    expect not email_of_return(admin, first, "bob").contains("disabled")
+
     since = checkpoint()
+    _ = put_bank(bob, second, bank("77441188"))
+    set_disabled(admin, "bob")
+    email = email_of_return(admin, second, "admin", version: 2)
+    expect email.header("subject") == "Test entry returned for bolt"
+    expect email.contains("The bank returned the test entry for bolt (payee {second}).")
+    expect email.contains("R03: The bank can't find the account.")
+    expect email.contains("Payments to them are refused until new bank details have passed a test.")
+    expect email.contains("bob@example.com") and email.contains("disabled")
+    expect since.places_reached("77441188") == [:peer("sql")]
+  })
+}
+
+test "that's the admin who was added last, even for an earlier admin's payee" {
+  with_server(() => {
+    (admins, bobs) = (add_payee(logged_in("admin")), add_payee(invited("bob")))
+    cy = new_admin("cy")
+    set_disabled(cy, "bob")
+    expect email_of_return(cy, bobs, "cy").contains("bob@example.com")
+    set_disabled(cy, "admin")
+    expect email_of_return(cy, admins, "cy").contains("admin@example.com")
+  })
+}
+
+test "it's the later of two admins to whom an earlier build gave the same role" {
+  with_server(() => {
+    id = add_payee(invited("bob"))
+    _ = new_admin("cy")
+    with Db = test_db.of_scene() {
+      _ = db.execute("update st_member set role = 1 where role > 1")
+    }
+
+    admin = logged_in("admin")
+    set_disabled(admin, "bob")
+    _ = email_of_return(admin, id, "cy")
+  })
+}
+
+test "an email that's waiting for the relay goes to whoever should have it when it's tried" {
+  has_left = each(true, false)
+  with_server(() => {
+    admin = logged_in("admin")
+    id = add_payee(invited("bob"))
+    if not has_left { set_disabled(admin, "bob") }
+    since = checkpoint()
+    set_peer("smtp", :down)
     _ = return_test(admin, id)
-    expect becomes_true(10s, () => statuses(admin, id) == [:dropped])
-    expect since.outgoing_calls("MAIL").is_empty()
+    wait(15s)
+    expect statuses(admin, id) == [:queued]
+
+    set_disabled(admin, "bob", has_left)
+    set_peer("smtp", :ok)
+    expect becomes_true(2m, () => statuses(admin, id) == [:sent])
+    expect only_email(since, if has_left { "admin" } else { "bob" }).contains("disabled")
+      == has_left
+  })
+}
+
+test "an email that has ended isn't sent to the admin when its treasurer leaves" {
+  status = each(Status.unconfirmed, Status.dropped, Status.failed)
+  with_server(() => {
+    admin = logged_in("admin")
+    id = add_payee(invited("bob"))
+    since = checkpoint()
+    set_peer("smtp", :down)
+    _ = return_test(admin, id)
+    wait(2s)
+    with Db = test_db.of_scene() {
+      _ = db.execute("update {Notice.rows()} set status = {status}, due_at = null")
+    }
+
+    set_disabled(admin, "bob")
+    set_peer("smtp", :ok)
+    start([])
+    wait(2m)
+    expect statuses(admin, id) == [status] and since.outgoing_calls("MAIL").is_empty()
   })
 }
 

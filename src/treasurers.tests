@@ -40,6 +40,14 @@ pub fn invited(name: Str) -> TestClient {
 
 pub fn id_of(name: Str) -> Text { try_login(name, "the password of {name}").text_at("id") }
 
+pub fn set_disabled(admin: TestClient, name: Str, is_disabled: Bool = true) {
+  listed = json.decode<Accounts>(admin.get("/treasurers").body).items
+  found =
+    listed.first_where(it => it.email == "{name}@example.com") else panic("nobody has that name")
+  action = if is_disabled { "disable" } else { "enable" }
+  expect admin.post("/treasurers/{found.id}/{action}", "").status() == 204
+}
+
 test "a treasurer signs in with their password, and signs out" {
   with_server(() => {
     expect try_login("admin", "a wrong password").status() == 401
@@ -83,7 +91,7 @@ test "a forgotten password is replaced by a mailed code, which works once" {
 }
 
 // Restarts the server with a new name in ADMIN_EMAIL, and signs in as that admin.
-fn new_admin(name: Str) -> TestClient {
+pub fn new_admin(name: Str) -> TestClient {
   kill()
   start(["ADMIN_EMAIL={name}@example.com", "ADMIN_PASSWORD=the password of {name}"])
   logged_in(name)
