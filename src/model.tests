@@ -1,6 +1,6 @@
 // Runs random histories through the server, beside a model that's written from SPEC.md and NOTES.md
-// and shares no code with it. Five payees overlap, with two treasurers and waits of several
-// lengths.
+// and shares no code with it. Five payees overlap, with treasurers who come and go, and waits of
+// several lengths.
 import json { Json }
 import random
 import server/scenarios { TestClient, checkpoint, kill, start, wait }
@@ -9,11 +9,12 @@ import ./holidays { put_holiday }
 import ./main { jump_to, with_server }
 import ./payee_routes { add_payee, bank, put_bank, return_test, send_test }
 import ./payments { pay }
-import ./treasurers { invited, logged_in }
+import ./treasurers { invited, logged_in, new_admin, set_disabled }
 import ./ach
 
 with scenarios
 
+// These two add the payees.
 const treasurer_names: List<Text> = ["admin", "ann"]
 
 // Days are counted from Monday 2027-03-01.
@@ -22,6 +23,9 @@ data Model {
   holidays: List<Int> = [],
   banking_days: Int = 3,
   payees: List<ModelPayee> = [],
+  admins: List<Text> = ["admin"],  // In the order that they were added.
+  disabled: List<Text> = [],
+  told: List<Text> = [],  // Who was to be emailed for each return.
 }
 
 data ModelPayee {
@@ -60,6 +64,12 @@ fn Model.last_day_of(self, payee: ModelPayee) -> Text? {
   day_text(day)
 }
 
+fn Model.last_admin(self) -> Text { @admins[@admins.size - 1] }
+
+fn Model.stand_in_for(self, name: Str) -> Text {
+  if @disabled.has(name) { @last_admin() } else { name }
+}
+
 fn day_text(day: Int) -> Text {
   "{date("2027-03-01").plus_days(day) else panic("it's in range")}"
 }
@@ -70,7 +80,7 @@ fn Model.step(edit self, edit rng: random.Rng, treasurer: TestClient) {
   edit payee = @payees[rng.below(@payees.size)]
   version = if rng.below(8) == 0 { payee.version - 1 } else { payee.version }
   takes_news = version == payee.version and not payee.is_returned
-  match rng.below(20) {
+  match rng.below(22) {
     0 | 1 | 2 => {
       account: ach.AccountNumber = if rng.below(3) == 0 { "2222" } else { "1111" }
       expect put_bank(treasurer, payee.id, bank(account)).status() == 200
@@ -87,6 +97,7 @@ fn Model.step(edit self, edit rng: random.Rng, treasurer: TestClient) {
       if not takes_news { return }
       payee.is_returned = true
       payee.sent_on = none
+      @told.push(@stand_in_for(payee.added_by))
     }
     4..=9 => {
       is_allowed = takes_news and payee.entered_on <= day <= @today
@@ -105,6 +116,11 @@ fn Model.step(edit self, edit rng: random.Rng, treasurer: TestClient) {
       @banking_days = 1 + rng.below(6)
       kill()
       start(["BANKING_DAYS={@banking_days}"])
+    }
+    17 => @toggle_disabled(treasurer_names[rng.below(2)])
+    18 => {
+      @admins.push("admin{@admins.size}")
+      _ = new_admin(@last_admin())
     }
     else => {
       // In New York that's the first hour of the day, or one of the last two.
@@ -125,6 +141,13 @@ fn Model.toggle_holiday(edit self, treasurer: TestClient, day: Int) {
     expect put_holiday(treasurer, day_text(day)).status() == 204
     @holidays.push(day)
   }
+}
+
+fn Model.toggle_disabled(edit self, name: Str) {
+  if name == @last_admin() { return }
+  was_disabled = @disabled.has(name)
+  set_disabled(logged_in(@last_admin()), name, not was_disabled)
+  if was_disabled { @disabled.retain(it => it != name) } else { @disabled.push(name) }
 }
 
 // Returns whether any payee's state has changed since the last call.
@@ -165,10 +188,13 @@ fn Model.check_emails(self, since: scenarios.Checkpoint) {
     expect since.outgoing_calls("MAIL {payee.name}@payee.example").size == payee.times("live")
   }
 
-  for name in treasurer_names {
-    expect since.outgoing_calls("MAIL {name}@example.com").size
-      == @payees.filter(payee => payee.added_by == name).sum(payee => payee.times("needs_details"))
+  for name in treasurer_names + @admins {
+    expect since.outgoing_calls("MAIL {name}@example.com").size == @told.count(it => it == name)
   }
+
+  // Whoever has left, each return is told to one person.
+  expect since.outgoing_calls("MAIL").size
+    == @payees.sum(payee => payee.times("live") + payee.times("needs_details"))
 }
 
 fn ModelPayee.times(self, state: Str) -> Int { @entered.count(it => it == state) }
@@ -176,7 +202,7 @@ fn ModelPayee.times(self, state: Str) -> Int { @entered.count(it => it == state)
 // Checks the server after each step, and returns the model as it was before and after each.
 fn run_history(seed: Int, steps: Int) -> List<Model> {
   var rng = random.new(seed), model = Model {}
-  var treasurers = [logged_in("admin"), invited("ann")]
+  var treasurers: List<TestClient> = [logged_in("admin"), invited("ann")]
   since = checkpoint()
   for at, name in ["acme", "bolt", "crux", "dune", "echo"] {
     id = add_payee(treasurers[at % 2], name)
@@ -185,9 +211,12 @@ fn run_history(seed: Int, steps: Int) -> List<Model> {
 
   var history: List<Model> = [model]
   for _ in 0..steps {
-    was_on = model.today
+    was = copy model
     model.step(edit rng, treasurers[rng.below(2)])
-    if model.today != was_on { treasurers = [logged_in("admin"), logged_in("ann")] }
+    if model.today != was.today or model.disabled != was.disabled {
+      treasurers = treasurer_names.map(name => logged_in(model.stand_in_for(name)))
+    }
+
     if model.note_states() { wait(2s) }
     model.check_payees(treasurers[0])
     model.check_emails(since)
@@ -216,6 +245,7 @@ test "payees, payments and emails agree with the model through long histories" {
       expect payees.any(payee => payee.entered[1..].has(state))
     }
 
+    expect history[160].told.any(name => not treasurer_names.has(name))
     expect List.filled_by(160, at => moves_only_some(history[at], history[at + 1])).has(true)
   })
 }

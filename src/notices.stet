@@ -266,5 +266,8 @@ fn queue_again(edit tx: Tx, notice: Notice) {
 fn end(edit tx: Tx, notice: Notice, status: Status) {
   proved require status is not :queued | :handing_over
 
+  // Somebody has to hear of every return, so only the relay can stop its email.
+  proved require if notice.kind is :returned { status is not :dropped }
+
   tx.save(Notice.rows(), notice, Notice { ..notice, status, due_at: none })
 }
