@@ -6,7 +6,6 @@
 - **Which country's banks?** "Prenote" and "return code" are terms of the US ACH network. So bank details are a routing number, an account number and an account type, a return code looks like R03, and the time zone is New York's unless it's set.
 - **Should raising BANKING_DAYS lengthen the waits that have begun?** It doesn't. A wait keeps the number that was set when its test entry was recorded.
 - **What about a holiday that's entered late?** If it means that a live payee's banking days haven't passed after all, the payee goes back to waiting, and is emailed again when it goes live again. Payments that were already approved aren't recalled.
-- **Who hears of a return if the treasurer who added the payee has been disabled?** Nobody is emailed. The payee is listed under `needs_details`, with the reason. The admin could be emailed instead.
 
 ## Rules that must always hold
 1. A payee never becomes live before the required number of banking days has passed since its test entry.
@@ -16,6 +15,7 @@
 5. Nobody gets two emails about one change of state.
 6. Only treasurers see or change payees and holidays, and only the payables system asks for payments.
 7. Whatever date is typed, a payee isn't paid until the required banking days have passed since its bank details were entered. For first details that an earlier build stored, that counts from the day given below.
+8. One return sends at most one email, and a treasurer's having left never leaves it without a recipient.
 
 ## Other rules
 - All treasurers share one company's payees and calendar, and see full bank details. No email has any.
@@ -31,6 +31,8 @@
 - Entering the same bank details again changes nothing, except after a return, when it starts a new test. Changing a name or an email address never does, and doesn't move the day on which the details were entered.
 - A routing number has to have the right check digit, and an account number has 1 to 17 digits, letters or hyphens. A name or a reference has 1 to 200 characters, and an amount is above zero.
 - Each payment request is decided afresh and recorded, even a repeat. The service doesn't look for duplicate payments. A request for an unknown payee gets 404.
+- If the treasurer who added a payee is disabled when a return's email is tried, it goes to the admin who was added last, and to nobody else. It then also gives that treasurer's address, and says that they're disabled.
+- An email that has ended, even as `dropped` or `unconfirmed`, isn't sent again to anyone.
 - An email is lost rather than repeated. If the relay may or may not have taken it, it's listed as `unconfirmed`, and isn't sent again.
 - An email that the relay didn't take is tried for about three days, and is then listed as `failed`. One to an address that it refuses fails at once.
 - If a payee stops being live before its email has gone out, that email is `dropped`.

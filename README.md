@@ -7,7 +7,7 @@ An HTTP service on Postgres that holds each new payee until its zero-value test 
 | `prenote` | Its bank details are new or changed, and no test entry is recorded for them | |
 | `waiting` | The test entry has gone out, and the banking days haven't all passed | |
 | `live` | They have, so payments are approved | The payee |
-| `needs_details` | The bank returned the test entry | The treasurer who added it |
+| `needs_details` | The bank returned the test entry | The treasurer who added it, or the newest admin if they're disabled |
 
 A test entry can be dated from the day on which its bank details were entered up to today, in the bank's time zone. For a payee's first details, that's the day on which it was added.
 
@@ -96,7 +96,8 @@ Of every route and job, including any that's added later:
 
 Of `POST /payments` and the emails:
 - The reply has the payee's stored state, and is an approval if, and only if, that's `live`. Only an approval names an account, which is the stored one. Each answer is recorded once.
-- A try sends at most one mail, to one address: the payee's if it has gone live, or for a return, that of the treasurer who added it. Its subject and text don't depend on the bank details.
+- A try sends at most one mail, to one address: the payee's if it has gone live, or for a return, that of the treasurer who added it. If they're disabled, it's that of an admin who isn't. Its subject and text don't depend on the bank details.
+- A return's email is never dropped.
 - The server only agrees to complete a mail once the transaction that marks it has committed. A marked mail isn't tried again, unless the relay is known not to have taken it.
 
 **The proofs stop** at the small functions that send SQL, such as `payees.save` and `holidays.load_calendar`. They cover what those are given and what's done with their answers, but not that they save or read the right thing. They also stop at the settings, the clock and its zones, and Stet's libraries.
@@ -118,5 +119,6 @@ These catch slips, but don't make it safe for another program to write. The data
 - That each route turns its request into the right event, that BANKING_DAYS is read right, that days begin and end in the bank's zone, and that the timer fires.
 - That a new payee's details are dated on the day that it's added, and that an upgrade dates those of the stored payees once and changes nothing else.
 - That the calendar can be changed under 30,000 waiting payees, while treasurers go on working.
+- That the admin who hears of a return is the one who was added last, that there always is one, and what the emails say.
 - That an email goes at most once through crashes, races and a failing relay, and that requests which overlap behave as if they took turns.
 - Who may call each route, that the newest admin can disable anyone else, that a stranger can't tell that a payee exists, and that the payables system can't tell bank details that haven't passed their test.

@@ -80,7 +80,7 @@ fn Model.step(edit self, edit rng: random.Rng, treasurer: TestClient) {
   edit payee = @payees[rng.below(@payees.size)]
   version = if rng.below(8) == 0 { payee.version - 1 } else { payee.version }
   takes_news = version == payee.version and not payee.is_returned
-  match rng.below(22) {
+  match rng.below(23) {
     0 | 1 | 2 => {
       account: ach.AccountNumber = if rng.below(3) == 0 { "2222" } else { "1111" }
       expect put_bank(treasurer, payee.id, bank(account)).status() == 200
@@ -91,7 +91,7 @@ fn Model.step(edit self, edit rng: random.Rng, treasurer: TestClient) {
       payee.sent_on = none
       payee.is_returned = false
     }
-    3 => {
+    3 | 19 => {
       expect return_test(treasurer, payee.id, version: version).status()
         == if takes_news { 200 } else { 409 }
       if not takes_news { return }

@@ -1,5 +1,5 @@
 // The emails about changes of state. A payee hears that it's live, and the treasurer who added it
-// hears that its test entry was returned.
+// hears that its test entry was returned. If that treasurer has left, the newest admin does.
 //
 // A notice is saved with its change, and is sent at most once. It's marked just before the relay
 // gets the last line of the mail, and after that it's only tried again if the relay is known not to
@@ -22,6 +22,7 @@ import ./access { Treasurer }
 import ./ach { BankDetails, ReturnCode }
 import ./mailer { Mailer }
 import ./payees { Payee, Payees }
+import ./treasurers
 
 pub fn add_routes(edit router: http.Router<Text>) { router.query("GET /payees/:id/emails", list) }
 
@@ -48,7 +49,7 @@ type Status =
   | sent
   | unconfirmed  // The relay may or may not have taken it.
   | failed
-  | dropped  // It's no longer true, or its treasurer has left.
+  | dropped  // It's no longer true.
 
 Status is Row
 
@@ -91,7 +92,10 @@ pub fn send_all(outgoing: Mailer) {
 }
 
 data Attempt { notice: Notice, payee: Payee }
-type Outcome = accepted | refused | not_taken | unknown | no_recipient
+type Outcome = accepted | refused | not_taken | unknown
+
+// `in_place_of` is the address of a disabled treasurer, who would otherwise have had the email.
+data Recipient { address: Text, in_place_of: Text? = none }
 
 fn begin(edit tx: Tx, notice: Notice, _was_cut_short: Bool) -> Attempt? {
   // A mail that may have been handed over is never tried again, now or later.
@@ -135,12 +139,12 @@ fn send(outgoing: Mailer, attempt: Attempt) -> Outcome {
   // A try offers the relay one mail, which has this wording and goes to the recipient alone.
   claim mail.try_send_smtp_if.calls.size <= 1
   claim before mail.try_send_smtp_if(_, _, offered) {
-    last Attempt.recipient(attempt) returned some(person)
+    last Attempt.recipient(attempt) returned person
       and offered.to is [only]
-      and smtp.Address.parse_international(person) == only.address
+      and smtp.Address.parse_international(person.address) == only.address
       and offered.cc.is_empty()
       and offered.bcc.is_empty()
-      and (offered.subject, offered.text) == attempt.wording()
+      and (offered.subject, offered.text) == attempt.wording(person)
   }
 
   // It asks for another try only if the relay is known not to have taken the mail.
@@ -150,9 +154,9 @@ fn send(outgoing: Mailer, attempt: Attempt) -> Outcome {
     (result is :accepted) == (mail.try_send_smtp_if returned :done(_))
   }
 
-  recipient = attempt.recipient() else return :no_recipient
-  address = smtp.Address.parse_international(recipient) else return :refused
-  (subject, text) = attempt.wording()
+  recipient = attempt.recipient()
+  address = smtp.Address.parse_international(recipient.address) else return :refused
+  (subject, text) = attempt.wording(recipient)
   message = smtp.Mail {
     sender: smtp.Mailbox { name: "", address: outgoing.sender },
     to: [smtp.Mailbox { name: "", address }],
@@ -184,21 +188,28 @@ fn send(outgoing: Mailer, attempt: Attempt) -> Outcome {
   outcome
 }
 
-fn Attempt.recipient(self) -> Text? {
-  claim if @notice.kind is :went_live { succeeds and result == @payee.email }
+// Each try asks this afresh, since a treasurer may leave while an email waits for the relay.
+fn Attempt.recipient(self) -> Recipient {
+  claim if @notice.kind is :went_live { succeeds and result == Recipient { address: @payee.email } }
   claim if succeeds and @notice.kind is :returned {
-    last members_sql.get(@payee.added_by) returned found
-      and result
-        == if found is some(member) and not member.disabled { some(member.name) } else { none }
+    last members_sql.get(@payee.added_by) returned some(adder)
+      and if adder.disabled {
+        last treasurers.newest_admin returned admin
+          and result == Recipient { address: admin.name, in_place_of: adder.name }
+      } else {
+        result == Recipient { address: adder.name }
+      }
   }
 
-  if @notice.kind is :went_live { return @payee.email }
-  treasurer = try members_sql.get(@payee.added_by)
-  if treasurer.disabled { none } else { treasurer.name }
+  if @notice.kind is :went_live { return Recipient { address: @payee.email } }
+  treasurer =
+    members_sql.get(@payee.added_by) else panic("a payee has a foreign key to its treasurer")
+  if not treasurer.disabled { return Recipient { address: treasurer.name } }
+  Recipient { address: treasurers.newest_admin().name, in_place_of: treasurer.name }
 }
 
 // Returns the subject and the text. Neither has any bank details.
-fn Attempt.wording(self) -> (Text, Text) {
+fn Attempt.wording(self, recipient: Recipient) -> (Text, Text) {
   code = @notice.return_code
     else return (
       "Your payments will begin",
@@ -209,25 +220,29 @@ fn Attempt.wording(self) -> (Text, Text) {
         """,
     )
 
-  (
-    "Test entry returned for {@payee.name}",
+  var text = """
+    The bank returned the test entry for {@payee.name} (payee {@payee.id.value}).
+
+    {code}: {ach.return_reason(code)}.
+
+    Payments to them are refused until new bank details have passed a test.
     """
-      The bank returned the test entry for {@payee.name} (payee {@payee.id.value}).
 
-      {code}: {ach.return_reason(code)}.
+  if recipient.in_place_of is some(treasurer) {
+    text += "\n\nThe treasurer who added this payee, {treasurer}, is disabled."
+  }
 
-      Payments to them are refused until new bank details have passed a test.
-      """,
-  )
+  ("Test entry returned for {@payee.name}", text)
 }
 
 // An email reads the same whatever the payee's bank details are. Nothing calls this, but it's
 // proved.
-pub fn hides_bank_details(notice: Notice, payee: Payee, other: BankDetails) -> Bool fails nothing {
+pub fn hides_bank_details(notice: Notice, payee: Payee, to: Recipient, other: BankDetails) -> Bool
+    fails nothing {
   claim result
 
   with_other = Payee { ..copy payee, columns: payees.Columns { ..copy payee.columns, bank: other } }
-  Attempt { notice, payee }.wording() == Attempt { notice, payee: with_other }.wording()
+  Attempt { notice, payee }.wording(to) == Attempt { notice, payee: with_other }.wording(to)
 }
 
 // Returns whether this try may complete the mail. Only the latest one may, in case an earlier one
@@ -252,7 +267,6 @@ fn finish(edit tx: Tx, found: Notice?, outcome: Outcome) {
   match outcome {
     :accepted => end(edit tx, notice, :sent)
     :unknown => end(edit tx, notice, :unconfirmed)
-    :no_recipient => end(edit tx, notice, :dropped)
     :not_taken if notice.tries < max_tries => queue_again(edit tx, notice)
     :not_taken | :refused => end(edit tx, notice, :failed)
   }

@@ -9,7 +9,7 @@ import ./main { jump_to, with_server }
 import ./payee_routes {
   add_live_payee, add_payee, add_payee_last_week, bank, put_bank, return_test, send_test,
 }
-import ./treasurers { invited, logged_in, new_admin, set_disabled }
+import ./treasurers { id_of, invited, logged_in, new_admin, set_disabled }
 
 with scenarios
 
@@ -113,6 +113,7 @@ test "it's the later of two admins to whom an earlier build gave the same role" 
     }
 
     admin = logged_in("admin")
+    expect admin.post("/treasurers/{id_of("cy")}/disable", "").status() == 403
     set_disabled(admin, "bob")
     _ = email_of_return(admin, id, "cy")
   })

@@ -34,6 +34,16 @@ pub fn add_admin() {
   members.add_admin_from_env("ADMIN_EMAIL", "ADMIN_PASSWORD", accounts, role)
 }
 
+// The admin who was added last, whom nobody can disable. Earlier builds gave all admins one role,
+// so a tie goes to the last to join.
+pub fn newest_admin() -> Member {
+  claim if succeeds { result.role >= access.admin_role and not result.disabled }
+
+  admins = members_sql.list().items.filter(it => it.role >= access.admin_role and not it.disabled)
+  highest = admins.map(admin => admin.role).max()
+  admins.last_where(admin => admin.role == highest) else panic("there's always an admin")
+}
+
 data Account is Json { id: Text, email: Text, is_admin: Bool, is_invited: Bool, is_disabled: Bool }
 data Accounts is Json { items: List<Account> }
 
