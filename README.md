@@ -115,7 +115,7 @@ These hold for each write, even another program's:
 These catch slips, but don't make it safe for another program to write. The database doesn't count holidays, and takes the row's word for the number of days and the test entry's date. Nor does it know BANK_TIME_ZONE, so it allows any zone's date. In New York, that lets a payee be made live up to 20 hours early, or new details be dated a day back.
 
 ### Only tested
-- That the SQL reads and saves what it should. That includes which waits are found when the calendar changes, and which kind of email is queued. A model compares five payees with the server through random histories.
+- That the SQL reads and saves what it should. That includes reading every holiday of a calendar that has over 36,000, which waits are found when the calendar changes, and which kind of email is queued. A model compares five payees with the server through random histories.
 - That each route turns its request into the right event, that BANKING_DAYS is read right, that days begin and end in the bank's zone, and that the timer fires.
 - That a new payee's details are dated on the day that it's added, and that an upgrade dates those of the stored payees once and changes nothing else.
 - That the calendar can be changed under 30,000 waiting payees, while treasurers go on working.

@@ -1,6 +1,9 @@
 import json
 import tasks
+import server/db { Db }
 import server/scenarios { Reply, TestClient, anonymous }
+import server/test_db
+import ./calendar { date }
 import ./main { jump_to, with_server }
 import ./payee_routes { add_payee, send_test, state_of }
 import ./treasurers { logged_in }
@@ -89,6 +92,36 @@ test "a holiday that's entered late holds a live payee until the days have reall
     jump_to("2027-03-06T09:00:00-05:00")
     _ = put_holiday(admin, "2027-03-02")
     expect state_of(admin, id) == "live" and last_day_of(admin, id) == "2027-03-05"
+  })
+}
+
+fn days_from(first: Str, count: Size) -> List<Date> {
+  List.filled_by(count, n => date(first).plus_days(n) else panic("it's in range"))
+}
+
+test "a holiday counts however many come before it" {
+  with_server(() => {
+    jump_to("2027-01-07T12:00:00-05:00")
+    admin = logged_in("admin")
+    for day in days_from("2026-01-01", 150) + [date("2027-01-11")] {
+      expect put_holiday(admin, "{day}").status() == 204
+    }
+
+    expect send_test(admin, add_payee(admin), "2027-01-07").text_at("last_banking_day")
+      == "2027-01-13"
+  })
+}
+
+test "the calendar that's read has every holiday, past or future, even if there are very many" {
+  with_server(() => {
+    days = days_from("1980-01-01", 36_525) + [date("0001-01-01"), date("9999-12-31")]
+    with Db = test_db.of_scene() {
+      _ = db.execute(
+        "insert into {Holiday.rows()} (day, name) select unnest({days}::date[]), 'Closed'"
+      )
+      loaded = db.transaction(tx => load_calendar(edit tx)).holidays
+      expect loaded.size == days.size and days.all(day => loaded.has(day))
+    }
   })
 }
 
