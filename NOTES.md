@@ -1,11 +1,7 @@
 # Notes
 
 ## Open questions
-- **How many banking days are required?** SPEC.md gives no number. It's the setting BANKING_DAYS, and 3 if that isn't set.
-- **When has the last banking day passed?** We take the safer reading: once it has ended, at midnight in BANK_TIME_ZONE. So with three days, a test entry on Monday makes the payee live as Friday begins, and not on Thursday.
-- **Which country's banks?** "Prenote" and "return code" are terms of the US ACH network. So bank details are a routing number, an account number and an account type, a return code looks like R03, and the time zone is New York's unless it's set.
-- **Should raising BANKING_DAYS lengthen the waits that have begun?** It doesn't. A wait keeps the number that was set when its test entry was recorded.
-- **What about a holiday that's entered late?** If it means that a live payee's banking days haven't passed after all, the payee goes back to waiting, and is emailed again when it goes live again. Payments that were already approved aren't recalled.
+None.
 
 ## Rules that must always hold
 1. A payee never becomes live before the required number of banking days has passed since its test entry.
@@ -18,9 +14,13 @@
 8. One return sends at most one email, and a treasurer's having left never leaves it without a recipient.
 
 ## Other rules
+- The banks are those of the US ACH network. Unless they're set, BANKING_DAYS is 3 and BANK_TIME_ZONE is New York's.
+- A payee is live only once its last banking day has ended, at midnight in BANK_TIME_ZONE. So with three days, a test entry on Monday makes it live as Friday begins.
+- Changing BANKING_DAYS leaves alone the waits that have begun. A wait keeps the number that was set when its test entry was recorded.
 - All treasurers share one company's payees and calendar, and see full bank details. No email has any.
 - An admin can disable or enable any treasurer or earlier admin, but not themselves or a later admin.
-- The calendar starts empty. Removing a holiday shortens the waits that include it.
+- The calendar starts empty, and every holiday in it counts, however many there are. Removing one shortens the waits that include it.
+- A holiday that's entered late can send a live payee back to waiting. It's emailed again when it goes live again, and approved payments stand.
 - A change to the calendar takes about a second for each 10,000 waits that include its day. If treasurers are changing payees meanwhile, it may take several times as long, and hold up payments and other writes for up to 15 s. With well over 100,000 waits it may then get 503, and save nothing.
 - Recording a test entry again corrects its date, and the wait is counted afresh, even for a live payee.
 - A date before the day that the details were entered gets 409 `sent_too_early`, unless another refusal applies. That goes for a correction too, and for a payee that was tested before it was typed in.

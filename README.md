@@ -1,6 +1,6 @@
 # Payee Prenote Gatekeeper
 
-An HTTP service on Postgres that holds each new payee until its zero-value test entry has had time to bounce, and approves the payables system's payments only after that. NOTES.md has its rules, and the questions that SPEC.md leaves open.
+An HTTP service on Postgres that holds each new payee until its zero-value test entry has had time to bounce, and approves the payables system's payments only after that. NOTES.md has its rules.
 
 | A payee is | When | Who is emailed |
 |-|-|-|
