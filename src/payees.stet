@@ -112,11 +112,21 @@ pub fn add(edit tx: Tx, name: Name, email: Email, bank: BankDetails, added_by: S
 }
 
 // Earlier builds didn't date a payee's first details. This runs at startup and not as a migration,
-// because the database doesn't know the bank's zone.
+// because the database doesn't know the bank's zone. It goes in batches, since one long update
+// would lose to each write by a copy that's still serving.
 pub fn date_first_details() {
-  _ = db.execute(
-    "update {Payees.rows()} set changed_on = coalesce(sent_on, {policy.today()}) where changed_on is null"
-  )
+  today = policy.today()
+  var last_id = 0
+  loop {
+    dated = db.execute_all<Int>("""
+      update {Payees.rows()} set changed_on = coalesce(sent_on, {today})
+      where id in (
+        select id from {Payees.rows()} where id > {last_id} and changed_on is null order by id limit 1000)
+      returning id
+      """)
+
+    last_id = dated.max() else return
+  }
 }
 
 pub fn set_contact(edit tx: Tx, id: Id<Payees>, name: Name?, email: Email?) -> Payee {

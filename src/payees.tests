@@ -139,13 +139,13 @@ test "the other refusals come before that of a date that's too early" {
 }
 
 // Payees 1 to 4 are on their first details, and are live, untested, waiting and returned. Payee 5's
-// were changed on 2026-12-15.
+// were changed on 2026-12-15. The rest are like payee 2, and fill several batches.
 const undated_payees: Sql = """
   insert into st_member (id, name, login_name, stamp) values ('m1', 'bo@example.com', 'bo@example.com', '');
   insert into payee (name, email, added_by, routing_number, account_number, account_type, changed_on)
     select 'acme', 'acme@payee.example', 'm1', '021000021', '1111', 'checking',
       case when n = 5 then date '2026-12-15' end
-    from generate_series(1, 5) n;
+    from generate_series(1, 2500) n;
   update payee set state = 'live', state_changes = 1,
     sent_on = '2026-12-01', banking_days = 3, last_banking_day = '2026-12-04' where id = 1;
   update payee set state = 'waiting', state_changes = 1, due_at = '2027-01-14 00:00-05',
@@ -169,6 +169,8 @@ test "an upgrade keeps the payees as they are, and dates their first details onc
     }
 
     expect test_db.rows(standings) == stored
+    expect test_db.rows("select distinct changed_on from payee where id > 5")
+      == [[some("2027-01-07")]]
     expect pay(1).json_at("approved") == "true"
 
     admin = logged_in("admin")
