@@ -81,7 +81,7 @@ A payment request gets 200 whether it's approved or refused, so read `approved`.
 Of the functions that decide:
 - Counting days returns a banking day, with exactly the required number of them after the start and up to it. It finds none only if the year 9999 ends first.
 - After any event, a payee with a test entry is live if, and only if, the required banking days have all ended before today. The date that's kept is the last of those days, and no holiday outside the wait can move it.
-- No event leaves a test entry dated before its details, or a payee live until the required banking days have ended since those were entered. That assumes that the stored entry wasn't dated before them, which the database checks.
+- Whatever dates are typed, a payee is live only once the required banking days have ended since its details were entered. That assumes that its stored test entry isn't dated before them, which every event preserves and the database checks.
 - Any change of bank details puts a payee back in `prenote`. Entering the same details again keeps a waiting or live payee's test entry.
 - A test entry or a return is accepted if, and only if, it names the current details and those haven't been returned. A test entry also can't be dated after today, or before the day that its details were entered, and its wait has to end by the year 9999. New bank details are always accepted.
 - A return stops a payee until it's given details again, and those need a new test.
@@ -97,7 +97,7 @@ Of every route and job, including any that's added later:
 Of `POST /payments` and the emails:
 - The reply has the payee's stored state, and is an approval if, and only if, that's `live`. Only an approval names an account, which is the stored one. Each answer is recorded once.
 - A try sends at most one mail, to one address: the payee's if it has gone live, or for a return, that of the treasurer who added it. If they're disabled, it's that of an admin who isn't. Its subject and text don't depend on the bank details.
-- A return's email is never dropped.
+- Whatever ends a return's email, it's as `sent`, `unconfirmed` or `failed`, and never `dropped`.
 - The server only agrees to complete a mail once the transaction that marks it has committed. A marked mail isn't tried again, unless the relay is known not to have taken it.
 
 **The proofs stop** at the small functions that send SQL, such as `payees.save` and `holidays.load_calendar`. They cover what those are given and what's done with their answers, but not that they save or read the right thing. They also stop at the settings, the clock and its zones, and Stet's libraries.
