@@ -3,7 +3,7 @@
 import sql
 import time
 import server/db { Schema }
-import server/scenarios { checkpoint, move_clock, wait }
+import server/scenarios { anonymous, checkpoint, move_clock, start, wait }
 import server/test_db
 
 pub const payables_token: Str = "the-payables-token-for-tests"
@@ -33,4 +33,14 @@ pub fn jump_to(timestamp: Str) {
   moment = time.parse(timestamp) else panic("the test has a bad time")
   move_clock(moment - Moment.from_ms(checkpoint().at))
   wait(3s)
+}
+
+test "the server starts even if one of the database's replies is lost" with scenarios {
+  set_time_limit(5m)
+  with_server(() => {
+    since = checkpoint()
+    simulate(only: [:lost_reply], () => start([]))
+    expect since.exit_codes() == [0]  // That's the copy that was running.
+    expect anonymous().get("/healthz").status() == 200
+  })
 }
