@@ -2,6 +2,7 @@
 // that. Any number of copies can share the database. README.md lists the settings and the routes,
 // and NOTES.md the rules that must always hold.
 
+import backoff
 import cores
 import settings
 import system
@@ -108,8 +109,9 @@ fn main() {
   opened.max_write_pause = 15s
   opened.migrate<database.Migrations>()
   with Db = opened, settings.Given = settings.give(given_policy) {
-    payees.date_first_details()
-    treasurers.add_admin()
+    // Both are safe to repeat, even if a try was saved and its reply was lost.
+    backoff.retry_any_failure(payees.date_first_details)
+    backoff.retry_any_failure(treasurers.add_admin)
   }
 
   cores.each(config.core_count(port), _ => {
