@@ -21,7 +21,7 @@ None.
 - An admin can disable or enable any treasurer or earlier admin, but not themselves or a later admin.
 - The calendar starts empty, and every holiday in it counts, however many there are. Removing one shortens the waits that include it.
 - A holiday that's entered late can send a live payee back to waiting. It's emailed again when it goes live again, and approved payments stand.
-- A change to the calendar takes about a second for each 10,000 waits that include its day. If treasurers are changing payees meanwhile, it may take several times as long, and hold up payments and other writes for up to 15 s. With well over 100,000 waits it may then get 503, and save nothing.
+- A change to the calendar takes 1 to 4 s for each 10,000 waits that include its day, depending on the machine. If treasurers are changing payees meanwhile, it may take several times as long, and hold up payments and other writes for up to 15 s. If the count itself needs more than those 15 s, it may get 503, and save nothing.
 - Recording a test entry again corrects its date, and the wait is counted afresh, even for a live payee.
 - A date before the day that the details were entered gets 409 `sent_too_early`, unless another refusal applies. That goes for a correction too, and for a payee that was tested before it was typed in.
 - First details that an earlier build stored without a date count as entered on the day of the test entry that they had at the upgrade. If they had none, it's the day on which this build first started.
