@@ -9,9 +9,13 @@ None.
 3. A payment is approved only for a live payee whose bank details are unchanged since its passing test.
 4. A payee whose test entry came back isn't paid until it has been given details again, and they've passed a new test.
 5. Nobody gets two emails about one change of state.
-6. Only treasurers see or change payees and holidays, and only the payables system asks for payments.
+6. Only treasurers see or change payees, holidays and batches, and only the payables system asks for payments.
 7. Whatever date is typed, a payee isn't paid until the required banking days have passed since its bank details were entered. For first details that an earlier build stored, that counts from the day given below.
 8. One return sends at most one email, and a treasurer's having left never leaves it without a recipient.
+9. A batch starts a wait only for the very bank details that are in its file.
+10. One version of a payee's details is never in two uncancelled batches, even if requests overlap.
+11. A batch's file never changes, and its counts and totals match its entries.
+12. A trace number is never reused.
 
 ## Other rules
 - The banks are those of the US ACH network. Unless they're set, BANKING_DAYS is 3 and BANK_TIME_ZONE is New York's.
@@ -21,7 +25,7 @@ None.
 - An admin can disable or enable any treasurer or earlier admin, but not themselves or a later admin.
 - The calendar starts empty, and every holiday in it counts, however many there are. Removing one shortens the waits that include it.
 - A holiday that's entered late can send a live payee back to waiting. It's emailed again when it goes live again, and approved payments stand.
-- A change to the calendar takes 1 to 4 s for each 10,000 waits that include its day, depending on the machine. If treasurers are changing payees meanwhile, it may take several times as long, and hold up payments and other writes for up to 15 s. If the count itself needs more than those 15 s, it may get 503, and save nothing.
+- A change to the calendar is saved under 30,000 waits while treasurers work, without a 503. It may hold up payments and other writes while it counts, for up to 15 s.
 - Recording a test entry again corrects its date, and the wait is counted afresh, even for a live payee.
 - A date before the day that the details were entered gets 409 `sent_too_early`, unless another refusal applies. That goes for a correction too, and for a payee that was tested before it was typed in.
 - First details that an earlier build stored without a date count as entered on the day of the test entry that they had at the upgrade. If they had none, it's the day on which this build first started.
@@ -36,3 +40,9 @@ None.
 - An email is lost rather than repeated. If the relay may or may not have taken it, it's listed as `unconfirmed`, and isn't sent again.
 - An email that the relay didn't take is tried for about three days, and is then listed as `failed`. One to an address that it refuses fails at once.
 - If a payee stops being live before its email has gone out, that email is `dropped`.
+- `payee_ids` may be left out, but not null. Repeats are ignored, and so are ids that are unknown or can't be taken.
+- A cancelled batch keeps its entries and trace numbers, and counts toward its day's modifiers.
+- The last seven digits of trace numbers go on rising if ACH_ROUTING changes. A batch that would take them past 9999999 gets 409 `trace_numbers_used_up`.
+- Only making a batch needs the ACH settings. Without them, earlier batches can still be read, sent and cancelled, and their returns recorded.
+- If an entry that's to be `recorded` would be refused singly, marking its batch sent gets that refusal, and saves nothing. That can happen if BANK_TIME_ZONE has changed, so that its details are dated after `sent_on`.
+- `POST /returns` gets 404 for any text that isn't one of our trace numbers, whatever its form.
