@@ -90,7 +90,7 @@ Of the functions that decide:
 Of every route and job, including any that's added later:
 - Only the functions that src/main.stet lists write to the payees, holidays, payments and emails. The compiler checks that.
 - A saved payee's state and details are what those rules make of the stored ones, by the calendar that was read in the same transaction and by today's date. A new test entry waits for BANKING_DAYS. Adding a payee, correcting its name or address, and dating an earlier build's payees are plain SQL, which this leaves out.
-- Saving a wait sets its timer for the last banking day's end. Each change of state is handed on for emailing once, and nothing else is.
+- Saving a wait sets its timer for the last banking day's end. Each saved change is handed on for emailing once, and it calls for an email if, and only if, the payee has just become `live` or `needs_details`.
 - After a change to the calendar, every wait that's found to include that day is counted again.
 - A payment is recorded as approved if, and only if, its payee was read as live in the same transaction.
 
@@ -118,7 +118,7 @@ These catch slips, but don't make it safe for another program to write. The data
 - That the SQL reads and saves what it should. That includes reading every holiday of a calendar that has over 36,000, which waits are found when the calendar changes, and which kind of email is queued. A model compares five payees with the server through random histories.
 - That each route turns its request into the right event, that BANKING_DAYS is read right, that days begin and end in the bank's zone, and that the timer fires.
 - That a new payee's details are dated on the day that it's added, and that an upgrade dates those of the stored payees once and changes nothing else.
-- That the calendar can be changed under 15,000 waiting payees, while treasurers go on working. slow/large_calendar.sh, which is run by hand, has 30,000.
+- That the calendar can be changed under 30,000 waiting payees, while treasurers go on working.
 - That the admin who hears of a return is the one who was added last, that there always is one, and what the emails say.
 - That an email goes at most once through crashes, races and a failing relay, and that requests which overlap behave as if they took turns.
 - Who may call each route, that the newest admin can disable anyone else, that a stranger can't tell that a payee exists, and that the payables system can't tell bank details that haven't passed their test.

@@ -26,19 +26,27 @@ import ./treasurers
 
 // Whichever route or job saves a payee's standing, it saves what `Standing.after` made of the
 // stored one, by the stored calendar and today's date.
-claim before payees.save(_, was, now) inside payees.record, payees.recount_waits_over {
-  last standing.Standing.after(from, _, calendar, today) returned next
-    and was.columns.to_standing() == from
-    and now.columns.to_standing() == next
-    and last holidays.load_calendar returned loaded
-    and identical(loaded, calendar)
+claim before payees.save(_, changes) inside payees.record, payees.recount_waits_over {
+  last holidays.load_calendar returned loaded
     and last policy.today returned today
+    and every change in changes {
+      any standing.Standing.after(from, event, calendar, day) returned next {
+        change.was.columns.to_standing() == from
+          and change.now.columns.to_standing() == next
+          and change.now.id == change.was.id
+          and event == change.event
+          and identical(calendar, loaded)
+          and day == today
+      }
+    }
 }
 
 // The payee that it starts from was read in the same transaction.
-claim before payees.save(_, was, _) inside payees.record, payees.recount_waits_over {
-  last payees.find returned some(found) and found == was
-    or last payees.waiting_over returned affected and affected.has(was)
+claim before payees.save(_, changes) inside payees.record, payees.recount_waits_over {
+  every change in changes {
+    last payees.find returned some(found) and found == change.was
+      or last payees.waiting_over returned affected and affected.has(change.was)
+  }
 }
 
 // A new test entry has to wait for the number of days in the settings.

@@ -21,7 +21,7 @@ import server/verbs { Verbs }
 import ./access { Treasurer }
 import ./ach { BankDetails, ReturnCode }
 import ./mailer { Mailer }
-import ./payees { Payee, Payees }
+import ./payees { Change, Payee, Payees }
 import ./treasurers
 
 pub fn add_routes(edit router: http.Router<Text>) { router.query("GET /payees/:id/emails", list) }
@@ -53,18 +53,38 @@ type Status =
 
 Status is Row
 
-// Queues the email, if there's one, for the state that this payee has just entered.
-pub fn announce(edit tx: Tx, payee: Payee) {
-  kind: Kind = match payee.columns.state {
-    :live => :went_live
-    :needs_details => :returned
-    :prenote | :waiting => return
-  }
+data NewNotice { payee_id: Id<Payees>, state_change: Int, kind: Kind, return_code: ReturnCode? }
 
+// Queues the emails that these changes call for.
+pub fn announce(edit tx: Tx, changes: [Change]) {
+  new = changes.filter_map(NewNotice.of)
+  if new.is_empty() { return }
   tx.execute("""
     insert into {Notice.rows()} (payee_id, state_change, kind, return_code)
-    values ({payee.id}, {payee.state_changes}, {kind}, {payee.columns.return_code})
+    select * from unnest({new.map(it => it.payee_id)}::bigint[], {new.map(it => it.state_change)}::bigint[],
+      {new.map(it => it.kind)}::text[], {new.map(it => it.return_code)}::text[])
     """)
+}
+
+// The email, if there's one, for a state that the payee has just entered.
+fn NewNotice.of(change: Change) -> NewNotice? {
+  claim (result is not none)
+    == (change.now.columns.state != change.was.columns.state
+      and change.now.columns.state is :live | :needs_details)
+
+  claim if result is some(notice) {
+    notice.payee_id == change.now.id and notice.state_change == change.now.state_changes
+  }
+
+  Payee { id, columns, state_changes, .. } = change.now
+  if columns.state == change.was.columns.state { return none }
+  kind: Kind = match columns.state {
+    :live => :went_live
+    :needs_details => :returned
+    :prenote | :waiting => return none
+  }
+
+  NewNotice { payee_id: id, state_change: state_changes, kind, return_code: columns.return_code }
 }
 
 fn list(_: Treasurer, edit tx: Tx, id: Id<Payees>, paging: owned.Wanted<100>) -> Page<Notice> {

@@ -140,19 +140,35 @@ pub fn set_contact(edit tx: Tx, id: Id<Payees>, name: Name?, email: Email?) -> P
 pub fn record(edit tx: Tx, id: Id<Payees>, event: Event) -> Payee {
   payee = error.found(find(edit tx, id))
   calendar = holidays.load_calendar(edit tx)
-  apply(edit tx, payee, event, calendar)
+  apply(edit tx, [(payee, event)], calendar)[0].now
 }
 
 // Counts again each wait that includes `day`, after the calendar has changed for that day. So a
 // holiday that's entered late can send a live payee back to finish its wait.
 pub fn recount_waits_over(edit tx: Tx, day: Date) {
   claim if succeeds {
-    last waiting_over(_, day) returned affected
-      and every payee in affected { apply(_, payee, :recount) returned _ }
+    last waiting_over(_, day) returned affected and every payee in affected { is_recounted(payee) }
   }
 
   calendar = holidays.load_calendar(edit tx)
-  for payee in waiting_over(edit tx, day) { _ = apply(edit tx, payee, :recount, calendar) }
+  affected = waiting_over(edit tx, day)
+
+  // A change has two copies of its payee, so a request hasn't the memory for very many at once.
+  var done = 0
+  while done < affected.size {
+    invariant 0 <= done <= affected.size
+    invariant every at in 0..done { is_recounted(affected[at]) }
+
+    group = affected[done..].first_items(1_000)
+    events = group.map(payee => (payee, Event.recount))
+    _ = apply(edit tx, events, calendar)
+    prove every at in done..done + group.size { events[at - done] == (affected[at], Event.recount) }
+    done += group.size
+  }
+}
+
+spec fn is_recounted(payee: Payee) -> Bool {
+  any apply(_, events) returned _ { events.has((payee, Event.recount)) }
 }
 
 fn waiting_over(edit tx: Tx, day: Date) -> List<Payee> {
@@ -161,42 +177,84 @@ fn waiting_over(edit tx: Tx, day: Date) -> List<Payee> {
   )
 }
 
-fn apply(edit tx: Tx, payee: Payee, event: Event, calendar: Calendar) -> Payee {
-  // The event is saved unless it's refused, and the caller gets what was saved.
-  claim before Standing.after(_, given, _, _) { given == event }
-  claim Standing.after called and (Standing.after failed or save called)
-  claim if succeeds { save(_, payee, result) returned _ }
+// What an event does to a payee.
+pub data Change { was: Payee, event: Event, now: Payee }
 
-  // A change of state gets the next number, and is announced once. Nothing else is announced.
+// Saves the events together, unless one is refused. Each has to be for a different payee.
+fn apply(edit tx: Tx, events: [(Payee, Event)], calendar: Calendar) -> List<Change> {
+  claim Standing.after failed or save called
   claim if succeeds {
-    changes = if result.columns.state == payee.columns.state { 0 } else { 1 }
-    result.state_changes == payee.state_changes + changes and notices.announce.calls.size == changes
+    result.size == events.size
+      and every at, change in result { (change.was, change.event) == events[at] }
   }
 
-  claim before notices.announce(_, announced) { save(_, payee, announced) returned _ }
+  // The caller gets what was saved, and that's announced once.
+  claim if succeeds {
+    save(_, result) returned _ and notices.announce(_, result) returned _
+  }
+
+  claim notices.announce.calls.size <= 1
+  claim before notices.announce(_, announced) { save(_, announced) returned _ }
+
+  today = policy.today()
+  var changes = List<Change>()
+  for at, (payee, event) in events {
+    invariant changes.size == at
+    invariant every done, change in changes { (change.was, change.event) == events[done] }
+
+    changes.push(Change.of(payee, event, calendar, today))
+  }
+
+  save(edit tx, changes)
+  notices.announce(edit tx, changes)
+  changes
+}
+
+fn Change.of(was: Payee, event: Event, calendar: Calendar, today: Date) -> Change {
+  // The event takes effect unless it's refused.
+  claim before Standing.after(_, given, _, _) { given == event }
+  claim Standing.after called and fails == (Standing.after failed)
+
+  // A change of state gets the next number.
+  claim if succeeds {
+    result.now.state_changes
+      == was.state_changes + if result.now.columns.state == was.columns.state { 0 } else { 1 }
+  }
 
   // A waiting payee's timer is set for the end of its last banking day, and no other has one.
-  claim if succeeds and result.columns.state is :waiting {
-    result.columns.last_banking_day is some(day) and policy.end_of(day) returned result.due_at
+  claim if succeeds and result.now.columns.state is :waiting {
+    result.now.columns.last_banking_day is some(day)
+      and policy.end_of(day) returned result.now.due_at
   }
 
-  claim if succeeds and result.columns.state is not :waiting { result.due_at is none }
+  claim if succeeds and result.now.columns.state is not :waiting { result.now.due_at is none }
 
-  next = payee.standing().after(event, calendar, policy.today()) catch refusal {
+  next = was.standing().after(event, calendar, today) catch refusal {
     fail error.conflict(refusal.message, code: "{refusal}")
   }
 
   due_at = if next.stage is :waiting(_, last_day) { policy.end_of(last_day) } else { none }
-  is_new_state = next.stage.state() != payee.columns.state
-  state_changes = payee.state_changes + if is_new_state { 1 } else { 0 }
-  changed = Payee { ..copy payee, columns: Columns.of(next), state_changes, due_at }
-  save(edit tx, payee, changed)
-  if is_new_state { notices.announce(edit tx, changed) }
-  changed
+  is_new_state = next.stage.state() != was.columns.state
+  state_changes = was.state_changes + if is_new_state { 1 } else { 0 }
+  Change { was, event, now: Payee { ..copy was, columns: Columns.of(next), state_changes, due_at } }
 }
 
 // This is the only write of a payee's standing, and main.stet has the rules for calling it.
-fn save(edit tx: Tx, was: Payee, now: Payee) { tx.save(Payees.rows(), was, now) }
+fn save(edit tx: Tx, changes: [Change]) {
+  if changes is [only] { return tx.save(Payees.rows(), only.was, only.now) }
+
+  // Every one of these rows exists, so this is only an update. With a statement for each row, a
+  // large recount could outlast the time for which other writes wait.
+  changed = changes.filter(change => change.now != change.was).map(change => change.now)
+  _ = tx.insert_all(Payees.rows(), changed, on_conflict: """
+    (id) do update set routing_number = excluded.routing_number,
+      account_number = excluded.account_number, account_type = excluded.account_type,
+      details_version = excluded.details_version, changed_on = excluded.changed_on,
+      state = excluded.state, sent_on = excluded.sent_on, banking_days = excluded.banking_days,
+      last_banking_day = excluded.last_banking_day, return_code = excluded.return_code,
+      state_changes = excluded.state_changes, due_at = excluded.due_at
+    """)
+}
 
 // Makes each payee live as its wait ends, until the server stops. `due_at` only says when to look,
 // and the days are counted again then.

@@ -16,7 +16,7 @@ import threading
 import time
 
 PAYEES = int(os.environ.get("PAYEES", 500))
-WAITING = int(os.environ.get("WAITING", 15_000))
+WAITING = int(os.environ.get("WAITING", 30_000))
 PORTS = [int(os.environ["PORT"]), int(os.environ["PORT"]) + 1]
 PAYABLES_TOKEN = "the-payables-token-for-tests"
 ADMIN = {"email": "admin@example.com", "password": "the password of admin"}
