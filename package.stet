@@ -12,4 +12,4 @@ limits src/main.stet
   only src/treasurers may use http.Anyone.admit
 
   // Another module could declare a second line for one of these modules' tables.
-  only src/holidays, src/notices, src/payees, src/payments may use server/tables
+  only src/batches, src/holidays, src/notices, src/payees, src/payments may use server/tables

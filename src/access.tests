@@ -3,6 +3,7 @@ import server/scenarios { TestClient, anonymous }
 import server/test_db
 import server/two_worlds
 import ./ach { BankDetails }
+import ./batch_routes { make_batch }
 import ./holidays { put_holiday }
 import ./main { with_server }
 import ./payee_routes { add_live_payee, add_payee, bank, put_bank, return_test, send_test }
@@ -18,6 +19,8 @@ fn set_up(name: Str) -> Customer {
   returned = add_payee(treasurer, name)
   _ = return_test(treasurer, returned)
   _ = put_bank(treasurer, returned, bank("2222"))
+  _ = make_batch(treasurer)
+  _ = add_payee(treasurer, name)
 
   Customer {
     people: [treasurer, payables()],

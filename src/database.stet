@@ -198,5 +198,38 @@ pub Migrations is db.Schema {
       "payee",
       "new.changed_on >= (now() at time zone 'UTC' - interval '13 hours')::date",
     ),
+    // An entry has its batch's status, by the foreign key, so that an index can keep one version of
+    // a payee's details out of two batches.
+    db.step(
+      "create_batch",
+      """
+        create table batch (
+          id bigserial primary key,
+          status text not null default 'open',
+          entry_class text not null,
+          made_on date not null,
+          entry_count bigint not null,
+          file text not null,
+          sent_on date,
+          recorded_count bigint,
+          unique (id, status),
+          constraint status_is_known check (status in ('open', 'sent', 'cancelled')),
+          constraint sent_batch_has_date check (
+            num_nonnulls(sent_on, recorded_count) = case when status = 'sent' then 2 else 0 end));
+        create index batch_by_made_on on batch (made_on);
+        create table batch_entry (
+          serial bigint primary key,
+          trace_number text not null unique,
+          batch_id bigint not null,
+          batch_status text not null default 'open',
+          payee_id bigint not null references payee,
+          details_version bigint not null,
+          outcome text,
+          foreign key (batch_id, batch_status) references batch (id, status) on update cascade);
+        create index batch_entry_by_batch on batch_entry (batch_id, serial);
+        create unique index details_are_in_one_batch on batch_entry (payee_id, details_version)
+          where batch_status <> 'cancelled'
+        """,
+    ).ignorable(),
   ]
 }

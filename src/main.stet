@@ -13,6 +13,8 @@ import server/http
 import server/session
 import server/session_sql
 import ./access
+import ./batch_routes
+import ./batches
 import ./database
 import ./holidays
 import ./mailer { Mailer }
@@ -73,6 +75,7 @@ claim never uses Db.write except [
   payees.set_contact,
   payees.save,
   holidays.save,
+  batches.insert,
   payments.record,
   notices.announce,
   notices.begin,
@@ -87,6 +90,7 @@ fn add_routes(edit router: http.Router<Text>, outgoing: Mailer) {
   treasurers.add_routes(edit router)
   holidays.add_routes(edit router)
   payee_routes.add_routes(edit router)
+  batch_routes.add_routes(edit router)
   payments.add_routes(edit router)
   notices.add_routes(edit router)
   router.background(payees.end_waits)

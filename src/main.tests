@@ -9,14 +9,25 @@ import server/test_db
 pub const payables_token: Str = "the-payables-token-for-tests"
 
 // The clock starts on Monday 2027-03-01, just after 09:00 UTC.
-pub fn with_server(scene: fn()) { run(database.Migrations.steps, [], autostart: true, scene) }
+pub fn with_server(scene: fn()) { with_settings(ach_settings, scene) }
+
+const ach_settings: [Str] = [
+  "ACH_ROUTING=011401533",
+  "ACH_COMPANY_ID=1234567890",
+  "ACH_COMPANY_NAME=Example Corp",
+]
+
+// These take the place of `ach_settings`.
+pub fn with_settings(ach: [Str], scene: fn()) {
+  run(database.Migrations.steps, [], ach, autostart: true, scene)
+}
 
 // The database is as an earlier build left it, and the scene has to start the server.
 pub fn with_old_database(migration_count: Size, rows: Sql, scene: fn()) {
-  run(database.Migrations.steps[..migration_count], [rows], autostart: false, scene)
+  run(database.Migrations.steps[..migration_count], [rows], ach_settings, autostart: false, scene)
 }
 
-fn run(migrations: [db.Step], inserts: [Sql], autostart: Bool, scene: fn()) {
+fn run(migrations: [db.Step], inserts: [Sql], ach: [Str], autostart: Bool, scene: fn()) {
   settings: [Str] = [
     "ADMIN_EMAIL=admin@example.com",
     "ADMIN_PASSWORD=the password of admin",
@@ -25,7 +36,7 @@ fn run(migrations: [db.Step], inserts: [Sql], autostart: Bool, scene: fn()) {
     "MAIL_FROM=accounts@example.com",
   ]
 
-  test_db.run(main, migrations, autostart, settings, inserts: inserts, scene)
+  test_db.run(main, migrations, autostart, settings + ach, inserts: inserts, scene)
 }
 
 // Sets the clock, and lets the jobs that are then due run.

@@ -101,6 +101,9 @@ pub fn page(edit tx: Tx, state: State?, wanted: db.PageRequest) -> Page<Payee> {
   tx.page<Payee>(rows, "id", wanted)
 }
 
+// The payees whose details have no test entry yet, for another module's query to choose from.
+pub fn untested() -> sql.Rows<Payees> { Payees.rows().where("state = 'prenote'").read_only() }
+
 pub fn add(edit tx: Tx, name: Name, email: Email, bank: BankDetails, added_by: Str) -> Payee {
   row.required(tx.execute_one<Payee>("""
     insert into {Payees.rows()} (name, email, added_by, routing_number, account_number, account_type,

@@ -202,7 +202,13 @@ settings = {
     "BANK_TIME_ZONE": ZONE,
 }
 
-for name, bad in [("BANKING_DAYS", "0"), ("BANK_TIME_ZONE", "Mars"), ("PAYABLES_TOKEN", "short"), ("MAIL_FROM", "me")]:
+# A bad ACH setting stops the start even though the other two are missing.
+bad_settings = [
+    ("BANKING_DAYS", "0"), ("BANK_TIME_ZONE", "Mars"), ("PAYABLES_TOKEN", "short"), ("MAIL_FROM", "me"),
+    ("ACH_ROUTING", "011401534"), ("ACH_COMPANY_ID", "123456789"), ("ACH_COMPANY_ID", "12345-7890"),
+    ("ACH_COMPANY_NAME", "Seventeen letters"), ("ACH_COMPANY_NAME", "Zoë"), ("ACH_COMPANY_NAME", "Acme\n"),
+]
+for name, bad in bad_settings:
     refused = subprocess.run([os.environ["PROGRAM"]], env={**settings, name: bad}, capture_output=True, timeout=60)
     assert refused.returncode == 2 and name in refused.stderr.decode(), refused
 

@@ -1,0 +1,64 @@
+// What treasurers do with batches of test entries.
+import error
+import json { Json }
+import server/db { Page, Tx }
+import server/http { Created }
+import server/owned
+import server/row_ids { Id }
+import server/verbs { Verbs }
+import ./access { Treasurer }
+import ./batches { Batch, Batches }
+import ./nacha { EntryClass }
+import ./payees { Payees }
+
+pub fn add_routes(edit router: http.Router<Text>) {
+  router.query("GET /batches", list)
+  router.query("GET /batches/:id", show)
+  router.query("GET /batches/:id/entries", list_entries)
+  router.query("GET /batches/:id/file", download)
+
+  // A batch has thousands of rows, and may start again a few times if it meets other writes. The
+  // ids to choose among may be a whole payroll's.
+  router.with(http.Options { cpu: 5s, time_limit: 5m, max_body: 2_000_000 }, group => {
+    group.change("POST /batches", make)
+  })
+}
+
+fn list(_: Treasurer, edit tx: Tx, paging: owned.Wanted<100>) -> Page<Batch> {
+  batches.page(edit tx, paging.page())
+}
+
+fn show(_: Treasurer, edit tx: Tx, id: Id<Batches>) -> Batch {
+  error.found(batches.find(edit tx, id))
+}
+
+data EntryView is Json { payee_id: Id<Payees>, details_version: Int, trace_number: Text }
+
+fn EntryView.of(entry: batches.Entry) -> EntryView {
+  batches.Entry { payee_id, details_version, trace_number, .. } = entry
+  EntryView { payee_id, details_version, trace_number }
+}
+
+fn list_entries(
+  _: Treasurer,
+  edit tx: Tx,
+  id: Id<Batches>,
+  paging: owned.Wanted<100>,
+) -> Page<EntryView> {
+  _ = error.found(batches.find(edit tx, id))
+  page = batches.page_of_entries(edit tx, id, paging.page())
+  Page { items: page.items.map(EntryView.of), next: page.next }
+}
+
+fn download(_: Treasurer, edit tx: Tx, id: Id<Batches>) -> http.Response {
+  batch = error.found(batches.find(edit tx, id))
+  http.text(200, batches.file(edit tx, batch))
+}
+
+// A null could be a client's empty list, so it isn't taken to mean everyone.
+data NewBatch { entry_class: EntryClass, payee_ids: List<Id<Payees>>? }
+NewBatch is Json { null_is_none = false }
+
+fn make(_: Treasurer, edit tx: Tx, new: NewBatch) -> Created<Batch> {
+  Created(batches.make(edit tx, new.entry_class, new.payee_ids))
+}

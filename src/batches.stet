@@ -1,0 +1,157 @@
+// Keeps the batches of test entries. A batch's file is written once, as the batch is made, so no
+// later change to a payee, the calendar or the settings can alter it.
+import error
+import json { Json }
+import sql { Row }
+import time { Date }
+import server/db { Page, Tx }
+import server/row
+import server/row_ids { Id }
+import server/tables
+import ./holidays
+import ./nacha { EntryClass, Originator, Serial }
+import ./payees { Payee, Payees }
+import ./policy
+
+const max_entries = 5_000
+
+pub type Batches {}
+Batches is tables.Shared { name = "batch" }
+
+pub Batches is row_ids.Table {
+  Key = Int
+  fn column() -> row_ids.Column { Batches.whole().ids_in("id") }
+}
+
+// The last two are there once it's sent.
+pub data Batch is Json, Row {
+  id: Id<Batches>,
+  status: Status,
+  entry_class: EntryClass,
+  made_on: Date,
+  entry_count: Int,
+  sent_on: Date?,
+  recorded_count: Int?,
+}
+
+// All but the file, which can be half a megabyte.
+const batch_columns: Sql = "id, status, entry_class, made_on, entry_count, sent_on, recorded_count"
+
+pub type Status = open | sent | cancelled
+pub Status is Json, Row
+
+pub data Entry is Row {
+  serial: Serial,
+  trace_number: Text,
+  batch_id: Id<Batches>,
+  payee_id: Id<Payees>,
+  details_version: Int,
+}
+
+Entry is tables.Shared { name = "batch_entry" }
+
+table Refusal           | message: error.Sentence {
+  not_configured        | "Batches need ACH_ROUTING, ACH_COMPANY_ID and ACH_COMPANY_NAME to be set."
+  nothing_to_send       | "There's no payee that needs a test entry and isn't in a batch already."
+  trace_numbers_used_up | "There aren't enough trace numbers left for this batch."
+  no_banking_day        | "There's no banking day left before the year 10000."
+}
+
+fn Refusal.conflict(self) -> error.Error { error.conflict(@message, code: "{self}") }
+
+fn summaries() -> sql.Rows<Batch> { "select {batch_columns} from {Batches.rows()}" }
+
+pub fn find(edit tx: Tx, id: Id<Batches>) -> Batch? { tx.find<Batch>(summaries(), id) }
+
+pub fn page(edit tx: Tx, wanted: db.PageRequest) -> Page<Batch> {
+  tx.page<Batch>(summaries(), "id", wanted)
+}
+
+pub fn page_of_entries(edit tx: Tx, id: Id<Batches>, wanted: db.PageRequest) -> Page<Entry> {
+  tx.page<Entry>(Entry.rows().where("batch_id = {id}"), "serial", wanted)
+}
+
+pub fn file(edit tx: Tx, batch: Batch) -> Text {
+  row.required(tx.one<Text>("select file from {Batches.rows()} where id = {batch.id}"))
+}
+
+// Makes a batch of the payees that need one, or of those that are also in `among`.
+pub fn make(edit tx: Tx, entry_class: EntryClass, among: List<Id<Payees>>?) -> Batch {
+  originator = policy.originator() else fail Refusal.not_configured.conflict()
+  chosen = unbatched(edit tx, among)
+  if chosen.is_empty() { fail Refusal.nothing_to_send.conflict() }
+  entries = drafts(originator, chosen, last_serial(edit tx))
+
+  made_at = policy.now()
+  effective_on = holidays.load_calendar(edit tx).add_banking_days(made_at.date, 1)
+    else fail Refusal.no_banking_day.conflict()
+
+  earlier_that_day = count_made_on(edit tx, made_at.date)
+  header = nacha.Header { originator, made_at, earlier_that_day, entry_class, effective_on }
+  insert(edit tx, header, entries, nacha.file(header, entries.map(draft => draft.in_file)))
+}
+
+// Those in a sent batch have all left `prenote` or have newer details, so only an open batch keeps
+// a payee out. The condition is the unique index's, so that it's used.
+fn unbatched(edit tx: Tx, among: List<Id<Payees>>?) -> List<Payee> {
+  var rows = payees.untested()
+  if among is some(ids) { rows = rows.where("id = any({ids})") }
+  tx.all<Payee>("""
+    select * from {rows}
+    where not exists (
+      select 1 from {Entry.rows()} entry
+      where entry.payee_id = payee.id and entry.details_version = payee.details_version
+        and entry.batch_status <> 'cancelled')
+    order by id limit {max_entries}
+    """)
+}
+
+// Entries are never deleted, so this is the highest that has been used.
+fn last_serial(edit tx: Tx) -> Size {
+  row.required(tx.one<Size>("select coalesce(max(serial), 0) from {Entry.rows()}"))
+}
+
+fn count_made_on(edit tx: Tx, day: Date) -> Size {
+  row.required(tx.one<Size>("select count(*) from {Batches.rows()} where made_on = {day}"))
+}
+
+// An entry that's about to be saved, with what the file says of it.
+data Draft { serial: Serial, details_version: Int, in_file: nacha.Entry }
+
+fn drafts(originator: Originator, chosen: [Payee], last_used: Size) -> List<Draft> {
+  var made = List<Draft>()
+  for at, payee in chosen {
+    serial = Serial.of(last_used + 1 + at) else fail Refusal.trace_numbers_used_up.conflict()
+    in_file = nacha.Entry {
+      payee_id: payee.id.value,
+      name: payee.name,
+      bank: payee.columns.bank,
+      trace_number: originator.trace_number(serial),
+    }
+
+    made.push(Draft { serial, details_version: payee.columns.details_version, in_file })
+  }
+
+  made
+}
+
+fn insert(edit tx: Tx, header: nacha.Header, entries: [Draft], text: Str) -> Batch {
+  batch = row.required(tx.execute_one<Batch>("""
+    insert into {Batches.rows()} (entry_class, made_on, entry_count, file)
+    values ({header.entry_class}, {header.made_at.date}, {entries.size}, {text})
+    returning {batch_columns}
+    """))
+
+  _ = tx.insert_all(
+    Entry.rows(),
+    entries.map(draft => Entry {
+      serial: draft.serial,
+      trace_number: draft.in_file.trace_number,
+      batch_id: batch.id,
+      payee_id: Id<Payees>(draft.in_file.payee_id),
+      details_version: draft.details_version,
+    }),
+  )
+
+  batch
+}
