@@ -21,6 +21,7 @@ pub fn add_routes(edit router: http.Router<Text>) {
   // ids to choose among may be a whole payroll's.
   router.with(http.Options { cpu: 5s, time_limit: 5m, max_body: 2_000_000 }, group => {
     group.change("POST /batches", make)
+    group.change("POST /batches/:id/cancel", cancel)
   })
 }
 
@@ -61,4 +62,9 @@ NewBatch is Json { null_is_none = false }
 
 fn make(_: Treasurer, edit tx: Tx, new: NewBatch) -> Created<Batch> {
   Created(batches.make(edit tx, new.entry_class, new.payee_ids))
+}
+
+fn cancel(_: Treasurer, edit tx: Tx, id: Id<Batches>) -> Batch {
+  batch = batches.find_open(edit tx, id)
+  batches.cancel(edit tx, batch)
 }

@@ -19,6 +19,10 @@ pub fn make_batch_of(treasurer: TestClient, ids: [Int]) -> Reply {
   treasurer.post("/batches", json.object().put("entry_class", "CCD").put("payee_ids", ids).finish())
 }
 
+pub fn cancel_batch(treasurer: TestClient, id: Int) -> Reply {
+  treasurer.post("/batches/{id}/cancel", "")
+}
+
 pub fn file_of(treasurer: TestClient, id: Int) -> Reply { treasurer.get("/batches/{id}/file") }
 
 data Entries is Json { items: List<EntryView> }
@@ -213,8 +217,40 @@ test "batches that are made at once share no payee, trace number or modifier" {
     expect is_refused(lost, "nothing_to_send")
     ids = [won.int_at("id"), replies.2.int_at("id")]
     expect ids.flat_map(id => payees_in(admin, id)) == [1, 2, 3]
-    expect ids.flat_map(id => entries_of(admin, id)).map(it => it.trace_number).sorted()
+    expect ids.flat_map(id => trace_numbers_in(admin, id)).sorted()
       == ["011401530000001", "011401530000002", "011401530000003"]
-    expect ids.map(id => copy file_of(admin, id).body[33..34]).sorted() == ["A", "B"]
+    expect ids.map(id => modifier_of(admin, id)).sorted() == ["A", "B"]
+  })
+}
+
+fn trace_numbers_in(treasurer: TestClient, id: Int) -> List<Text> {
+  entries_of(treasurer, id).map(entry => entry.trace_number)
+}
+
+fn modifier_of(treasurer: TestClient, id: Int) -> Text { file_of(treasurer, id).body[33..34] }
+
+test "payees can be chosen, and a cancelled batch frees its payees but not its trace numbers" {
+  with_server(() => {
+    admin = logged_in("admin")
+    for _ in 0..3 { _ = add_payee(admin) }
+    first = make_batch_of(admin, [3, 1, 1, 99]).int_at("id")
+    expect payees_in(admin, first) == [1, 3] and modifier_of(admin, first) == "A"
+    expect is_refused(make_batch_of(admin, []), "nothing_to_send")
+    second = make_batch(admin).int_at("id")
+    expect payees_in(admin, second) == [2] and modifier_of(admin, second) == "B"
+    expect trace_numbers_in(admin, second) == ["011401530000003"]
+    expect is_refused(make_batch(admin), "nothing_to_send")
+
+    cancelled = cancel_batch(admin, first)
+    expect cancelled.status() == 200 and cancelled.text_at("status") == "cancelled"
+    expect admin.get("/batches/{first}").body == cancelled.body
+    expect is_refused(file_of(admin, first), "batch_cancelled")
+    expect is_refused(cancel_batch(admin, first), "batch_closed")
+    expect cancel_batch(admin, 99).status() == 404
+
+    third = make_batch(admin).int_at("id")
+    expect payees_in(admin, third) == [1, 3] and modifier_of(admin, third) == "C"
+    expect trace_numbers_in(admin, third) == ["011401530000004", "011401530000005"]
+    expect trace_numbers_in(admin, first) == ["011401530000001", "011401530000002"]
   })
 }

@@ -55,6 +55,8 @@ table Refusal           | message: error.Sentence {
   nothing_to_send       | "There's no payee that needs a test entry and isn't in a batch already."
   trace_numbers_used_up | "There aren't enough trace numbers left for this batch."
   no_banking_day        | "There's no banking day left before the year 10000."
+  batch_closed          | "The batch has already been sent or cancelled."
+  batch_cancelled       | "The batch was cancelled, so its file mustn't go to the bank."
 }
 
 fn Refusal.conflict(self) -> error.Error { error.conflict(@message, code: "{self}") }
@@ -62,6 +64,17 @@ fn Refusal.conflict(self) -> error.Error { error.conflict(@message, code: "{self
 fn summaries() -> sql.Rows<Batch> { "select {batch_columns} from {Batches.rows()}" }
 
 pub fn find(edit tx: Tx, id: Id<Batches>) -> Batch? { tx.find<Batch>(summaries(), id) }
+
+// Returns a batch that can still be sent or cancelled.
+pub fn find_open(edit tx: Tx, id: Id<Batches>) -> Batch {
+  claim if succeeds {
+    result.status is :open and last find(_, id) returned some(result)
+  }
+
+  batch = error.found(find(edit tx, id))
+  if batch.status is not :open { fail Refusal.batch_closed.conflict() }
+  batch
+}
 
 pub fn page(edit tx: Tx, wanted: db.PageRequest) -> Page<Batch> {
   tx.page<Batch>(summaries(), "id", wanted)
@@ -72,6 +85,7 @@ pub fn page_of_entries(edit tx: Tx, id: Id<Batches>, wanted: db.PageRequest) -> 
 }
 
 pub fn file(edit tx: Tx, batch: Batch) -> Text {
+  if batch.status is :cancelled { fail Refusal.batch_cancelled.conflict() }
   row.required(tx.one<Text>("select file from {Batches.rows()} where id = {batch.id}"))
 }
 
@@ -155,3 +169,14 @@ fn insert(edit tx: Tx, header: nacha.Header, entries: [Draft], text: Str) -> Bat
 
   batch
 }
+
+// Frees a batch's payees for another. Its entries stay, since the bank may yet quote one.
+pub fn cancel(edit tx: Tx, batch: Batch) -> Batch {
+  proved require batch.status is :open
+
+  cancelled = Batch { ..batch, status: :cancelled }
+  close(edit tx, batch, cancelled)
+  cancelled
+}
+
+fn close(edit tx: Tx, was: Batch, now: Batch) { tx.save(Batches.rows(), was, now) }

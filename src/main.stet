@@ -76,6 +76,7 @@ claim never uses Db.write except [
   payees.save,
   holidays.save,
   batches.insert,
+  batches.close,
   payments.record,
   notices.announce,
   notices.begin,
