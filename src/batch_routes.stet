@@ -1,6 +1,7 @@
 // What treasurers do with batches of test entries.
 import error
 import json { Json }
+import time { Date }
 import server/db { Page, Tx }
 import server/http { Created }
 import server/owned
@@ -21,6 +22,7 @@ pub fn add_routes(edit router: http.Router<Text>) {
   // ids to choose among may be a whole payroll's.
   router.with(http.Options { cpu: 5s, time_limit: 5m, max_body: 2_000_000 }, group => {
     group.change("POST /batches", make)
+    group.change("POST /batches/:id/sent", mark_sent)
     group.change("POST /batches/:id/cancel", cancel)
   })
 }
@@ -33,11 +35,16 @@ fn show(_: Treasurer, edit tx: Tx, id: Id<Batches>) -> Batch {
   error.found(batches.find(edit tx, id))
 }
 
-data EntryView is Json { payee_id: Id<Payees>, details_version: Int, trace_number: Text }
+pub data EntryView is Json {
+  payee_id: Id<Payees>,
+  details_version: Int,
+  trace_number: Text,
+  outcome: batches.Outcome?,
+}
 
 fn EntryView.of(entry: batches.Entry) -> EntryView {
-  batches.Entry { payee_id, details_version, trace_number, .. } = entry
-  EntryView { payee_id, details_version, trace_number }
+  batches.Entry { payee_id, details_version, trace_number, outcome, .. } = entry
+  EntryView { payee_id, details_version, trace_number, outcome }
 }
 
 fn list_entries(
@@ -62,6 +69,13 @@ NewBatch is Json { null_is_none = false }
 
 fn make(_: Treasurer, edit tx: Tx, new: NewBatch) -> Created<Batch> {
   Created(batches.make(edit tx, new.entry_class, new.payee_ids))
+}
+
+data Sent is Json { sent_on: Date }
+
+fn mark_sent(_: Treasurer, edit tx: Tx, id: Id<Batches>, body: http.Later<Sent>) -> Batch {
+  batch = batches.find_open(edit tx, id)
+  batches.mark_sent(edit tx, batch, body.read().sent_on)
 }
 
 fn cancel(_: Treasurer, edit tx: Tx, id: Id<Batches>) -> Batch {

@@ -19,6 +19,10 @@ pub fn make_batch_of(treasurer: TestClient, ids: [Int]) -> Reply {
   treasurer.post("/batches", json.object().put("entry_class", "CCD").put("payee_ids", ids).finish())
 }
 
+pub fn send_batch(treasurer: TestClient, id: Int, sent_on: Str) -> Reply {
+  treasurer.post("/batches/{id}/sent", json.object().put("sent_on", sent_on).finish())
+}
+
 pub fn cancel_batch(treasurer: TestClient, id: Int) -> Reply {
   treasurer.post("/batches/{id}/cancel", "")
 }
@@ -40,7 +44,7 @@ pub fn is_refused(reply: Reply, code: Str) -> Bool {
 }
 
 // Makes batch 1, of payees 1 and 2, at 09:30 on Thursday 2027-01-07.
-fn make_example_batch() -> (TestClient, Reply) {
+pub fn make_example_batch() -> (TestClient, Reply) {
   jump_to("2027-01-07T09:30:00-05:00")
   admin = logged_in("admin")
   savings = BankDetails {
@@ -246,6 +250,7 @@ test "payees can be chosen, and a cancelled batch frees its payees but not its t
     expect admin.get("/batches/{first}").body == cancelled.body
     expect is_refused(file_of(admin, first), "batch_cancelled")
     expect is_refused(cancel_batch(admin, first), "batch_closed")
+    expect is_refused(send_batch(admin, first, "2027-03-01"), "batch_closed")
     expect cancel_batch(admin, 99).status() == 404
 
     third = make_batch(admin).int_at("id")

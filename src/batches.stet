@@ -12,6 +12,7 @@ import ./holidays
 import ./nacha { EntryClass, Originator, Serial }
 import ./payees { Payee, Payees }
 import ./policy
+import ./standing { Event, TestEntry }
 
 const max_entries = 5_000
 
@@ -46,9 +47,13 @@ pub data Entry is Row {
   batch_id: Id<Batches>,
   payee_id: Id<Payees>,
   details_version: Int,
+  outcome: Outcome? = none,  // It has one once its batch is sent.
 }
 
 Entry is tables.Shared { name = "batch_entry" }
+
+pub type Outcome = details_changed | needs_details | already_recorded | recorded
+pub Outcome is Json, Row
 
 table Refusal           | message: error.Sentence {
   not_configured        | "Batches need ACH_ROUTING, ACH_COMPANY_ID and ACH_COMPANY_NAME to be set."
@@ -57,6 +62,8 @@ table Refusal           | message: error.Sentence {
   no_banking_day        | "There's no banking day left before the year 10000."
   batch_closed          | "The batch has already been sent or cancelled."
   batch_cancelled       | "The batch was cancelled, so its file mustn't go to the bank."
+  sent_too_early        | "That date is before the batch was made."
+  sent_in_future        | "That date hasn't come yet."
 }
 
 fn Refusal.conflict(self) -> error.Error { error.conflict(@message, code: "{self}") }
@@ -168,6 +175,68 @@ fn insert(edit tx: Tx, header: nacha.Header, entries: [Draft], text: Str) -> Bat
   )
 
   batch
+}
+
+// Records the test entry of each payee that still needs the one in this batch's file.
+pub fn mark_sent(edit tx: Tx, batch: Batch, sent_on: Date) -> Batch {
+  proved require batch.status is :open
+
+  if sent_on < batch.made_on { fail Refusal.sent_too_early.conflict() }
+  if sent_on > policy.today() { fail Refusal.sent_in_future.conflict() }
+
+  entries = all_entries(edit tx, batch.id)
+  stored = payees.find_all(edit tx, entries.map(entry => entry.payee_id))
+  test = TestEntry { sent_on, banking_days: policy.banking_days() }
+  (outcomes, events) = settle(entries, stored, test)
+  payees.record_all(edit tx, events)
+  save_outcomes(edit tx, entries, outcomes)
+
+  sent = Batch { ..batch, status: :sent, sent_on, recorded_count: events.size }
+  close(edit tx, batch, sent)
+  sent
+}
+
+fn all_entries(edit tx: Tx, id: Id<Batches>) -> List<Entry> {
+  tx.all<Entry>("select * from {Entry.rows()} where batch_id = {id} order by payee_id")
+}
+
+// Returns each entry's outcome, and the events for those that are `recorded`. `stored` has their
+// payees, in the same order.
+fn settle(
+  entries: [Entry],
+  stored: [Payee],
+  test: TestEntry,
+) -> (List<Outcome>, List<(Payee, Event)>) {
+  require stored.size == entries.size
+  require every at, entry in entries { stored[at].id == entry.payee_id }
+
+  var outcomes = List<Outcome>(), events = List<(Payee, Event)>()
+  for at, entry in entries {
+    outcome = entry.outcome_for(stored[at])
+    outcomes.push(outcome)
+    if outcome is :recorded {
+      events.push((stored[at], :test_sent(entry.details_version, test)))
+    }
+  }
+
+  (outcomes, events)
+}
+
+fn Entry.outcome_for(self, payee: Payee) -> Outcome {
+  if payee.columns.details_version != @details_version { return :details_changed }
+  match payee.columns.state {
+    :needs_details => :needs_details
+    :waiting | :live => :already_recorded
+    :prenote => :recorded
+  }
+}
+
+fn save_outcomes(edit tx: Tx, entries: [Entry], outcomes: [Outcome]) {
+  var serials = Map<Outcome, List<Int>>()
+  for at, entry in entries { serials.get_or_insert(outcomes[at], []).push(entry.serial) }
+  for outcome, having_it in serials {
+    tx.execute("update {Entry.rows()} set outcome = {outcome} where serial = any({having_it})")
+  }
 }
 
 // Frees a batch's payees for another. Its entries stay, since the bank may yet quote one.

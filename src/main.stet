@@ -28,7 +28,9 @@ import ./treasurers
 
 // Whichever route or job saves a payee's standing, it saves what `Standing.after` made of the
 // stored one, by the stored calendar and today's date.
-claim before payees.save(_, changes) inside payees.record, payees.recount_waits_over {
+claim before payees.save(_, changes) inside payees.record,
+    payees.recount_waits_over,
+    batches.mark_sent {
   last holidays.load_calendar returned loaded
     and last policy.today returned today
     and every change in changes {
@@ -44,10 +46,13 @@ claim before payees.save(_, changes) inside payees.record, payees.recount_waits_
 }
 
 // The payee that it starts from was read in the same transaction.
-claim before payees.save(_, changes) inside payees.record, payees.recount_waits_over {
+claim before payees.save(_, changes) inside payees.record,
+    payees.recount_waits_over,
+    batches.mark_sent {
   every change in changes {
     last payees.find returned some(found) and found == change.was
       or last payees.waiting_over returned affected and affected.has(change.was)
+      or last payees.find_all returned stored and stored.has(change.was)
   }
 }
 
@@ -76,6 +81,7 @@ claim never uses Db.write except [
   payees.save,
   holidays.save,
   batches.insert,
+  batches.save_outcomes,
   batches.close,
   payments.record,
   notices.announce,

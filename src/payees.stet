@@ -95,6 +95,10 @@ pub fn Payee.standing(self) -> Standing {
 
 pub fn find(edit tx: Tx, id: Id<Payees>) -> Payee? { tx.find<Payee>(Payees.rows(), id) }
 
+pub fn find_all(edit tx: Tx, ids: [Id<Payees>]) -> List<Payee> {
+  tx.all<Payee>("select * from {Payees.rows()} where id = any({ids}) order by id")
+}
+
 pub fn page(edit tx: Tx, state: State?, wanted: db.PageRequest) -> Page<Payee> {
   var rows = Payees.rows()
   if state is some(only) { rows = rows.where("state = {only}") }
@@ -144,6 +148,14 @@ pub fn record(edit tx: Tx, id: Id<Payees>, event: Event) -> Payee {
   payee = error.found(find(edit tx, id))
   calendar = holidays.load_calendar(edit tx)
   apply(edit tx, [(payee, event)], calendar)[0].now
+}
+
+// Like `record`, for several payees that have just been read.
+pub fn record_all(edit tx: Tx, events: [(Payee, Event)]) {
+  claim if succeeds { apply(_, events) returned _ }
+
+  calendar = holidays.load_calendar(edit tx)
+  _ = apply(edit tx, events, calendar)
 }
 
 // Counts again each wait that includes `day`, after the calendar has changed for that day. So a

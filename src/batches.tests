@@ -1,0 +1,197 @@
+// Scenes of what sending a batch does to its payees.
+import tasks
+import server/scenarios { TestClient, becomes_true, checkpoint, consistently, kill, start, wait }
+import ./batch_routes {
+  cancel_batch, entries_of, file_of, is_refused, make_batch, make_example_batch, send_batch,
+}
+import ./holidays { put_holiday }
+import ./main { jump_to, with_server }
+import ./payee_routes { add_payee, bank, put_bank, return_test, send_test, state_of }
+import ./payments { pay }
+import ./treasurers { logged_in }
+
+with scenarios
+
+fn outcomes_in(treasurer: TestClient, id: Int) -> List<Outcome> {
+  entries_of(treasurer, id).filter_map(entry => entry.outcome)
+}
+
+test "marking a batch sent starts each payee's wait, once" {
+  with_server(() => {
+    (admin, made) = make_example_batch()
+    since = checkpoint()
+    expect is_refused(send_batch(admin, 1, "2027-01-06"), "sent_too_early")
+    expect is_refused(send_batch(admin, 1, "2027-01-08"), "sent_in_future")
+    expect send_batch(admin, 1, "2027-02-30").status() == 400
+    expect send_batch(admin, 2, "2027-01-07").status() == 404
+    expect admin.get("/batches/1").body == made.body and outcomes_in(admin, 1).is_empty()
+
+    sent = send_batch(admin, 1, "2027-01-07")
+    expect sent.status() == 200 and sent.text_at("status") == "sent"
+    expect sent.text_at("sent_on") == "2027-01-07" and sent.int_at("recorded_count") == 2
+    expect admin.get("/batches/1").body == sent.body
+    for id in [1, 2] {
+      payee = admin.get("/payees/{id}")
+      expect payee.text_at("state") == "waiting"
+        and payee.text_at("last_banking_day") == "2027-01-12"
+    }
+
+    for sent_on in ["2027-01-07", "2027-01-06", "2027-01-08", "2027-02-30"] {
+      expect is_refused(send_batch(admin, 1, sent_on), "batch_closed")
+    }
+
+    expect is_refused(cancel_batch(admin, 1), "batch_closed")
+
+    jump_to("2027-01-12T23:59:45-05:00")
+    expect consistently(10s, () => [1, 2].all(id => state_of(admin, id) == "waiting"))
+    expect becomes_true(5s, () => [1, 2].all(id => state_of(admin, id) == "live"))
+    wait(5s)
+    for name in ["acme", "zoe"] {
+      expect since.outgoing_calls("MAIL {name}@payee.example").size == 1
+    }
+
+    expect since.outgoing_calls("MAIL").size == 2
+  })
+}
+
+test "a batch leaves alone the payees that have moved on since it was made" {
+  with_server(() => {
+    jump_to("2027-01-04T12:00:00-05:00")
+    admin = logged_in("admin")
+    [a, b, c, d, e] =
+      ["a", "b", "c", "d", "e"].map(name => add_payee(admin, name)) else panic("there are five")
+    _ = make_batch(admin)
+    file = file_of(admin, 1).body
+
+    jump_to("2027-01-06T12:00:00-05:00")
+    expect admin.patch("/payees/{a}", `{"name":"Renamed"}`).status() == 200
+    _ = put_bank(admin, b, bank("2222"))
+    for account in ["2222", "1111"] { _ = put_bank(admin, c, bank(account)) }
+    expect return_test(admin, d).status() == 200
+    expect send_test(admin, e, "2027-01-06").status() == 200
+
+    jump_to("2027-01-08T12:00:00-05:00")
+    (since, others) = (checkpoint(), [b, c, d, e].map(id => admin.get("/payees/{id}").body))
+    expect send_batch(admin, 1, "2027-01-04").int_at("recorded_count") == 1
+    expect outcomes_in(admin, 1)
+      == [:recorded, :details_changed, :details_changed, :needs_details, :already_recorded]
+    expect state_of(admin, a) == "live"
+    expect [b, c, d, e].map(id => admin.get("/payees/{id}").body) == others
+    for id in [b, c] {
+      expect pay(id).body == `{"approved":false,"payee_state":"prenote"}`
+    }
+
+    expect admin.get("/payees/{e}").text_at("last_banking_day") == "2027-01-11"
+    wait(10s)
+    expect since.outgoing_calls("MAIL a@payee.example").size == 1
+      and since.outgoing_calls("MAIL").size == 1
+
+    expect file_of(admin, 1).body == file
+    next = entries_of(admin, make_batch(admin).int_at("id"))
+    expect next.map(entry => (entry.payee_id.value, entry.details_version)) == [(b, 2), (c, 3)]
+  })
+}
+
+test "newer details come first among the outcomes, and a batch may record nothing" {
+  with_server(() => {
+    admin = logged_in("admin")
+    (returned, tested) = (add_payee(admin), add_payee(admin))
+    _ = make_batch(admin)
+    for id in [returned, tested] { _ = put_bank(admin, id, bank("2222")) }
+    _ = return_test(admin, returned, version: 2)
+    _ = send_test(admin, tested, "2027-03-01", version: 2)
+    expect send_batch(admin, 1, "2027-03-01").int_at("recorded_count") == 0
+    expect outcomes_in(admin, 1) == [:details_changed, :details_changed]
+  })
+}
+
+test "a batch's wait is the one that's recorded singly, and is corrected singly" {
+  with_server(() => {
+    admin = logged_in("admin")
+    batched = [add_payee(admin), add_payee(admin)]
+    _ = make_batch(admin)
+    single = add_payee(admin)
+    _ = put_holiday(admin, "2027-03-03")
+    kill()
+    start(["BANKING_DAYS=5"])
+
+    jump_to("2027-03-02T12:00:00-05:00")
+    _ = send_batch(admin, 1, "2027-03-01")
+    expected = send_test(admin, single, "2027-03-01")
+    expect expected.text_at("last_banking_day") == "2027-03-09"
+    for id in batched {
+      expect admin.get("/payees/{id}").body == expected.body.replace(`"id":3`, "\"id\":{id}")
+    }
+
+    expect send_test(admin, batched[0], "2027-03-02").text_at("last_banking_day") == "2027-03-10"
+    expect admin.get("/batches/1").text_at("sent_on") == "2027-03-01"
+  })
+}
+
+test "if one payee's test entry is refused, nothing is saved" {
+  with_server(() => {
+    admin = logged_in("admin")
+    earlier = add_payee(admin)
+    jump_to("2027-03-02T00:30:00-05:00")
+    _ = add_payee(admin)
+    kill()
+    start(["BANK_TIME_ZONE=America/Chicago"])  // It's still the day before there.
+
+    expect make_batch(admin).text_at("made_on") == "2027-03-01"
+    expect is_refused(send_batch(admin, 1, "2027-03-01"), "sent_too_early")
+    expect state_of(admin, earlier) == "prenote" and outcomes_in(admin, 1).is_empty()
+    jump_to("2027-03-02T12:00:00-06:00")
+    expect send_batch(admin, 1, "2027-03-02").int_at("recorded_count") == 2
+  })
+}
+
+test "a batch is sent whole or not at all, whatever fails" {
+  set_time_limit(5m)
+  with_server(() => {
+    (admin, _) = make_example_batch()
+    _ = simulate(only: [:crash, :lost_reply], () => send_batch(admin, 1, "2027-01-07"))
+    is_sent = admin.get("/batches/1").text_at("status") == "sent"
+    expect admin.get("/payees?state=waiting").int_at("items.size") == if is_sent { 2 } else { 0 }
+    expect outcomes_in(admin, 1).size == if is_sent { 2 } else { 0 }
+  })
+}
+
+test "details that change while their batch is being sent stay untested" {
+  with_server(() => {
+    (admin, _) = make_example_batch()
+    (sent, changed) = simulate(
+      only: [],
+      () => tasks.all(
+        () => send_batch(admin, 1, "2027-01-07"),
+        () => put_bank(admin, 1, bank("2222")),
+      ),
+    )
+
+    expect sent.status() == 200 and changed.status() == 200
+    expect state_of(admin, 1) == "prenote" and state_of(admin, 2) == "waiting"
+    expect admin.get("/payees/1").text_at("bank.account_number") == "2222"
+    expect outcomes_in(admin, 1).count(it => it is :recorded) == sent.int_at("recorded_count")
+  })
+}
+
+test "a batch that's sent and cancelled at once is only one of those" {
+  with_server(() => {
+    (admin, _) = make_example_batch()
+    (sent, cancelled, next) = simulate(
+      only: [],
+      () => tasks.all(
+        () => send_batch(admin, 1, "2027-01-07"),
+        () => cancel_batch(admin, 1),
+        () => make_batch(admin),
+      ),
+    )
+
+    if sent.status() == 200 {
+      expect is_refused(cancelled, "batch_closed") and is_refused(next, "nothing_to_send")
+      expect state_of(admin, 1) == "waiting"
+    } else {
+      expect is_refused(sent, "batch_closed") and cancelled.status() == 200
+      expect state_of(admin, 1) == "prenote"
+    }
+  })
+}
