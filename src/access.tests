@@ -3,10 +3,12 @@ import server/scenarios { TestClient, anonymous }
 import server/test_db
 import server/two_worlds
 import ./ach { BankDetails }
-import ./batch_routes { make_batch }
+import ./batch_routes { cancel_batch, file_of, make_batch, send_batch }
 import ./holidays { put_holiday }
 import ./main { with_server }
-import ./payee_routes { add_live_payee, add_payee, bank, put_bank, return_test, send_test }
+import ./payee_routes {
+  add_live_payee, add_payee, bank, put_bank, return_test, return_trace, send_test,
+}
 import ./payments { pay, payables }
 import ./treasurers { id_of, invited, logged_in }
 
@@ -19,7 +21,8 @@ fn set_up(name: Str) -> Customer {
   returned = add_payee(treasurer, name)
   _ = return_test(treasurer, returned)
   _ = put_bank(treasurer, returned, bank("2222"))
-  _ = make_batch(treasurer)
+  entries = treasurer.get("/batches/{make_batch(treasurer).int_at("id")}/entries")
+  _ = return_trace(treasurer, entries.text_at("items.0.trace_number"))
   _ = add_payee(treasurer, name)
 
   Customer {
@@ -37,6 +40,30 @@ fn set_up(name: Str) -> Customer {
 test "each route refuses those whom it isn't for" {
   set_time_limit(5m)
   access_test.run(with_server, set_up, [:shared("/*")], read_rows: test_db.rows)
+}
+
+test "a stranger and the payables system can't use batches" {
+  with_server(() => {
+    admin = logged_in("admin")
+    _ = add_payee(admin)
+    made = make_batch(admin)
+    for outsider in [anonymous(), payables()] {
+      replies = [
+        make_batch(outsider),
+        outsider.get("/batches"),
+        outsider.get("/batches/1"),
+        outsider.get("/batches/1/entries"),
+        file_of(outsider, 1),
+        send_batch(outsider, 1, "2027-03-01"),
+        cancel_batch(outsider, 1),
+        return_trace(outsider, "011401530000001"),
+      ]
+
+      expect replies.all(reply => reply.status() == 401)
+    }
+
+    expect admin.get("/batches/1").body == made.body
+  })
 }
 
 // `two_worlds` tries the other routes by itself, but can't make up a body for this one.

@@ -91,6 +91,10 @@ pub fn page_of_entries(edit tx: Tx, id: Id<Batches>, wanted: db.PageRequest) -> 
   tx.page<Entry>(Entry.rows().where("batch_id = {id}"), "serial", wanted)
 }
 
+pub fn find_entry(edit tx: Tx, trace_number: Str) -> Entry? {
+  tx.one<Entry>("select * from {Entry.rows()} where trace_number = {trace_number}")
+}
+
 pub fn file(edit tx: Tx, batch: Batch) -> Text {
   if batch.status is :cancelled { fail Refusal.batch_cancelled.conflict() }
   row.required(tx.one<Text>("select file from {Batches.rows()} where id = {batch.id}"))

@@ -1,4 +1,4 @@
-// Scenes of what sending a batch does to its payees.
+// Scenes of what sending a batch, or returning one of its entries, does to the payees.
 import tasks
 import server/scenarios { TestClient, becomes_true, checkpoint, consistently, kill, start, wait }
 import ./batch_routes {
@@ -6,9 +6,9 @@ import ./batch_routes {
 }
 import ./holidays { put_holiday }
 import ./main { jump_to, with_server }
-import ./payee_routes { add_payee, bank, put_bank, return_test, send_test, state_of }
+import ./payee_routes { add_payee, bank, put_bank, return_test, return_trace, send_test, state_of }
 import ./payments { pay }
-import ./treasurers { logged_in }
+import ./treasurers { invited, logged_in }
 
 with scenarios
 
@@ -67,7 +67,7 @@ test "a batch leaves alone the payees that have moved on since it was made" {
     expect admin.patch("/payees/{a}", `{"name":"Renamed"}`).status() == 200
     _ = put_bank(admin, b, bank("2222"))
     for account in ["2222", "1111"] { _ = put_bank(admin, c, bank(account)) }
-    expect return_test(admin, d).status() == 200
+    expect return_trace(admin, "011401530000004").status() == 200
     expect send_test(admin, e, "2027-01-06").status() == 200
 
     jump_to("2027-01-08T12:00:00-05:00")
@@ -193,5 +193,42 @@ test "a batch that's sent and cancelled at once is only one of those" {
       expect is_refused(sent, "batch_closed") and cancelled.status() == 200
       expect state_of(admin, 1) == "prenote"
     }
+  })
+}
+
+test "a return by trace number stops the details that it was for, and no later ones" {
+  with_server(() => {
+    (bob, ann) = (invited("bob"), invited("ann"))
+    id = add_payee(bob)
+    _ = make_batch(ann)
+    _ = send_batch(ann, 1, "2027-03-01")
+    since = checkpoint()
+    expect return_trace(ann, "011401530000001", "closed").status() == 400
+    returned = return_trace(ann, "011401530000001")
+    expect returned.status() == 200 and returned.body == ann.get("/payees/{id}").body
+    expect returned.text_at("state") == "needs_details" and returned.text_at("return_code") == "R03"
+    expect is_refused(return_trace(ann, "011401530000001"), "needs_details")
+
+    _ = put_bank(bob, id, bank("2222"))
+    expect is_refused(return_trace(ann, "011401530000001"), "details_changed")
+    expect state_of(ann, id) == "prenote"
+    for unknown in ["011401530000002", "021000020000001", "11401530000001", "1", ""] {
+      expect return_trace(ann, unknown).status() == 404
+    }
+
+    wait(10s)
+    expect since.outgoing_calls("MAIL bob@example.com").size == 1
+      and since.outgoing_calls("MAIL").size == 1
+  })
+}
+
+test "a cancelled batch's trace number can still be returned" {
+  with_server(() => {
+    (admin, _) = make_example_batch()
+    _ = cancel_batch(admin, 1)
+    next = make_batch(admin).int_at("id")
+    expect return_trace(admin, "011401530000002").int_at("id") == 2
+    _ = send_batch(admin, next, "2027-01-07")
+    expect outcomes_in(admin, next) == [:recorded, :needs_details]
   })
 }

@@ -9,6 +9,7 @@ import server/row_ids { Id }
 import server/verbs { Verbs }
 import ./access { Treasurer }
 import ./ach { BankDetails, ReturnCode }
+import ./batches
 import ./payees { Email, Name, Payee, Payees }
 import ./policy
 import ./standing { State, TestEntry }
@@ -20,6 +21,7 @@ pub fn add_routes(edit router: http.Router<Text>) {
   router.change("PATCH /payees/:id", change_contact)
   router.change("PUT /payees/:id/test-entry", record_test_entry)
   router.change("POST /payees/:id/return", record_return)
+  router.change("POST /returns", record_traced_return)
   router.change("PUT /payees/:id/bank", enter_details)
 }
 
@@ -93,6 +95,22 @@ data Returned is Json { details_version: Int, code: ReturnCode }
 
 fn record_return(_: Treasurer, edit tx: Tx, id: Id<Payees>, returned: Returned) -> PayeeView {
   PayeeView.of(payees.record(edit tx, id, :test_returned(returned.details_version, returned.code)))
+}
+
+data TracedReturn is Json { trace_number: Text, code: ReturnCode }
+
+fn record_traced_return(_: Treasurer, edit tx: Tx, returned: TracedReturn) -> PayeeView {
+  // It counts against the details that were in the file, and never against newer ones.
+  claim before payees.record(_, id, event) {
+    last batches.find_entry(_, returned.trace_number) returned some(entry)
+      and id == entry.payee_id
+      and event == :test_returned(entry.details_version, returned.code)
+  }
+
+  traced = error.found(batches.find_entry(edit tx, returned.trace_number))
+  PayeeView.of(
+    payees.record(edit tx, traced.payee_id, :test_returned(traced.details_version, returned.code))
+  )
 }
 
 fn enter_details(_: Treasurer, edit tx: Tx, id: Id<Payees>, bank: BankDetails) -> PayeeView {

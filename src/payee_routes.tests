@@ -44,6 +44,13 @@ pub fn return_test(treasurer: TestClient, id: Int, code: Str = "R03", version: I
   treasurer.post("/payees/{id}/return", body)
 }
 
+pub fn return_trace(treasurer: TestClient, trace_number: Str, code: Str = "R03") -> Reply {
+  treasurer.post(
+    "/returns",
+    json.object().put("trace_number", trace_number).put("code", code).finish(),
+  )
+}
+
 pub fn put_bank(treasurer: TestClient, id: Int, details: BankDetails) -> Reply {
   treasurer.put("/payees/{id}/bank", json.encode(details))
 }
