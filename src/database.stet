@@ -231,5 +231,27 @@ pub Migrations is db.Schema {
           where batch_status <> 'cancelled'
         """,
     ).ignorable(),
+    db_rules.on_update(
+      "batch_is_only_closed",
+      "batch",
+      """
+        old.status = 'open' and new.file = old.file and new.entry_class = old.entry_class
+        and new.made_on = old.made_on and new.entry_count = old.entry_count
+        """,
+    ).ignorable(),
+    db_rules.on_update(
+      "entry_keeps_its_details",
+      "batch_entry",
+      """
+        new.serial = old.serial and new.trace_number = old.trace_number and new.batch_id = old.batch_id
+        and new.payee_id = old.payee_id and new.details_version = old.details_version
+        """,
+    ).ignorable(),
+    db_rules.on_delete("entry_is_kept", "batch_entry", "false").ignorable(),
+    db_rules.always(
+      "batch_has_its_entries",
+      "batch",
+      "entry_count = (select count(*) from batch_entry where batch_id = batch.id)",
+    ).ignorable(),
   ]
 }

@@ -4,6 +4,7 @@ import sql
 import server/db { Db }
 import server/scenarios { kill, start, wait }
 import server/test_db
+import ./batch_routes { cancel_batch, entries_of, is_refused, make_batch, make_batch_of }
 import ./main { jump_to, with_server }
 import ./payee_routes { add_live_payee, add_payee, bank, put_bank, return_test, send_test }
 import ./payments { pay }
@@ -185,5 +186,62 @@ test "an email that has gone can't be queued again" {
     expect broken_by("delete from notice") == "notice_is_kept"
     again: sql.Statement = "insert into notice (payee_id, state_change, kind) select payee_id, state_change, kind from notice"
     expect broken_by(again) == "duplicate"  // A unique constraint's failure doesn't have its name.
+  })
+}
+
+test "a batch's file and entries can't be changed, and a closed one can't be opened" {
+  with_server(() => {
+    admin = logged_in("admin")
+    _ = add_payee(admin)
+    _ = make_batch(admin)
+    expect broken_by("update batch set file = ''") == "batch_is_only_closed"
+    expect broken_by("update batch set made_on = '2027-02-22'") == "batch_is_only_closed"
+    expect broken_by("update batch_entry set details_version = 2") == "entry_keeps_its_details"
+    expect broken_by("update batch_entry set trace_number = '1'") == "entry_keeps_its_details"
+    expect broken_by("with gone as (delete from batch) delete from batch_entry") == "entry_is_kept"
+    expect broken_by("""
+      insert into batch_entry (serial, trace_number, batch_id, payee_id, details_version)
+      values (2, '011401530000002', 1, 1, 2)
+      """)
+      == "batch_has_its_entries"
+
+    _ = cancel_batch(admin, 1)
+    expect broken_by("update batch set status = 'open'") == "batch_is_only_closed"
+  })
+}
+
+// Adds a batch whose one entry is for payee 1's first details.
+fn batch_with_serial(serial: Int) -> sql.Statement {
+  trace_number = "01140153{serial.zero_pad(7)}"
+  """
+    with made as (
+      insert into batch (entry_class, made_on, entry_count, file) values ('ccd', '2027-03-01', 1, '')
+      returning id)
+    insert into batch_entry (serial, trace_number, batch_id, payee_id, details_version)
+    select {serial}, {trace_number}, id, 1, 1 from made
+    """
+}
+
+test "the same details can't be in two uncancelled batches, and a trace number can't be reused" {
+  with_server(() => {
+    admin = logged_in("admin")
+    _ = add_payee(admin)
+    _ = make_batch(admin)
+    expect broken_by(batch_with_serial(2)) == "duplicate"
+    _ = cancel_batch(admin, 1)
+    expect broken_by(batch_with_serial(1)) == "duplicate"
+    expect broken_by(batch_with_serial(2)) is none
+  })
+}
+
+test "trace numbers run out, and don't start again" {
+  with_server(() => {
+    admin = logged_in("admin")
+    for _ in 0..3 { _ = add_payee(admin) }
+    expect broken_by(batch_with_serial(9_999_998)) is none
+    expect is_refused(make_batch(admin), "trace_numbers_used_up")
+    last = make_batch_of(admin, [3]).int_at("id")
+    expect entries_of(admin, last)[0].trace_number == "011401539999999"
+    expect is_refused(make_batch(admin), "trace_numbers_used_up")
   })
 }
