@@ -1,6 +1,6 @@
 #!/usr/bin/env python3
-# Runs two copies of the built server on one database, with a mail relay, and changes the calendar
-# under many payees.
+# Runs two copies of the built server on one database, with a mail relay. It changes the calendar
+# under many payees, and sends the largest batch.
 import collections
 import concurrent.futures
 import contextlib
@@ -63,7 +63,7 @@ def is_listening(port):
 
 
 def call(method, path, body=None, token=None, copy=0):
-    """Returns the JSON body of a reply, which has to be a success."""
+    """Returns the body of a reply, which has to be a success, as JSON or as text."""
     headers = {"Content-Type": "application/json"}
     if token:
         headers["Authorization"] = f"Bearer {token}"
@@ -73,7 +73,8 @@ def call(method, path, body=None, token=None, copy=0):
     text = response.read()
     connection.close()
     assert response.status < 300, (method, path, response.status, text)
-    return json.loads(text) if text else None
+    is_json = response.getheader("Content-Type", "").startswith("application/json")
+    return json.loads(text) if is_json else text.decode()
 
 
 def pay(payee):
@@ -190,6 +191,62 @@ def calendar_changes_while_busy(token):
         assert (last_day > day) == (method == "PUT")
 
 
+def largest_batch(token):
+    """Two requests that overlap share out 5,001 payees, and the full batch is sent while treasurers work."""
+
+    def make(body, copy=0):
+        return call("POST", "/batches", {"entry_class": "PPD", **body}, token, copy)
+
+    def entries_of(batch):
+        path = f"/batches/{batch['id']}/entries"
+        page = call("GET", path, token=token)
+        entries = page["items"]
+        while page.get("next"):
+            page = call("GET", f"{path}?after={page['next']}", token=token)
+            entries += page["items"]
+        return entries
+
+    # The earlier scenes leave some payees in prenote, so put those in a batch of their own.
+    new = {"name": "é" * 200, "email": "batched@example.com", "bank": BANK}
+    other = call("POST", "/payees", new, token)["id"]
+    make({})
+    details = "name, email, added_by, routing_number, account_number, account_type, changed_on"
+    payees = [int(id) for id in sql(f"""
+        insert into payee ({details})
+          select {details} from payee, generate_series(1, 5001) where id = {other} returning id""")]
+
+    def other_work():
+        call("PATCH", f"/payees/{random.choice(payees)}", {"email": f"{time.time()}@example.com"}, token, copy=1)
+        assert not pay(random.choice(payees))["approved"]
+
+    with meanwhile(other_work), concurrent.futures.ThreadPoolExecutor(2) as pool:
+        began = time.monotonic()
+        made = pool.map(make, [{}, {"payee_ids": list(range(200_000))}], [0, 1])
+        small, full = sorted(made, key=lambda batch: batch["entry_count"])
+        print(f"both batches were made in {time.monotonic() - began:.1f} s")
+    assert (full["entry_count"], small["entry_count"]) == (5000, 1)
+    entries = entries_of(full)
+    assert [entry["payee_id"] for entry in entries + entries_of(small)] == payees
+
+    file = call("GET", f"/batches/{full['id']}/file", token=token)
+    lines = file.splitlines()
+    assert len(lines) == 5010 and len(file) == 5010 * 95
+    assert [(int(line[39:54]), line[79:]) for line in lines[2:5002]] == [
+        (entry["payee_id"], entry["trace_number"]) for entry in entries]
+    assert lines[5002].startswith("8220" "005000" "0500010000")
+    assert lines[5003].startswith("9000001" "000501" "00005000" "0500010000")
+
+    with meanwhile(other_work):
+        began = time.monotonic()
+        sent = call("POST", f"/batches/{full['id']}/sent", {"sent_on": str(TODAY)}, token)
+        print(f"the full one was marked sent in {time.monotonic() - began:.1f} s")
+    assert sent["recorded_count"] == 5000
+    assert {entry["outcome"] for entry in entries_of(full)} == {"recorded"}
+    states = sql(f"select state from payee where id >= {payees[0]} order by id")
+    assert states == ["waiting"] * 5000 + ["prenote"]
+    assert call("GET", f"/batches/{full['id']}/file", token=token, copy=1) == file
+
+
 relay = RelayServer(("127.0.0.1", 0), Relay)
 threading.Thread(target=relay.serve_forever, daemon=True).start()
 settings = {
@@ -212,6 +269,7 @@ for name, bad in bad_settings:
     refused = subprocess.run([os.environ["PROGRAM"]], env={**settings, name: bad}, capture_output=True, timeout=60)
     assert refused.returncode == 2 and name in refused.stderr.decode(), refused
 
+settings.update(ACH_ROUTING="011401533", ACH_COMPANY_ID="1234567890", ACH_COMPANY_NAME="Example Corp")
 with open("servers.log", "w") as log:
     servers = [subprocess.Popen([os.environ["PROGRAM"]], env={**settings, "PORT": str(port)}, stderr=log) for port in PORTS]
 try:
@@ -219,6 +277,7 @@ try:
     admin = call("POST", "/login", ADMIN)["token"]
     many_go_live(admin)
     calendar_changes_while_busy(admin)
+    largest_batch(admin)
 except BaseException:
     with open("servers.log") as log:
         print("".join(log.readlines()[-30:]))
