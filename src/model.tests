@@ -1,13 +1,16 @@
 // Runs random histories through the server, beside a model that's written from SPEC.md and NOTES.md
-// and shares no code with it. Five payees overlap, with treasurers who come and go, and waits of
-// several lengths.
+// and shares no code with it. Five payees overlap, with treasurers who come and go, waits of
+// several lengths, and batches.
 import json { Json }
 import random
 import server/scenarios { TestClient, checkpoint, kill, start, wait }
+import ./batch_routes {
+  cancel_batch, entries_of, file_of, is_refused, make_batch, make_batch_of, send_batch,
+}
 import ./calendar { date }
 import ./holidays { put_holiday }
 import ./main { jump_to, with_server }
-import ./payee_routes { add_payee, bank, put_bank, return_test, send_test }
+import ./payee_routes { add_payee, bank, put_bank, return_test, return_trace, send_test }
 import ./payments { pay }
 import ./treasurers { invited, logged_in, new_admin, set_disabled }
 import ./ach
@@ -26,7 +29,19 @@ data Model {
   admins: List<Text> = ["admin"],  // In the order that they were added.
   disabled: List<Text> = [],
   told: List<Text> = [],  // Who was to be emailed for each return.
+  batches: List<ModelBatch> = [],
 }
+
+data ModelBatch {
+  id: Int,
+  made_on: Int,
+  entries: List<ModelEntry>,
+  file: Text,
+  status: Text = "open",
+}
+
+// `at` is the payee's place in the model's list.
+data ModelEntry { at: Int, version: Int, account: Text, trace_number: Text, outcome: Text? = none }
 
 data ModelPayee {
   id: Int,
@@ -83,13 +98,7 @@ fn Model.step(edit self, edit rng: random.Rng, treasurer: TestClient) {
   match rng.below(23) {
     0 | 1 | 2 => {
       account: ach.AccountNumber = if rng.below(3) == 0 { "2222" } else { "1111" }
-      expect put_bank(treasurer, payee.id, bank(account)).status() == 200
-      if account == payee.account and not payee.is_returned { return }
-      payee.account = account
-      payee.version += 1
-      payee.entered_on = @today
-      payee.sent_on = none
-      payee.is_returned = false
+      payee.enter_details(treasurer, account, @today)
     }
     3 | 19 => {
       expect return_test(treasurer, payee.id, version: version).status()
@@ -129,6 +138,149 @@ fn Model.step(edit self, edit rng: random.Rng, treasurer: TestClient) {
       jump_to(
         if is_early { "{day_text(@today)}T05:00:00Z" } else { "{day_text(@today + 1)}T03:00:00Z" }
       )
+    }
+  }
+}
+
+fn ModelPayee.enter_details(
+  edit self,
+  treasurer: TestClient,
+  account: ach.AccountNumber,
+  today: Int,
+) {
+  expect put_bank(treasurer, @id, bank(account)).status() == 200
+  if account == @account and not @is_returned { return }
+  @account = account
+  @version += 1
+  @entered_on = today
+  @sent_on = none
+  @is_returned = false
+}
+
+// Takes a step that's about a batch, usually one of the last two.
+fn Model.batch_step(edit self, edit rng: random.Rng, treasurer: TestClient) {
+  choice = rng.below(10)
+  if choice < 3 or @batches.is_empty() {
+    among = @payees.map(payee => payee.id).filter(_ => choice == 0 or rng.below(2) == 0)
+    return @make(
+      if choice == 0 { make_batch(treasurer) } else { make_batch_of(treasurer, among.reversed()) },
+      among,
+      treasurer,
+    )
+  }
+
+  at = @batches.size - 1 - rng.below(min(@batches.size, 2))
+  match choice {
+    3 => {
+      reply = cancel_batch(treasurer, @batches[at].id)
+      if @batches[at].status != "open" { return expect_refusal(reply, "batch_closed") }
+      expect reply.status() == 200
+      @batches[at].status = "cancelled"
+    }
+    // Otherwise few payees would be in `prenote` together.
+    9 => for edit payee in @payees { payee.enter_details(treasurer, "3333", @today) }
+    4 => @return_entry(treasurer, @batches[at].entries[rng.below(@batches[at].entries.size)])
+    else => @send(
+      treasurer,
+      at,
+      [@batches[at].made_on - 1, @batches[at].made_on, @today, @today + 1][rng.below(4)],
+    )
+  }
+}
+
+fn expect_refusal(reply: scenarios.Reply, code: Str) { expect is_refused(reply, code) }
+
+fn Model.make(edit self, reply: scenarios.Reply, among: [Int], treasurer: TestClient) {
+  in_open_batches =
+    @batches.filter(batch => batch.status == "open").flat_map(batch => batch.entries)
+  var entries = List<ModelEntry>(), used = @batches.sum(batch => batch.entries.size)
+  for at, payee in @payees {
+    if not among.has(payee.id) or @state_of(payee) != "prenote" { continue }
+    if in_open_batches.any(entry => entry.at == at and entry.version == payee.version) { continue }
+    used += 1
+    entries.push(ModelEntry {
+      at,
+      version: payee.version,
+      account: payee.account,
+      trace_number: "01140153{used.zero_pad(7)}",
+    })
+  }
+
+  if entries.is_empty() { return expect_refusal(reply, "nothing_to_send") }
+  expect reply.int_at("entry_count") == entries.size
+  id = reply.int_at("id")
+  file = file_of(treasurer, id).body
+  lines = file.lines()
+  var effective_on = @today + 1
+  while not @is_banking_day(effective_on) { effective_on += 1 }
+  expect lines[1][69..75] == day_text(effective_on)[2..].replace("-", "")
+  expect lines[0][33] == 'A' + @batches.count(batch => batch.made_on == @today) % 26
+  expect lines
+      .filter(line => line.starts_with("6"))
+      .map(line => "{line[12..29].trim()} {line[79..]}")
+    == entries.map(entry => "{entry.account} {entry.trace_number}")
+
+  @batches.push(ModelBatch { id, made_on: @today, entries, file })
+}
+
+fn Model.send(edit self, treasurer: TestClient, at: Int, day: Int) {
+  batch = copy @batches[at]
+  reply = send_batch(treasurer, batch.id, day_text(day))
+  if batch.status != "open" { return expect_refusal(reply, "batch_closed") }
+  if day < batch.made_on { return expect_refusal(reply, "sent_too_early") }
+  if day > @today { return expect_refusal(reply, "sent_in_future") }
+
+  @batches[at].status = "sent"
+  for edit entry in @batches[at].entries {
+    edit payee = @payees[entry.at]
+    if payee.version > entry.version {
+      entry.outcome = "details_changed"
+    } else if payee.is_returned {
+      entry.outcome = "needs_details"
+    } else if payee.sent_on is not none {
+      entry.outcome = "already_recorded"
+    } else {
+      expect payee.account == entry.account
+      entry.outcome = "recorded"
+      payee.sent_on = day
+      payee.banking_days = @banking_days
+    }
+  }
+
+  expect reply.int_at("recorded_count")
+    == @batches[at].entries.count(entry => entry.outcome == "recorded")
+}
+
+fn Model.return_entry(edit self, treasurer: TestClient, entry: ModelEntry) {
+  reply = return_trace(treasurer, entry.trace_number)
+  edit payee = @payees[entry.at]
+  if payee.version != entry.version { return expect_refusal(reply, "details_changed") }
+  if payee.is_returned { return expect_refusal(reply, "needs_details") }
+  expect reply.int_at("id") == payee.id
+  payee.is_returned = true
+  payee.sent_on = none
+  @told.push(@stand_in_for(payee.added_by))
+}
+
+fn Model.check_batches(self, treasurer: TestClient) {
+  expect treasurer.get("/batches").int_at("items.size") == @batches.size
+  var sent_details = Set<(Int, Int)>()
+  for batch in @batches {
+    expect treasurer.get("/batches/{batch.id}").text_at("status") == batch.status
+    expect entries_of(treasurer, batch.id).map(
+      it => (
+        it.payee_id.value,
+        it.details_version,
+        it.trace_number,
+        it.outcome.map(outcome => "{outcome}"),
+      )
+    ) == batch.entries.map(it => (@payees[it.at].id, it.version, it.trace_number, it.outcome))
+
+    if batch.status == "cancelled" { continue }
+    expect file_of(treasurer, batch.id).body == batch.file
+    for entry in batch.entries {
+      expect not sent_details.has((entry.at, entry.version))
+      sent_details.add((entry.at, entry.version))
     }
   }
 }
@@ -200,7 +352,7 @@ fn Model.check_emails(self, since: scenarios.Checkpoint) {
 fn ModelPayee.times(self, state: Str) -> Int { @entered.count(it => it == state) }
 
 // Checks the server after each step, and returns the model as it was before and after each.
-fn run_history(seed: Int, steps: Int) -> List<Model> {
+fn run_history(seed: Int, steps: Int, has_batches: Bool = false) -> List<Model> {
   var rng = random.new(seed), model = Model {}
   var treasurers: List<TestClient> = [logged_in("admin"), invited("ann")]
   since = checkpoint()
@@ -212,7 +364,13 @@ fn run_history(seed: Int, steps: Int) -> List<Model> {
   var history: List<Model> = [model]
   for _ in 0..steps {
     was = copy model
-    model.step(edit rng, treasurers[rng.below(2)])
+    treasurer = treasurers[rng.below(2)]
+    if has_batches and rng.below(3) == 0 {
+      model.batch_step(edit rng, treasurer)
+    } else {
+      model.step(edit rng, treasurer)
+    }
+
     if model.today != was.today or model.disabled != was.disabled {
       treasurers = treasurer_names.map(name => logged_in(model.stand_in_for(name)))
     }
@@ -223,6 +381,7 @@ fn run_history(seed: Int, steps: Int) -> List<Model> {
     history.push(model)
   }
 
+  model.check_batches(treasurers[0])
   history
 }
 
@@ -250,8 +409,22 @@ test "payees, payments and emails agree with the model through long histories" {
   })
 }
 
-// `stet test --for` tries new seeds here.
-test "they agree through any short history" (seed: u32) {
+test "they agree through long histories that have batches" {
   set_time_limit(5m)
-  with_server(() => { _ = run_history(seed, 30) })
+  seed = each(1, 2)
+  with_server(() => {
+    made = run_history(seed, 300, has_batches: true)[300].batches
+
+    // The history has to reach the cases that matter.
+    expect made.any(batch => batch.status == "cancelled")
+    for outcome in ["details_changed", "needs_details", "already_recorded", "recorded"] {
+      expect made.any(batch => batch.entries.any(entry => entry.outcome == outcome))
+    }
+  })
+}
+
+// `stet test --for` tries new seeds here.
+test "they agree through any short history" (seed: u32, has_batches: Bool) {
+  set_time_limit(5m)
+  with_server(() => { _ = run_history(seed, 30, has_batches) })
 }
