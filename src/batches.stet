@@ -103,7 +103,8 @@ pub fn file(edit tx: Tx, batch: Batch) -> Text {
 // Makes a batch of the payees that need one, or of those that are also in `among`.
 pub fn make(edit tx: Tx, entry_class: EntryClass, among: List<Id<Payees>>?) -> Batch {
   originator = policy.originator() else fail Refusal.not_configured.conflict()
-  chosen = unbatched(edit tx, among)
+  ids = unbatched(edit tx, among)
+  chosen = payees.find_all(edit tx, ids)
   if chosen.is_empty() { fail Refusal.nothing_to_send.conflict() }
   entries = drafts(originator, chosen, last_serial(edit tx))
 
@@ -116,17 +117,17 @@ pub fn make(edit tx: Tx, entry_class: EntryClass, among: List<Id<Payees>>?) -> B
   insert(edit tx, header, entries, nacha.file(header, entries.map(draft => draft.in_file)))
 }
 
-// Those in a sent batch have all left `prenote` or have newer details, so only an open batch keeps
-// a payee out. The condition is the unique index's, so that it's used.
-fn unbatched(edit tx: Tx, among: List<Id<Payees>>?) -> List<Payee> {
-  var rows = payees.untested()
-  if among is some(ids) { rows = rows.where("id = any({ids})") }
-  tx.all<Payee>("""
-    select * from {rows}
-    where not exists (
-      select 1 from {Entry.rows()} entry
-      where entry.payee_id = payee.id and entry.details_version = payee.details_version
-        and entry.batch_status <> 'cancelled')
+// This uses `except` and not a join, which Postgres may do pair by pair if a payroll has been added
+// since it last sampled the tables.
+fn unbatched(edit tx: Tx, among: List<Id<Payees>>?) -> List<Id<Payees>> {
+  var untested = payees.untested()
+  if among is some(ids) { untested = untested.where("id = any({ids})") }
+  tx.all<Id<Payees>>("""
+    select id from (
+      select id, details_version from {untested}
+      except
+      select payee_id, details_version from {Entry.rows()}
+      where batch_id = any(array(select id from {Batches.rows()} where status = 'open'))) free
     order by id limit {max_entries}
     """)
 }
