@@ -102,6 +102,20 @@ pub fn file(edit tx: Tx, batch: Batch) -> Text {
 
 // Makes a batch of the payees that need one, or of those that are also in `among`.
 pub fn make(edit tx: Tx, entry_class: EntryClass, among: List<Id<Payees>>?) -> Batch {
+  // The file is written from the very entries that are saved with it.
+  claim before insert(_, header, entries, text) {
+    last nacha.file(header, in_file) returned text
+      and in_file == entries.map(draft => draft.in_file)
+  }
+
+  // Each has its payee's bank details and their version from one read, and an unused serial.
+  claim before insert(_, _, entries, _) {
+    last payees.find_all returned found
+      and last last_serial returned used
+      and 0 < entries.size == found.size
+      and every at, draft in entries { draft.is_of(found[at]) and draft.serial == used + 1 + at }
+  }
+
   originator = policy.originator() else fail Refusal.not_configured.conflict()
   ids = unbatched(edit tx, among)
   chosen = payees.find_all(edit tx, ids)
@@ -144,9 +158,26 @@ fn count_made_on(edit tx: Tx, day: Date) -> Size {
 // An entry that's about to be saved, with what the file says of it.
 data Draft { serial: Serial, details_version: Int, in_file: nacha.Entry }
 
+spec fn Draft.is_of(self, payee: Payee) -> Bool {
+  @in_file.payee_id == payee.id.value
+    and @in_file.bank == payee.columns.bank
+    and @details_version == payee.columns.details_version
+}
+
 fn drafts(originator: Originator, chosen: [Payee], last_used: Size) -> List<Draft> {
+  claim if succeeds {
+    result.size == chosen.size and every at, draft in result {
+      draft.is_of(chosen[at]) and draft.serial == last_used + 1 + at
+    }
+  }
+
   var made = List<Draft>()
   for at, payee in chosen {
+    invariant made.size == at
+    invariant every done, draft in made {
+      draft.is_of(chosen[done]) and draft.serial == last_used + 1 + done
+    }
+
     serial = Serial.of(last_used + 1 + at) else fail Refusal.trace_numbers_used_up.conflict()
     in_file = nacha.Entry {
       payee_id: payee.id.value,
@@ -186,6 +217,32 @@ fn insert(edit tx: Tx, header: nacha.Header, entries: [Draft], text: Str) -> Bat
 pub fn mark_sent(edit tx: Tx, batch: Batch, sent_on: Date) -> Batch {
   proved require batch.status is :open
 
+  // A wait starts only for untested details whose version is in this batch, and on the given date.
+  claim before payees.record_all(_, events) {
+    last all_entries(_, batch.id) returned entries and every (payee, event) in events {
+      payee.columns.state is :prenote
+        and entries.any(entry => entry.is_for(payee))
+        and event is :test_sent(version, test)
+        and version == payee.columns.details_version
+        and test.sent_on == sent_on
+    }
+  }
+
+  claim before payees.record_all {
+    last policy.today returned today and batch.made_on <= sent_on <= today
+  }
+
+  // The outcomes and the count that are kept are those of the events that were saved.
+  claim if succeeds {
+    last settle(entries, _, _) returned (outcomes, events)
+      and payees.record_all(_, events) returned _
+      and save_outcomes(_, entries, outcomes) returned _
+      and close(_, batch, result) returned _
+      and result.status is :sent
+      and result.sent_on == sent_on
+      and result.recorded_count == outcomes.count(outcome => outcome is :recorded)
+  }
+
   if sent_on < batch.made_on { fail Refusal.sent_too_early.conflict() }
   if sent_on > policy.today() { fail Refusal.sent_in_future.conflict() }
 
@@ -215,8 +272,32 @@ fn settle(
   require stored.size == entries.size
   require every at, entry in entries { stored[at].id == entry.payee_id }
 
+  // An entry is `recorded` if, and only if, its details are current and untested.
+  claim result.0.size == entries.size
+  claim every at, outcome in result.0 {
+    (outcome is :recorded)
+      == (entries[at].is_for(stored[at]) and stored[at].columns.state is :prenote)
+  }
+
+  // Each of those has its event, and there are no others.
+  claim result.1.size == result.0.count(outcome => outcome is :recorded)
+  claim every at, outcome in result.0 {
+    if outcome is :recorded {
+      result.1.has((stored[at], :test_sent(entries[at].details_version, test)))
+    }
+  }
+
+  claim every (payee, event) in result.1 {
+    stored.has(payee)
+      and payee.columns.state is :prenote
+      and entries.any(entry => entry.is_for(payee))
+      and event == :test_sent(payee.columns.details_version, test)
+  }
+
   var outcomes = List<Outcome>(), events = List<(Payee, Event)>()
   for at, entry in entries {
+    invariant outcomes.size == at
+
     outcome = entry.outcome_for(stored[at])
     outcomes.push(outcome)
     if outcome is :recorded {
@@ -225,6 +306,10 @@ fn settle(
   }
 
   (outcomes, events)
+}
+
+spec fn Entry.is_for(self, payee: Payee) -> Bool {
+  @payee_id == payee.id and @details_version == payee.columns.details_version
 }
 
 fn Entry.outcome_for(self, payee: Payee) -> Outcome {

@@ -70,6 +70,8 @@ claim before payments.record(_, wanted, decision, details_version) inside db.cha
 
 claim never uses holidays.save except [holidays.change]
 claim never uses payees.save except [payees.apply]
+claim never uses payees.record_all except [batches.mark_sent]
+claim never uses batches.insert except [batches.make]
 claim never uses notices.announce except [payees.apply]
 claim never uses notices.queue_again except [notices.finish]
 
