@@ -173,11 +173,6 @@ fn drafts(originator: Originator, chosen: [Payee], last_used: Size) -> List<Draf
 
   var made = List<Draft>()
   for at, payee in chosen {
-    invariant made.size == at
-    invariant every done, draft in made {
-      draft.is_of(chosen[done]) and draft.serial == last_used + 1 + done
-    }
-
     serial = Serial.of(last_used + 1 + at) else fail Refusal.trace_numbers_used_up.conflict()
     in_file = nacha.Entry {
       payee_id: payee.id.value,

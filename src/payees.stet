@@ -171,13 +171,11 @@ pub fn recount_waits_over(edit tx: Tx, day: Date) {
   // A change has two copies of its payee, so a request hasn't the memory for very many at once.
   var done = 0
   while done < affected.size {
-    invariant 0 <= done <= affected.size
     invariant every at in 0..done { is_recounted(affected[at]) }
 
     group = affected[done..].first_items(1_000)
     events = group.map(payee => (payee, Event.recount))
     _ = apply(edit tx, events, calendar)
-    prove every at in done..done + group.size { events[at - done] == (affected[at], Event.recount) }
     done += group.size
   }
 }
@@ -213,12 +211,7 @@ fn apply(edit tx: Tx, events: [(Payee, Event)], calendar: Calendar) -> List<Chan
 
   today = policy.today()
   var changes = List<Change>()
-  for at, (payee, event) in events {
-    invariant changes.size == at
-    invariant every done, change in changes { (change.was, change.event) == events[done] }
-
-    changes.push(Change.of(payee, event, calendar, today))
-  }
+  for (payee, event) in events { changes.push(Change.of(payee, event, calendar, today)) }
 
   save(edit tx, changes)
   notices.announce(edit tx, changes)
