@@ -42,7 +42,8 @@ None.
 - If a payee stops being live before its email has gone out, that email is `dropped`.
 - `payee_ids` may be left out, but not null. Repeats are ignored, and so are ids that are unknown or can't be taken.
 - A cancelled batch keeps its entries and trace numbers, and counts toward its day's modifiers.
-- The last seven digits of trace numbers go on rising if ACH_ROUTING changes. A batch that would take them past 9999999 gets 409 `trace_numbers_used_up`.
+- The last seven digits of trace numbers go on rising if ACH_ROUTING changes.
+- A batch that isn't open gets 409 `batch_closed` even if `sent_on` is missing or isn't a date.
 - Only making a batch needs the ACH settings. Without them, earlier batches can still be read, sent and cancelled, and their returns recorded.
 - If an entry that's to be `recorded` would be refused singly, marking its batch sent gets that refusal, and saves nothing. That can happen if BANK_TIME_ZONE has changed, so that its details are dated after `sent_on`.
-- `POST /returns` gets 404 for any text that isn't one of our trace numbers, whatever its form.
+- `POST /returns` takes a trace number of the wrong length or form as an unknown one.

@@ -23,7 +23,12 @@ Build it with `stet build`, which writes tmp/main. Any number of copies can shar
 | `SMTP_LOGIN` | user:password@HOST, if the relay needs a login |
 | `BANKING_DAYS` | How many have to pass, from 1 to 365. The default is 3 |
 | `BANK_TIME_ZONE` | Where days begin and end. The default is America/New_York |
+| `ACH_ROUTING` | Our own bank's routing number. Making a batch needs this and the next two |
+| `ACH_COMPANY_ID` | 10 letters or digits |
+| `ACH_COMPANY_NAME` | 1 to 16 printable ASCII characters |
 | `HOST`, `PORT`, `HOSTS` | Where it listens (127.0.0.1 and 8080), and the host names that it answers to |
+
+A malformed setting stops the start, and an empty one counts as missing.
 
 An earlier build, which doesn't date a new payee's details, gets 500 for `POST /payees` once this one has started on its database. So replace all of the copies together.
 
@@ -33,6 +38,7 @@ To try it on a development database:
 
     export ADMIN_EMAIL=ann@example.com ADMIN_PASSWORD='a long password'
     export PAYABLES_TOKEN=[REDACTED] SMTP=log MAIL_FROM=accounts@example.com
+    export ACH_ROUTING=011401533 ACH_COMPANY_ID=1234567890 ACH_COMPANY_NAME='Example Corp'
     sh kit/bin/with-database tmp/main
 
 And in another shell:
@@ -51,8 +57,57 @@ And in another shell:
 
 That payment is refused, since the payee is `waiting`. It's approved once the payee's `last_banking_day` has ended.
 
+## Batches
+A batch puts test entries in a NACHA file for the bank, so that nobody retypes them. It takes the `prenote` payees whose current details aren't in an open batch, lowest id first. To go on from the example above:
+
+    ann $URL/payees --json '{"name": "Bolt", "email": "ap@bolt.example",
+      "bank": {"routing_number": "121000358", "account_number": "99-7", "account_type": "savings"}}'
+    ann $URL/batches --json '{"entry_class": "CCD"}'
+    ann $URL/batches/1/file -o /tmp/prenotes.ach
+
+Bolt is still in `prenote`. Give that file to the bank, and then mark the batch sent, which starts Bolt's wait:
+
+    ann $URL/batches/1/sent --json '{"sent_on": "'$TODAY'"}'
+    ann $URL/batches/1/entries
+
+If the bank returns an entry, it quotes the trace number:
+
+    ann $URL/returns --json '{"trace_number": "011401530000001", "code": "R03"}'
+
+If a file isn't going to the bank, use `POST /batches/:id/cancel` in place of `sent`, which frees its payees for another batch.
+
+Each entry of a sent batch has the first `outcome` that applies. Only the last changes the payee.
+
+| Outcome | The payee |
+|-|-|
+| `details_changed` | Has newer bank details than the file's, which need a test of their own |
+| `needs_details` | Was returned |
+| `already_recorded` | Has a test entry |
+| `recorded` | Now has this test entry, just as if it were recorded singly |
+
+| 409 | When |
+|-|-|
+| `not_configured` | An ACH setting is missing |
+| `nothing_to_send` | No payee can be taken |
+| `sent_too_early`, `sent_in_future` | `sent_on` is before the batch's `made_on`, or after today |
+| `batch_closed` | The batch to send or cancel isn't `open` |
+| `batch_cancelled` | The file that's asked for is a cancelled batch's |
+| `trace_numbers_used_up` | The batch would go past the last trace number |
+| `no_banking_day` | The calendar leaves no effective date before the year 10000 |
+
+### Limits
+- A batch has up to 5,000 entries, so make more batches for the rest. A full one takes about a second to make or to mark sent.
+- A batch has one entry class, and the service doesn't know which payees are companies (`CCD`) and which are people (`PPD`). Use `payee_ids` to keep them apart. That body can be up to 2 MB, which is over 200,000 ids.
+- The file has only the first 22 characters of a name, with `?` for each code point outside printable ASCII.
+- A file's modifier goes from A to Z through the day, and then starts again, so a day's 27th file has the same one as its first.
+- There are 9,999,999 trace numbers in all, and a cancelled batch's aren't used again.
+- A file never changes. It keeps the bank details, the settings and the effective date from when it was made, so if those are out of date, cancel the batch and make another.
+- The service doesn't talk to the bank. It takes the treasurer's word that a file went out, and when.
+- A sent batch can't be undone. Correct a date for each payee, by `PUT /payees/:id/test-entry`.
+- Payees go live one at a time, so a full batch may need 10 to 30 s after its last banking day ends.
+
 ## Routes
-Bodies are JSON. A list of holidays, payees, payments or emails takes `limit`, and the last page's `next` as `after`.
+Bodies are JSON. A list of holidays, payees, batches, entries, payments or emails takes `limit`, and the last page's `next` as `after`.
 
 | Caller | Route | Body |
 |-|-|-|
@@ -70,6 +125,11 @@ Bodies are JSON. A list of holidays, payees, payments or emails takes `limit`, a
 | | `PUT /payees/:id/test-entry` | `sent_on`, and the payee's `details_version` that it was sent to |
 | | `POST /payees/:id/return` | `code`, such as R03, and that `details_version` |
 | | `GET /payees/:id/payments`, `GET /payees/:id/emails` | |
+| | `POST /batches` | `entry_class` (`CCD` or `PPD`), and optionally `payee_ids` to choose among. It takes an `Idempotency-Key` too |
+| | `GET /batches`, `GET /batches/:id`, `GET /batches/:id/entries`, `GET /batches/:id/file` | |
+| | `POST /batches/:id/sent` | `sent_on` |
+| | `POST /batches/:id/cancel` | |
+| | `POST /returns` | An entry's `trace_number`, and `code` |
 | Admin | `POST /treasurers` | `email`, which is mailed an invitation |
 | | `POST /treasurers/:id/disable`, `POST /treasurers/:id/enable` | |
 | Payables | `POST /payments` | `payee_id`, `amount_cents`, `reference` |
@@ -88,11 +148,18 @@ Of the functions that decide:
 - A payee's state and details read back from its columns as they were.
 
 Of every route and job, including any that's added later:
-- Only the functions that src/main.stet lists write to the payees, holidays, payments and emails. The compiler checks that.
+- Only the functions that src/main.stet lists write to the payees, holidays, batches, payments and emails. The compiler checks that.
 - A saved payee's state and details are what those rules make of the stored ones, by the calendar that was read in the same transaction and by today's date. A new test entry waits for BANKING_DAYS. Adding a payee, correcting its name or address, and dating an earlier build's payees are plain SQL, which this leaves out.
 - Saving a wait sets its timer for the last banking day's end. Each saved change is handed on for emailing once, and it calls for an email if, and only if, the payee has just become `live` or `needs_details`.
 - After a change to the calendar, every wait that's found to include that day is counted again.
 - A payment is recorded as approved if, and only if, its payee was read as live in the same transaction.
+
+Of batches:
+- A batch's file is written from the entries that are saved with it. Each entry's bank details and version come from the same read of its payee, and they're numbered on from the last trace number that was found.
+- Each entry has one line in the file, in order. The two control lines are given the number of those entries and their hash, and the last one the number of blocks. The hash's sum, each line's layout and their joining into one text are only tested, and a line's length is checked as it's written.
+- Marking a batch sent records a test entry for a payee if, and only if, it's in `prenote` with the version of its details that the batch's entry has. Just those entries are `recorded`, and `recorded_count` is their number. Which outcome the others get is only tested.
+- Only a batch that was read as open is sent or cancelled. Its test entries are dated `sent_on`, which is from `made_on` to today.
+- A return by trace number names the payee and version of the entry that was found.
 
 Of `POST /payments` and the emails:
 - The reply has the payee's stored state, and is an approval if, and only if, that's `live`. Only an approval names an account, which is the stored one. Each answer is recorded once.
@@ -111,14 +178,17 @@ These hold for each write, even another program's:
 - A wait has at least the required number of weekdays, and a payee isn't live until the last has ended.
 - An approval is only recorded for a live payee's current details, and no payment's record is edited. One can be deleted.
 - Each numbered change of state has at most one email. That isn't deleted, or queued again once it has ended.
+- One version of a payee's details isn't in two uncancelled batches, and no two entries have the same trace number.
+- A batch's file doesn't change, and it has as many entries as its `entry_count`. Those keep their payees, versions and trace numbers, and aren't deleted. A sent or cancelled batch stays so.
 
-These catch slips, but don't make it safe for another program to write. The database doesn't count holidays, and takes the row's word for the number of days and the test entry's date. Nor does it know BANK_TIME_ZONE, so it allows any zone's date. In New York, that lets a payee be made live up to 20 hours early, or new details be dated a day back.
+These catch slips, but don't make it safe for another program to write. The database doesn't read a batch's file or count holidays, and takes the row's word for the number of days and the test entry's date. Nor does it know BANK_TIME_ZONE, so it allows any zone's date. In New York, that lets a payee be made live up to 20 hours early, or new details be dated a day back.
 
 ### Only tested
-- That the SQL reads and saves what it should. That includes reading every holiday of a calendar that has over 36,000, which waits are found when the calendar changes, and which kind of email is queued. A model compares five payees with the server through random histories.
+- That the SQL reads and saves what it should. That includes reading every holiday of a calendar that has over 36,000, which waits are found when the calendar changes, and which kind of email is queued. A model compares five payees with the server through random histories, with and without batches.
 - That each route turns its request into the right event, that BANKING_DAYS is read right, that days begin and end in the bank's zone, and that the timer fires.
 - That a new payee's details are dated on the day that it's added, and that an upgrade dates those of the stored payees once and changes nothing else.
 - That the calendar can be changed under 30,000 waiting payees, while treasurers go on working.
+- Which payees a batch takes, its file's dates and modifier, and that sending it saves everything or nothing. Two real servers share out 5,001 payees, and send the full batch while treasurers work.
 - That the admin who hears of a return is the one who was added last, that there always is one, and what the emails say.
 - That an email goes at most once through crashes, races and a failing relay, and that requests which overlap behave as if they took turns.
 - Who may call each route, that the newest admin can disable anyone else, that a stranger can't tell that a payee exists, and that the payables system can't tell bank details that haven't passed their test.
