@@ -227,9 +227,12 @@ pub fn mark_sent(edit tx: Tx, batch: Batch, sent_on: Date) -> Batch {
     last policy.today returned today and batch.made_on <= sent_on <= today
   }
 
-  // The outcomes and the count that are kept are those of the events that were saved.
+  // Every entry is settled, and the outcomes and the count that are kept are those of the events
+  // that were saved.
   claim if succeeds {
-    last settle(entries, _, _) returned (outcomes, events)
+    last all_entries(_, batch.id) returned entries
+      and last payees.find_all returned stored
+      and last settle(entries, stored, _) returned (outcomes, events)
       and payees.record_all(_, events) returned _
       and save_outcomes(_, entries, outcomes) returned _
       and close(_, batch, result) returned _
