@@ -1,7 +1,8 @@
 # Notes
 
 ## Open questions
-None.
+- Should rejecting a batch undo a return? A payee that the batch recorded may have been returned since. Putting it back in `prenote` would let the returned details be paid, against rule 4. So it stays in `needs_details`, and isn't in `withdrawn_count`.
+- Should a test entry that's recorded singly after a rejection be refused if it's dated before the rejection? For now it's a new test entry, taken on the treasurer's word, since a real one may have been withdrawn as a correction. So typing the rejected file's date again can make a payee live at once.
 
 ## Rules that must always hold
 1. A payee never becomes live before the required number of banking days has passed since its test entry.
@@ -16,6 +17,8 @@ None.
 10. One version of a payee's details is never in two uncancelled batches, even if requests overlap.
 11. A batch's file never changes, and its counts and totals match its entries.
 12. A trace number is never reused.
+13. No payment is approved on a test entry that has been withdrawn.
+14. A rejection is saved for the whole batch, or not at all.
 
 ## Other rules
 - The banks are those of the US ACH network. Unless they're set, BANKING_DAYS is 3 and BANK_TIME_ZONE is New York's.
@@ -43,7 +46,9 @@ None.
 - `payee_ids` may be left out, but not null. Repeats are ignored, and so are ids that are unknown or can't be taken.
 - A cancelled batch keeps its entries and trace numbers, and counts toward its day's modifiers.
 - The last seven digits of trace numbers go on rising if ACH_ROUTING changes.
-- A batch that isn't open gets 409 `batch_closed` even if `sent_on` is missing or isn't a date.
-- Only making a batch needs the ACH settings. Without them, earlier batches can still be read, sent and cancelled, and their returns recorded.
+- A rejected batch is a cancelled one from then on, so its trace numbers can still be returned.
+- A payment request that overlaps a rejection may count as coming before it, and be approved.
+- Marking a batch sent when it isn't open gets 409 `batch_closed` even if `sent_on` is missing or isn't a date.
+- Only making a batch needs the ACH settings. Without them, earlier batches can still be read, sent, cancelled and rejected, and their returns recorded.
 - If an entry that's to be `recorded` would be refused singly, marking its batch sent gets that refusal, and saves nothing. That can happen if BANK_TIME_ZONE has changed, so that its details are dated after `sent_on`.
 - `POST /returns` takes a trace number of the wrong length or form as an unknown one.
