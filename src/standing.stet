@@ -41,6 +41,7 @@ pub type Event =
   | details_entered(BankDetails)
   | test_sent(details_version: Int, entry: TestEntry)
   | test_returned(details_version: Int, code: ReturnCode)
+  | test_withdrawn(details_version: Int)  // It never went out.
   | recount
 
 pub table Refusal | message: error.Sentence {
@@ -76,17 +77,21 @@ spec fn Standing.entry_follows_details(self) -> Bool {
 }
 
 // The claims use the next four, which are written from NOTES.md. The code has `refusal`.
-spec fn Event.is_news(self) -> Bool { self is :test_sent(_, _) | :test_returned(_, _) }
+spec fn Event.is_news(self) -> Bool {
+  self is :test_sent(_, _) | :test_returned(_, _) | :test_withdrawn(_)
+}
 
 spec fn Standing.is_about_other_details(self, event: Event) -> Bool {
-  event is :test_sent(version, _) | :test_returned(version, _) and version != @details_version
+  event is :test_sent(version, _) | :test_returned(version, _) | :test_withdrawn(version)
+    and version != @details_version
 }
 
 spec fn Standing.allows(self, event: Event, today: Date) -> Bool {
   is_under_test = @stage is :prenote | :waiting(_, _) | :live(_, _)
   match event {
     :details_entered(_) | :recount => true
-    :test_returned(version, _) => is_under_test and version == @details_version
+    :test_returned(version, _) | :test_withdrawn(version) =>
+      is_under_test and version == @details_version
     :test_sent(version, entry) =>
       is_under_test and version == @details_version and @entered_on <= entry.sent_on <= today
   }
@@ -98,7 +103,7 @@ spec fn Standing.counts_endless_wait(self, event: Event, calendar: Calendar) -> 
     :test_sent(_, entry) => entry
     :details_entered(bank) => if bank == @bank { @stage.test_entry() } else { none }
     :recount => @stage.test_entry()
-    :test_returned(_, _) => none
+    :test_returned(_, _) | :test_withdrawn(_) => none
   }
 
   counted is some(entry) and not calendar.has_days_left(entry.sent_on, entry.banking_days)
@@ -152,6 +157,9 @@ pub fn Standing.after(self, event: Event, calendar: Calendar, today: Date) -> St
     succeeds and result.stage is :prenote and result.details_version > @details_version
   }
 
+  // A withdrawal leaves no test entry, so only a new one can make the payee live.
+  claim if succeeds and event is :test_withdrawn(_) { result.stage is :prenote }
+
   // What a treasurer enters takes effect, and nothing else changes the details.
   claim if succeeds {
     result.bank == if event is :details_entered(bank) { bank } else { @bank }
@@ -193,6 +201,7 @@ pub fn Standing.after(self, event: Event, calendar: Calendar, today: Date) -> St
     }
     :test_sent(_, entry) => Standing { ..self, stage: entry.stage_on(today, calendar) }
     :test_returned(_, code) => Standing { ..self, stage: :needs_details(code) }
+    :test_withdrawn(_) => Standing { ..self, stage: :prenote }
     :details_entered(_) | :recount => {
       entry = @stage.test_entry() else return self
       Standing { ..self, stage: entry.stage_on(today, calendar) }
@@ -203,12 +212,13 @@ pub fn Standing.after(self, event: Event, calendar: Calendar, today: Date) -> St
 fn Standing.refusal(self, event: Event, today: Date) -> Refusal? {
   match event {
     :details_entered(_) | :recount => none
-    :test_sent(version, _) | :test_returned(version, _) if version != @details_version =>
-      :details_changed
-    :test_sent(_, _) | :test_returned(_, _) if @stage is :needs_details(_) => :needs_details
+    :test_sent(version, _) | :test_returned(version, _) | :test_withdrawn(version)
+      if version != @details_version => :details_changed
+    :test_sent(_, _) | :test_returned(_, _) | :test_withdrawn(_) if @stage is :needs_details(_) =>
+      :needs_details
     :test_sent(_, entry) if entry.sent_on > today => :sent_in_future
     :test_sent(_, entry) if entry.sent_on < @entered_on => :sent_too_early
-    :test_sent(_, _) | :test_returned(_, _) => none
+    :test_sent(_, _) | :test_returned(_, _) | :test_withdrawn(_) => none
   }
 }
 

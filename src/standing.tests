@@ -70,4 +70,16 @@ test "a return stops a payee at any stage, until it's given details again" {
     is :prenote
 }
 
+test "a payee whose test entry is withdrawn is as it was before it, however long it's left" {
+  withdrawn = each(waiting_payee(), live_payee()).on("2027-03-05", :test_withdrawn(1))
+  expect withdrawn == new_payee()
+  expect withdrawn.on("2030-01-01", :recount) == new_payee()
+}
+
+test "a withdrawal can't undo a return, or the test of other details" {
+  returned = live_payee().on("2027-03-08", :test_returned(1, "R03"))
+  expect returned.on("2027-03-09", :test_withdrawn(1)) fails :needs_details
+  expect live_payee().on("2027-03-09", :test_withdrawn(each(0, 2))) fails :details_changed
+}
+
 expect new_payee().on("9999-12-31", sent("9999-12-31")) fails :wait_never_ends
