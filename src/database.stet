@@ -253,5 +253,42 @@ pub Migrations is db.Schema {
       "batch",
       "entry_count = (select count(*) from batch_entry where batch_id = batch.id)",
     ).ignorable(),
+    // A rejected batch is a cancelled one that has a withdrawn_count. An earlier build just doesn't
+    // show that.
+    db.step(
+      "add_batch_withdrawn_count",
+      """
+        alter table batch
+          add column withdrawn_count bigint,
+          add constraint rejected_batch_is_cancelled check (
+            withdrawn_count is null or status = 'cancelled') not valid,
+          drop constraint sent_batch_has_date,
+          add constraint sent_batch_has_date check (
+            num_nonnulls(sent_on, recorded_count)
+              = case when status = 'sent' or withdrawn_count is not null then 2 else 0 end) not valid
+        """,
+    ).ignorable(),
+    db.step(
+      "validate_batches",
+      """
+        alter table batch
+          validate constraint rejected_batch_is_cancelled,
+          validate constraint sent_batch_has_date
+        """,
+    ).ignorable(),
+    // This takes the place of batch_is_only_closed. It also lets a sent batch be rejected.
+    db_rules.on_update(
+      "batch_is_only_closed_or_rejected",
+      "batch",
+      """
+        new.file = old.file and new.entry_class = old.entry_class
+        and new.made_on = old.made_on and new.entry_count = old.entry_count
+        and case when new.withdrawn_count is null then old.status = 'open'
+          else old.status = 'sent' and new.sent_on = old.sent_on
+            and new.recorded_count = old.recorded_count
+        end
+        """,
+    ).ignorable(),
+    db_rules.drop("batch_is_only_closed").ignorable(),
   ]
 }

@@ -4,7 +4,9 @@ import sql
 import server/db { Db }
 import server/scenarios { kill, start, wait }
 import server/test_db
-import ./batch_routes { cancel_batch, entries_of, is_refused, make_batch, make_batch_of }
+import ./batch_routes {
+  cancel_batch, entries_of, is_refused, make_batch, make_batch_of, send_batch,
+}
 import ./main { jump_to, with_server }
 import ./payee_routes { add_live_payee, add_payee, bank, put_bank, return_test, send_test }
 import ./payments { pay }
@@ -194,8 +196,9 @@ test "a batch's file and entries can't be changed, and a closed one can't be ope
     admin = logged_in("admin")
     _ = add_payee(admin)
     _ = make_batch(admin)
-    expect broken_by("update batch set file = ''") == "batch_is_only_closed"
-    expect broken_by("update batch set made_on = '2027-02-22'") == "batch_is_only_closed"
+    expect broken_by("update batch set file = ''") == "batch_is_only_closed_or_rejected"
+    expect broken_by("update batch set made_on = '2027-02-22'")
+      == "batch_is_only_closed_or_rejected"
     expect broken_by("update batch_entry set details_version = 2") == "entry_keeps_its_details"
     expect broken_by("update batch_entry set trace_number = '1'") == "entry_keeps_its_details"
     expect broken_by("with gone as (delete from batch) delete from batch_entry") == "entry_is_kept"
@@ -206,9 +209,36 @@ test "a batch's file and entries can't be changed, and a closed one can't be ope
       == "batch_has_its_entries"
 
     _ = cancel_batch(admin, 1)
-    expect broken_by("update batch set status = 'open'") == "batch_is_only_closed"
+    expect broken_by("update batch set status = 'open'") == "batch_is_only_closed_or_rejected"
   })
 }
+
+test "only a sent batch can be rejected, which keeps what it recorded and is final" {
+  with_server(() => {
+    admin = logged_in("admin")
+    _ = add_payee(admin)
+    _ = make_batch(admin)
+    rule = "batch_is_only_closed_or_rejected"
+    expect broken_by("update batch set {rejected}, sent_on = '2027-03-01', recorded_count = 1")
+      == rule
+
+    _ = send_batch(admin, 1, "2027-03-01")
+    expect broken_by("update batch set withdrawn_count = 1") == "rejected_batch_is_cancelled"
+    expect broken_by("update batch set status = 'cancelled'") == "sent_batch_has_date"
+    expect broken_by("update batch set status = 'cancelled', {never_sent}") == rule
+    expect broken_by("update batch set status = 'open', {never_sent}") == rule
+    expect broken_by("update batch set {rejected}, sent_on = '2027-03-02'") == rule
+    expect broken_by("update batch set {rejected}, recorded_count = 2") == rule
+    expect broken_by("update batch set {rejected}, file = ''") == rule
+    expect broken_by("update batch set {rejected}") is none
+
+    expect broken_by("update batch set withdrawn_count = 0") == rule
+    expect broken_by("update batch set status = 'sent', withdrawn_count = null") == rule
+  })
+}
+
+const rejected: Sql = "status = 'cancelled', withdrawn_count = 1"
+const never_sent: Sql = "sent_on = null, recorded_count = null"
 
 // Adds a batch whose one entry is for payee 1's first details.
 fn batch_with_serial(serial: Int) -> sql.Statement {
