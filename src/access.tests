@@ -3,7 +3,7 @@ import server/scenarios { TestClient, anonymous }
 import server/test_db
 import server/two_worlds
 import ./ach { BankDetails }
-import ./batch_routes { cancel_batch, file_of, make_batch, send_batch }
+import ./batch_routes { cancel_batch, file_of, make_batch, reject_batch, send_batch }
 import ./holidays { put_holiday }
 import ./main { with_server }
 import ./payee_routes {
@@ -56,6 +56,7 @@ test "a stranger and the payables system can't use batches" {
         file_of(outsider, 1),
         send_batch(outsider, 1, "2027-03-01"),
         cancel_batch(outsider, 1),
+        reject_batch(outsider, 1),
         return_trace(outsider, "011401530000001"),
       ]
 

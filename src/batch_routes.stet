@@ -24,6 +24,7 @@ pub fn add_routes(edit router: http.Router<Text>) {
     group.change("POST /batches", make)
     group.change("POST /batches/:id/sent", mark_sent)
     group.change("POST /batches/:id/cancel", cancel)
+    group.change("POST /batches/:id/rejected", reject)
   })
 }
 
@@ -81,4 +82,9 @@ fn mark_sent(_: Treasurer, edit tx: Tx, id: Id<Batches>, body: http.Later<Sent>)
 fn cancel(_: Treasurer, edit tx: Tx, id: Id<Batches>) -> Batch {
   batch = batches.find_open(edit tx, id)
   batches.cancel(edit tx, batch)
+}
+
+fn reject(_: Treasurer, edit tx: Tx, id: Id<Batches>) -> Batch {
+  batch = batches.find_sent(edit tx, id)
+  batches.reject(edit tx, batch)
 }

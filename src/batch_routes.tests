@@ -27,6 +27,10 @@ pub fn cancel_batch(treasurer: TestClient, id: Int) -> Reply {
   treasurer.post("/batches/{id}/cancel", "")
 }
 
+pub fn reject_batch(treasurer: TestClient, id: Int) -> Reply {
+  treasurer.post("/batches/{id}/rejected", "")
+}
+
 pub fn file_of(treasurer: TestClient, id: Int) -> Reply { treasurer.get("/batches/{id}/file") }
 
 data Entries is Json { items: List<EntryView> }
@@ -35,7 +39,7 @@ pub fn entries_of(treasurer: TestClient, id: Int) -> List<EntryView> {
   json.decode<Entries>(treasurer.get("/batches/{id}/entries").body).items
 }
 
-fn payees_in(treasurer: TestClient, id: Int) -> List<Int> {
+pub fn payees_in(treasurer: TestClient, id: Int) -> List<Int> {
   entries_of(treasurer, id).map(entry => entry.payee_id.value)
 }
 
@@ -155,6 +159,8 @@ test "a batch needs all three settings" {
     start(["{unset}="])
     expect is_refused(make_batch(admin), "not_configured")
     expect file_of(admin, 1).status() == 200
+    expect send_batch(admin, 1, "2027-03-01").status() == 200
+    expect reject_batch(admin, 1).status() == 200
   })
 }
 

@@ -24,7 +24,8 @@ pub Batches is row_ids.Table {
   fn column() -> row_ids.Column { Batches.whole().ids_in("id") }
 }
 
-// The last two are there once it's sent.
+// `sent_on` and `recorded_count` are there once it's sent, and `withdrawn_count` once it's
+// rejected.
 pub data Batch is Json, Row {
   id: Id<Batches>,
   status: Status,
@@ -33,10 +34,12 @@ pub data Batch is Json, Row {
   entry_count: Int,
   sent_on: Date?,
   recorded_count: Int?,
+  withdrawn_count: Int?,
 }
 
 // All but the file, which can be half a megabyte.
-const batch_columns: Sql = "id, status, entry_class, made_on, entry_count, sent_on, recorded_count"
+const batch_columns: Sql =
+  "id, status, entry_class, made_on, entry_count, sent_on, recorded_count, withdrawn_count"
 
 pub type Status = open | sent | cancelled
 pub Status is Json, Row
@@ -61,6 +64,7 @@ table Refusal           | message: error.Sentence {
   trace_numbers_used_up | "There aren't enough trace numbers left for this batch."
   no_banking_day        | "There's no banking day left before the year 10000."
   batch_closed          | "The batch has already been sent or cancelled."
+  batch_not_sent        | "Only a batch that's marked sent can be rejected, and only once."
   batch_cancelled       | "The batch was cancelled, so its file mustn't go to the bank."
   sent_too_early        | "That date is before the batch was made."
   sent_in_future        | "That date hasn't come yet."
@@ -80,6 +84,13 @@ pub fn find_open(edit tx: Tx, id: Id<Batches>) -> Batch {
 
   batch = error.found(find(edit tx, id))
   if batch.status is not :open { fail Refusal.batch_closed.conflict() }
+  batch
+}
+
+// Returns a batch that can be rejected.
+pub fn find_sent(edit tx: Tx, id: Id<Batches>) -> Batch {
+  batch = error.found(find(edit tx, id))
+  if batch.status is not :sent { fail Refusal.batch_not_sent.conflict() }
   batch
 }
 
@@ -334,6 +345,37 @@ pub fn cancel(edit tx: Tx, batch: Batch) -> Batch {
   cancelled = Batch { ..batch, status: :cancelled }
   close(edit tx, batch, cancelled)
   cancelled
+}
+
+// Cancels a batch whose file the bank turned down, and withdraws the test entries that it recorded.
+pub fn reject(edit tx: Tx, batch: Batch) -> Batch {
+  entries = all_entries(edit tx, batch.id)
+  stored = payees.find_all(edit tx, entries.map(entry => entry.payee_id))
+  events = withdrawals(entries, stored)
+  payees.record_all(edit tx, events)
+
+  rejected = Batch { ..batch, status: :cancelled, withdrawn_count: events.size }
+  close(edit tx, batch, rejected)
+  rejected
+}
+
+// `stored` has the entries' payees, in the same order. One that has been returned has no test entry
+// left to withdraw, and still needs new details.
+fn withdrawals(entries: [Entry], stored: [Payee]) -> List<(Payee, Event)> {
+  require stored.size == entries.size
+  require every at, entry in entries { stored[at].id == entry.payee_id }
+
+  var events = List<(Payee, Event)>()
+  for at, entry in entries {
+    payee = stored[at]
+    if entry.outcome == :recorded
+        and entry.details_version == payee.columns.details_version
+        and payee.columns.state is :waiting | :live {
+      events.push((payee, :test_withdrawn(entry.details_version)))
+    }
+  }
+
+  events
 }
 
 fn close(edit tx: Tx, was: Batch, now: Batch) { tx.save(Batches.rows(), was, now) }

@@ -1,13 +1,16 @@
-// Scenes of what sending a batch, or returning one of its entries, does to the payees.
+// Scenes of what sending or rejecting a batch, or returning one of its entries, does to the payees.
 import tasks
-import server/scenarios { TestClient, becomes_true, checkpoint, consistently, kill, start, wait }
+import server/scenarios {
+  TestClient, anonymous, becomes_true, checkpoint, consistently, kill, start, wait,
+}
 import ./batch_routes {
-  cancel_batch, entries_of, file_of, is_refused, make_batch, make_example_batch, send_batch,
+  cancel_batch, entries_of, file_of, is_refused, make_batch, make_example_batch, payees_in,
+  reject_batch, send_batch,
 }
 import ./holidays { put_holiday }
 import ./main { jump_to, with_server }
 import ./payee_routes { add_payee, bank, put_bank, return_test, return_trace, send_test, state_of }
-import ./payments { pay }
+import ./payments { pay, payables }
 import ./treasurers { invited, logged_in }
 
 with scenarios
@@ -230,5 +233,163 @@ test "a cancelled batch's trace number can still be returned" {
     expect return_trace(admin, "011401530000002").int_at("id") == 2
     _ = send_batch(admin, next, "2027-01-07")
     expect outcomes_in(admin, next) == [:recorded, :needs_details]
+  })
+}
+
+// Adds these payees on Monday 2027-01-04, and marks batch 1, which has them, sent that day.
+fn send_on_monday(names: [Str]) -> TestClient {
+  admin = at_noon("2027-01-04")
+  for name in names { _ = add_payee(admin, name) }
+  _ = make_batch(admin)
+  expect send_batch(admin, 1, "2027-01-04").status() == 200
+  admin
+}
+
+fn at_noon(day: Str) -> TestClient {
+  jump_to("{day}T12:00:00-05:00")
+  logged_in("admin")
+}
+
+fn is_untested(treasurer: TestClient, id: Int) -> Bool {
+  payee = treasurer.get("/payees/{id}")
+  payee.text_at("state") == "prenote"
+    and payee.int_at("details_version") == 1
+    and ["sent_on", "banking_day"].all(field => not payee.contains(field))
+    and pay(id).body == `{"approved":false,"payee_state":"prenote"}`
+}
+
+fn expect_live_from_the_14th(ids: [Int]) {
+  admin = at_noon("2027-01-13")
+  jump_to("2027-01-13T23:59:45-05:00")
+  expect consistently(10s, () => ids.all(id => state_of(admin, id) == "waiting"))
+  expect becomes_true(5s, () => ids.all(id => state_of(admin, id) == "live"))
+  wait(5s)
+}
+
+test "a rejected batch's payees don't go live until they've been through another" {
+  with_server(() => {
+    since = checkpoint()
+    _ = send_on_monday(["a", "b"])
+    var admin = at_noon("2027-01-05")
+    rejected = reject_batch(admin, 1)
+    expect rejected.status() == 200
+    expect rejected.body
+      == `{"id":1,"status":"cancelled","entry_class":"CCD","made_on":"2027-01-04","entry_count":2,`
+        + `"sent_on":"2027-01-04","recorded_count":2,"withdrawn_count":2}`
+    expect admin.get("/batches/1").body == rejected.body
+    expect admin.get("/batches").json_at("items") == "[{rejected.body}]"
+    expect outcomes_in(admin, 1) == [:recorded, :recorded]
+    expect is_refused(file_of(admin, 1), "batch_cancelled")
+    expect is_untested(admin, 1) and is_untested(admin, 2)
+
+    admin = at_noon("2027-01-08")
+    expect is_untested(admin, 1) and is_untested(admin, 2)
+    expect since.outgoing_calls("MAIL").is_empty()
+
+    next = make_batch(admin).int_at("id")
+    expect entries_of(admin, next)
+        .map(it => (it.payee_id.value, it.details_version, it.trace_number))
+      == [(1, 1, "011401530000003"), (2, 1, "011401530000004")]
+    expect send_batch(admin, next, "2027-01-08").int_at("recorded_count") == 2
+    expect is_refused(reject_batch(admin, 1), "batch_not_sent")
+    for id in [1, 2] {
+      payee = admin.get("/payees/{id}")
+      expect payee.text_at("state") == "waiting"
+        and payee.text_at("last_banking_day") == "2027-01-13"
+    }
+
+    expect_live_from_the_14th([1, 2])
+    for name in ["a", "b"] {
+      expect since.outgoing_calls("MAIL {name}@payee.example").size == 1
+    }
+
+    expect since.outgoing_calls("MAIL").size == 2
+  })
+}
+
+test "a rejection stops a live payee's payments, and leaves those that were approved" {
+  with_server(() => {
+    since = checkpoint()
+    _ = send_on_monday(["a"])
+    admin = at_noon("2027-01-08")
+    expect pay(1).json_at("approved") == "true" and since.outgoing_calls("MAIL").size == 1
+
+    expect reject_batch(admin, 1).int_at("withdrawn_count") == 1
+    expect is_untested(admin, 1)
+    payments = admin.get("/payees/1/payments")
+    expect payments.json_at("items.0.approved") == "true"
+    expect payments.json_at("items.1.approved") == "false"
+
+    _ = send_batch(admin, make_batch(admin).int_at("id"), "2027-01-08")
+    wait(10s)
+    expect since.outgoing_calls("MAIL").size == 1
+    expect_live_from_the_14th([1])
+    expect since.outgoing_calls("MAIL a@payee.example").size == 2
+      and since.outgoing_calls("MAIL").size == 2
+  })
+}
+
+test "a rejection withdraws the batch's own test entries, even corrected ones, and no others" {
+  with_server(() => {
+    var admin = at_noon("2027-01-04")
+    [a, b, c, d] =
+      ["a", "b", "c", "d"].map(name => add_payee(admin, name)) else panic("there are four")
+    _ = make_batch(admin)
+    _ = send_test(admin, a, "2027-01-04")
+    expect send_batch(admin, 1, "2027-01-04").int_at("recorded_count") == 3
+
+    admin = at_noon("2027-01-05")
+    _ = put_bank(admin, b, bank("2222"))
+    _ = send_test(admin, b, "2027-01-05", version: 2)
+    expect send_test(admin, c, "2027-01-05").status() == 200
+    expect admin.patch("/payees/{d}", `{"name":"Renamed"}`).status() == 200
+
+    expect reject_batch(admin, 1).int_at("withdrawn_count") == 2
+    for (id, last_day) in [(a, "2027-01-07"), (b, "2027-01-08")] {
+      payee = admin.get("/payees/{id}")
+      expect payee.text_at("state") == "waiting" and payee.text_at("last_banking_day") == last_day
+    }
+
+    expect is_untested(admin, c) and is_untested(admin, d)
+    expect admin.get("/payees/{d}").text_at("name") == "Renamed"
+    expect outcomes_in(admin, 1) == [:already_recorded, :recorded, :recorded, :recorded]
+    expect payees_in(admin, make_batch(admin).int_at("id")) == [c, d]
+  })
+}
+
+test "a rejection doesn't undo a return, and may withdraw nothing" {
+  with_server(() => {
+    admin = send_on_monday(["a", "b"])
+    for id in [1, 2] { _ = return_test(admin, id) }
+    _ = put_bank(admin, 2, bank("1111"))
+    before = admin.get("/payees").body
+
+    rejected = reject_batch(admin, 1)
+    expect rejected.text_at("status") == "cancelled" and rejected.int_at("withdrawn_count") == 0
+    expect admin.get("/payees").body == before and state_of(admin, 1) == "needs_details"
+    expect payees_in(admin, make_batch(admin).int_at("id")) == [2]
+  })
+}
+
+test "only a sent batch can be rejected, and only by a treasurer" {
+  with_server(() => {
+    (admin, made) = make_example_batch()
+    expect is_refused(reject_batch(admin, 1), "batch_not_sent")
+    expect admin.get("/batches/1").body == made.body
+    cancelled = cancel_batch(admin, 1)
+    expect is_refused(reject_batch(admin, 1), "batch_not_sent")
+    expect admin.get("/batches/1").body == cancelled.body
+      and not cancelled.contains("withdrawn_count")
+    expect reject_batch(admin, 99).status() == 404
+
+    id = make_batch(admin).int_at("id")
+    sent = send_batch(admin, id, "2027-01-07")
+    expect is_refused(cancel_batch(admin, id), "batch_closed")
+    for outsider in [anonymous(), payables()] { expect reject_batch(outsider, id).status() == 401 }
+    expect admin.get("/batches/{id}").body == sent.body and not sent.contains("withdrawn_count")
+
+    expect reject_batch(invited("bob"), id).status() == 200
+    expect is_refused(send_batch(admin, id, "2027-01-07"), "batch_closed")
+    expect is_refused(cancel_batch(admin, id), "batch_closed")
   })
 }

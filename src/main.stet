@@ -30,7 +30,8 @@ import ./treasurers
 // stored one, by the stored calendar and today's date.
 claim before payees.save(_, changes) inside payees.record,
     payees.recount_waits_over,
-    batches.mark_sent {
+    batches.mark_sent,
+    batches.reject {
   last holidays.load_calendar returned loaded
     and last policy.today returned today
     and every change in changes {
@@ -48,7 +49,8 @@ claim before payees.save(_, changes) inside payees.record,
 // The payee that it starts from was read in the same transaction.
 claim before payees.save(_, changes) inside payees.record,
     payees.recount_waits_over,
-    batches.mark_sent {
+    batches.mark_sent,
+    batches.reject {
   every change in changes {
     last payees.find returned some(found) and found == change.was
       or last payees.waiting_over returned affected and affected.has(change.was)
@@ -70,7 +72,7 @@ claim before payments.record(_, wanted, decision, details_version) inside db.cha
 
 claim never uses holidays.save except [holidays.change]
 claim never uses payees.save except [payees.apply]
-claim never uses payees.record_all except [batches.mark_sent]
+claim never uses payees.record_all except [batches.mark_sent, batches.reject]
 claim never uses batches.insert except [batches.make]
 claim never uses notices.announce except [payees.apply]
 claim never uses notices.queue_again except [notices.finish]
