@@ -1,14 +1,15 @@
 // Scenes of what sending or rejecting a batch, or returning one of its entries, does to the payees.
 import tasks
 import server/scenarios {
-  TestClient, anonymous, becomes_true, checkpoint, consistently, kill, start, wait,
+  TestClient, anonymous, becomes_true, checkpoint, consistently, kill, move_clock, set_peer, start,
+  wait,
 }
 import ./batch_routes {
   cancel_batch, entries_of, file_of, is_refused, make_batch, make_example_batch, payees_in,
   reject_batch, send_batch,
 }
 import ./holidays { put_holiday }
-import ./main { jump_to, with_server }
+import ./main { jump_to, with_old_database, with_server }
 import ./payee_routes { add_payee, bank, put_bank, return_test, return_trace, send_test, state_of }
 import ./payments { pay, payables }
 import ./treasurers { invited, logged_in }
@@ -391,5 +392,122 @@ test "only a sent batch can be rejected, and only by a treasurer" {
     expect reject_batch(invited("bob"), id).status() == 200
     expect is_refused(send_batch(admin, id, "2027-01-07"), "batch_closed")
     expect is_refused(cancel_batch(admin, id), "batch_closed")
+  })
+}
+
+test "a batch is rejected whole or not at all, whatever fails" {
+  set_time_limit(5m)
+  with_server(() => {
+    admin = send_on_monday(["a", "b"])
+    reply = simulate(only: [:crash, :lost_reply], () => reject_batch(admin, 1))
+    batch = admin.get("/batches/1")
+    is_rejected = batch.text_at("status") == "cancelled"
+    expect is_rejected or reply.end is not :status(200)
+    expect batch.contains("withdrawn_count") == is_rejected
+    for id in [1, 2] {
+      expect state_of(admin, id) == if is_rejected { "prenote" } else { "waiting" }
+    }
+  })
+}
+
+test "a batch that's rejected twice at once, as another is made, is only rejected once" {
+  with_server(() => {
+    admin = send_on_monday(["a", "b"])
+    (first, second, next) = simulate(
+      only: [],
+      () => tasks.all(
+        () => reject_batch(admin, 1),
+        () => reject_batch(admin, 1),
+        () => make_batch(admin),
+      ),
+    )
+
+    (won, lost) = if first.status() == 200 { (first, second) } else { (second, first) }
+    expect won.int_at("withdrawn_count") == 2 and is_refused(lost, "batch_not_sent")
+    expect is_untested(admin, 1) and is_untested(admin, 2)
+    expect is_refused(next, "nothing_to_send") or next.int_at("entry_count") == 2
+  })
+}
+
+test "a rejection doesn't undo a return or new details that come at the same time" {
+  with_server(() => {
+    admin = send_on_monday(["a", "b"])
+    replies = simulate(
+      only: [],
+      () => tasks.all(
+        () => reject_batch(admin, 1),
+        () => return_test(admin, 1),
+        () => put_bank(admin, 2, bank("2222")),
+      ),
+    )
+
+    expect replies.0.status() == 200 and replies.1.status() == 200 and replies.2.status() == 200
+    expect state_of(admin, 1) == "needs_details" and state_of(admin, 2) == "prenote"
+    expect admin.get("/payees/2").text_at("bank.account_number") == "2222"
+  })
+}
+
+test "a wait that ends as its batch is rejected doesn't leave the payee live" {
+  with_server(() => {
+    _ = send_on_monday(["a"])
+    admin = at_noon("2027-01-07")
+    jump_to("2027-01-07T23:59:00-05:00")
+    (_, (rejected, next_payment), _) = simulate(
+      only: [],
+      () => tasks.all(() => move_clock(1m), () => (reject_batch(admin, 1), pay(1)), () => pay(1)),
+    )
+
+    expect rejected.int_at("withdrawn_count") == 1 and next_payment.json_at("approved") == "false"
+    wait(5s)
+    expect is_untested(admin, 1)
+  })
+}
+
+test "a payee whose test entry is withdrawn before its email goes isn't told that it's live" {
+  with_server(() => {
+    since = checkpoint()
+    _ = send_on_monday(["a"])
+    set_peer("smtp", :down)
+    admin = at_noon("2027-01-08")
+    expect state_of(admin, 1) == "live" and reject_batch(admin, 1).status() == 200
+
+    set_peer("smtp", :ok)
+    expect becomes_true(
+      2m,
+      () => admin.get("/payees/1/emails").text_at("items.0.status") == "dropped",
+    )
+    expect since.outgoing_calls("MAIL").is_empty()
+  })
+}
+
+// Batch 1 is cancelled, 2 is sent and 3 is open. Each has the payee with the same id.
+const earlier_batches: Sql = """
+  insert into st_member (id, name, login_name, stamp) values ('m1', 'bo@example.com', 'bo@example.com', '');
+  insert into payee (name, email, added_by, routing_number, account_number, account_type, changed_on)
+    select 'acme', 'acme@payee.example', 'm1', '021000021', '1111', 'checking', date '2027-03-01'
+    from generate_series(1, 3);
+  update payee set state = 'waiting', state_changes = 1, due_at = '2027-03-05 00:00-05',
+    sent_on = '2027-03-01', banking_days = 3, last_banking_day = '2027-03-04' where id = 2;
+  with made as (
+    insert into batch (entry_class, made_on, entry_count, file)
+    select 'ccd', '2027-03-01', 1, '' from generate_series(1, 3) returning id)
+  insert into batch_entry (serial, trace_number, batch_id, payee_id, details_version, outcome)
+    select id, '01140153000000' || id, id, id, 1, case when id = 2 then 'recorded' end from made;
+  update batch set status = 'cancelled' where id = 1;
+  update batch set status = 'sent', sent_on = '2027-03-01', recorded_count = 1 where id = 2
+  """
+
+test "an upgrade keeps the batches as they are, and one that was sent before it can be rejected" {
+  with_old_database(29, earlier_batches, () => {
+    start([])
+    expect becomes_true(5s, () => anonymous().get("/healthz").end is :status(200))
+    admin = logged_in("admin")
+    listed = admin.get("/batches")
+    expect [0, 1, 2].map(at => listed.text_at("items.{at}.status")) == ["cancelled", "sent", "open"]
+    expect not listed.contains("withdrawn_count")
+
+    expect reject_batch(admin, 2).int_at("withdrawn_count") == 1 and is_untested(admin, 2)
+    expect send_batch(admin, 3, "2027-03-01").int_at("recorded_count") == 1
+    expect payees_in(admin, make_batch(admin).int_at("id")) == [1, 2]
   })
 }
