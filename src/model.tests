@@ -1,11 +1,12 @@
 // Runs random histories through the server, beside a model that's written from SPEC.md and NOTES.md
 // and shares no code with it. Five payees overlap, with treasurers who come and go, waits of
-// several lengths, and batches.
+// several lengths, and batches that may be rejected.
 import json { Json }
 import random
 import server/scenarios { TestClient, checkpoint, kill, start, wait }
 import ./batch_routes {
-  cancel_batch, entries_of, file_of, is_refused, make_batch, make_batch_of, send_batch,
+  cancel_batch, entries_of, file_of, is_refused, make_batch, make_batch_of, reject_batch,
+  send_batch,
 }
 import ./calendar { date }
 import ./holidays { put_holiday }
@@ -38,6 +39,7 @@ data ModelBatch {
   entries: List<ModelEntry>,
   file: Text,
   status: Text = "open",
+  states_at_rejection: List<Text> = [],  // Those of its `recorded` entries' payees.
 }
 
 // `at` is the payee's place in the model's list.
@@ -52,6 +54,7 @@ data ModelPayee {
   entered_on: Int = 0,
   sent_on: Int? = none,
   banking_days: Int = 0,
+  recorded_by: Int? = none,  // The batch that its details' test entry came from, even if corrected.
   is_returned: Bool = false,
   entered: List<Text> = ["prenote"],  // Each state that it has been in, in order.
 }
@@ -154,6 +157,7 @@ fn ModelPayee.enter_details(
   @version += 1
   @entered_on = today
   @sent_on = none
+  @recorded_by = none
   @is_returned = false
 }
 
@@ -244,11 +248,42 @@ fn Model.send(edit self, treasurer: TestClient, at: Int, day: Int) {
       entry.outcome = "recorded"
       payee.sent_on = day
       payee.banking_days = @banking_days
+      payee.recorded_by = batch.id
     }
   }
 
   expect reply.int_at("recorded_count")
     == @batches[at].entries.count(entry => entry.outcome == "recorded")
+}
+
+// Rejects one of the last three batches, or sends a new one so that there's more to reject.
+fn Model.rejection_step(edit self, edit rng: random.Rng, treasurer: TestClient) {
+  if rng.below(2) == 0 and not @batches.is_empty() {
+    return @reject(treasurer, @batches.size - 1 - rng.below(min(@batches.size, 3)))
+  }
+
+  @make(make_batch(treasurer), @payees.map(payee => payee.id), treasurer)
+  if not @batches.is_empty() { @send(treasurer, @batches.size - 1, @today) }
+}
+
+fn Model.reject(edit self, treasurer: TestClient, at: Int) {
+  batch = copy @batches[at]
+  reply = reject_batch(treasurer, batch.id)
+  if batch.status != "sent" { return expect_refusal(reply, "batch_not_sent") }
+
+  @batches[at].status = "cancelled"
+  @batches[at].states_at_rejection =
+    batch.entries.filter(it => it.outcome == "recorded").map(it => @state_of(@payees[it.at]))
+
+  var withdrawn = 0
+  for edit payee in @payees {
+    if payee.recorded_by != batch.id or payee.sent_on is none { continue }
+    payee.sent_on = none
+    payee.recorded_by = none
+    withdrawn += 1
+  }
+
+  expect reply.int_at("withdrawn_count") == withdrawn
 }
 
 fn Model.return_entry(edit self, treasurer: TestClient, entry: ModelEntry) {
@@ -352,7 +387,12 @@ fn Model.check_emails(self, since: scenarios.Checkpoint) {
 fn ModelPayee.times(self, state: Str) -> Int { @entered.count(it => it == state) }
 
 // Checks the server after each step, and returns the model as it was before and after each.
-fn run_history(seed: Int, steps: Int, has_batches: Bool = false) -> List<Model> {
+fn run_history(
+  seed: Int,
+  steps: Int,
+  has_batches: Bool = false,
+  has_rejections: Bool = false,
+) -> List<Model> {
   var rng = random.new(seed), model = Model {}
   var treasurers: List<TestClient> = [logged_in("admin"), invited("ann")]
   since = checkpoint()
@@ -367,6 +407,8 @@ fn run_history(seed: Int, steps: Int, has_batches: Bool = false) -> List<Model> 
     treasurer = treasurers[rng.below(2)]
     if has_batches and rng.below(3) == 0 {
       model.batch_step(edit rng, treasurer)
+    } else if has_rejections and rng.below(4) == 0 {
+      model.rejection_step(edit rng, treasurer)
     } else {
       model.step(edit rng, treasurer)
     }
@@ -423,8 +465,21 @@ test "they agree through long histories that have batches" {
   })
 }
 
-// `stet test --for` tries new seeds here.
-test "they agree through any short history" (seed: u32, has_batches: Bool) {
+test "they agree through long histories in which batches are rejected" {
   set_time_limit(5m)
-  with_server(() => { _ = run_history(seed, 30, has_batches) })
+  seed = each(1, 2)
+  with_server(() => {
+    made = run_history(seed, 300, has_batches: true, has_rejections: true)[300].batches
+
+    // The history has to reach the cases that matter.
+    for state in ["prenote", "waiting", "live", "needs_details"] {
+      expect made.any(batch => batch.states_at_rejection.has(state))
+    }
+  })
+}
+
+// `stet test --for` tries new seeds here.
+test "they agree through any short history" (seed: u32, has_batches: Bool, has_rejections: Bool) {
+  set_time_limit(5m)
+  with_server(() => { _ = run_history(seed, 30, has_batches, has_rejections) })
 }
