@@ -1,6 +1,6 @@
 #!/usr/bin/env python3
 # Runs two copies of the built server on one database, with a mail relay. It changes the calendar
-# under many payees, and sends the largest batch.
+# under many payees, and sends and rejects the largest batch.
 import collections
 import concurrent.futures
 import contextlib
@@ -192,7 +192,7 @@ def calendar_changes_while_busy(token):
 
 
 def largest_batch(token):
-    """Two requests that overlap share out 5,001 payees, and the full batch is sent while treasurers work."""
+    """Two requests that overlap share out 5,001 payees, and the full batch is sent and rejected while treasurers work."""
 
     def make(body, copy=0):
         return call("POST", "/batches", {"entry_class": "PPD", **body}, token, copy)
@@ -245,6 +245,14 @@ def largest_batch(token):
     states = sql(f"select state from payee where id >= {payees[0]} order by id")
     assert states == ["waiting"] * 5000 + ["prenote"]
     assert call("GET", f"/batches/{full['id']}/file", token=token, copy=1) == file
+
+    with meanwhile(other_work):
+        began = time.monotonic()
+        rejected = call("POST", f"/batches/{full['id']}/rejected", token=token)
+        print(f"it was rejected in {time.monotonic() - began:.1f} s")
+    assert rejected == {**sent, "status": "cancelled", "withdrawn_count": 5000}
+    assert sql(f"select state from payee where id >= {payees[0]}") == ["prenote"] * 5001
+    assert [entry["payee_id"] for entry in entries_of(make({}, copy=1))] == payees[:5000]
 
 
 relay = RelayServer(("127.0.0.1", 0), Relay)
