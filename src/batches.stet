@@ -89,6 +89,10 @@ pub fn find_open(edit tx: Tx, id: Id<Batches>) -> Batch {
 
 // Returns a batch that can be rejected.
 pub fn find_sent(edit tx: Tx, id: Id<Batches>) -> Batch {
+  claim if succeeds {
+    result.status is :sent and last find(_, id) returned some(result)
+  }
+
   batch = error.found(find(edit tx, id))
   if batch.status is not :sent { fail Refusal.batch_not_sent.conflict() }
   batch
@@ -349,6 +353,21 @@ pub fn cancel(edit tx: Tx, batch: Batch) -> Batch {
 
 // Cancels a batch whose file the bank turned down, and withdraws the test entries that it recorded.
 pub fn reject(edit tx: Tx, batch: Batch) -> Batch {
+  proved require batch.status is :sent
+
+  // The withdrawals for all of its entries are saved, and it keeps their number beside what it had.
+  claim if succeeds {
+    last all_entries(_, batch.id) returned entries
+      and last payees.find_all returned stored
+      and last withdrawals(entries, stored) returned events
+      and payees.record_all(_, events) returned _
+      and close(_, batch, result) returned _
+      and result == Batch { ..batch, status: :cancelled, withdrawn_count: events.size }
+  }
+
+  // It changes no other payee, and in no other way.
+  claim before payees.record_all(_, events) { last withdrawals returned events }
+
   entries = all_entries(edit tx, batch.id)
   stored = payees.find_all(edit tx, entries.map(entry => entry.payee_id))
   events = withdrawals(entries, stored)
@@ -365,6 +384,23 @@ fn withdrawals(entries: [Entry], stored: [Payee]) -> List<(Payee, Event)> {
   require stored.size == entries.size
   require every at, entry in entries { stored[at].id == entry.payee_id }
 
+  // No payee is left with a test entry for details that this batch recorded.
+  claim every at, entry in entries {
+    if entry.is_in_force_for(stored[at]) {
+      result.has((stored[at], :test_withdrawn(entry.details_version)))
+    }
+  }
+
+  // There are no other events, and none is repeated.
+  claim every (payee, event) in result {
+    stored.has(payee)
+      and entries.any(entry => entry.is_in_force_for(payee))
+      and event == :test_withdrawn(payee.columns.details_version)
+  }
+
+  claim result.size
+    == range_list(0, entries.size).count(at => entries[at].is_in_force_for(stored[at]))
+
   var events = List<(Payee, Event)>()
   for at, entry in entries {
     payee = stored[at]
@@ -376,6 +412,10 @@ fn withdrawals(entries: [Entry], stored: [Payee]) -> List<(Payee, Event)> {
   }
 
   events
+}
+
+spec fn Entry.is_in_force_for(self, payee: Payee) -> Bool {
+  @outcome == :recorded and @is_for(payee) and payee.columns.state is not :prenote | :needs_details
 }
 
 fn close(edit tx: Tx, was: Batch, now: Batch) { tx.save(Batches.rows(), was, now) }
