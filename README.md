@@ -4,7 +4,7 @@ An HTTP service on Postgres that holds each new payee until its zero-value test 
 
 | A payee is | When | Who is emailed |
 |-|-|-|
-| `prenote` | Its bank details are new or changed, and no test entry is recorded for them | |
+| `prenote` | No test entry is recorded for its current bank details, or it was withdrawn | |
 | `waiting` | The test entry has gone out, and the banking days haven't all passed | |
 | `live` | They have, so payments are approved | The payee |
 | `needs_details` | The bank returned the test entry | The treasurer who added it, or the newest admin if they're disabled |
@@ -85,25 +85,35 @@ Each entry of a sent batch has the first `outcome` that applies. Only the last c
 | `already_recorded` | Has a test entry |
 | `recorded` | Now has this test entry, just as if it were recorded singly |
 
+If the bank rejects the whole file after it's marked sent, record that:
+
+    ann -X POST $URL/batches/1/rejected
+
+The batch becomes `cancelled`, and keeps its `sent_on`, its `recorded_count` and its entries' outcomes. The test entries that it recorded are withdrawn, and it shows their number as `withdrawn_count`. Those payees are in `prenote` again, even if they had gone live, with the same details and version, ready for the next batch. Nobody is emailed, and approved payments stand. A payee that goes live again is emailed again.
+
+- A test entry that's recorded again singly counts as a correction, and so is withdrawn too. If it really was a separate one, record it again after the rejection.
+- A payee is left alone if it has had new details or been returned since, or if its outcome wasn't `recorded`. So an `already_recorded` payee goes on waiting, or stays live, even if its test entry was only ever in this file.
+
 | 409 | When |
 |-|-|
 | `not_configured` | An ACH setting is missing |
 | `nothing_to_send` | No payee can be taken |
 | `sent_too_early`, `sent_in_future` | `sent_on` is before the batch's `made_on`, or after today |
 | `batch_closed` | The batch to send or cancel isn't `open` |
+| `batch_not_sent` | The batch to reject isn't `sent` |
 | `batch_cancelled` | The file that's asked for is a cancelled batch's |
 | `trace_numbers_used_up` | The batch would go past the last trace number |
 | `no_banking_day` | The calendar leaves no effective date before the year 10000 |
 
 ### Limits
-- A batch has up to 5,000 entries, so make more batches for the rest. A full one takes about a second to make or to mark sent.
+- A batch has up to 5,000 entries, so make more batches for the rest. A full one takes about a second to make, to mark sent or to reject.
 - A batch has one entry class, and the service doesn't know which payees are companies (`CCD`) and which are people (`PPD`). Use `payee_ids` to keep them apart. That body can be up to 2 MB, which is over 200,000 ids.
 - The file has only the first 22 characters of a name, with `?` for each code point outside printable ASCII.
 - A file's modifier goes from A to Z through the day, and then starts again, so a day's 27th file has the same one as its first.
 - There are 9,999,999 trace numbers in all, and a cancelled batch's aren't used again.
 - A file never changes. It keeps the bank details, the settings and the effective date from when it was made, so if those are out of date, cancel the batch and make another.
 - The service doesn't talk to the bank. It takes the treasurer's word that a file went out, and when.
-- A sent batch can't be undone. Correct a date for each payee, by `PUT /payees/:id/test-entry`.
+- A sent batch can only be undone by rejecting it, which is final. If just its date was wrong, correct that for each payee, by `PUT /payees/:id/test-entry`.
 - Payees go live one at a time, so a full batch may need 10 to 30 s after its last banking day ends.
 
 ## Routes
@@ -128,7 +138,7 @@ Bodies are JSON. A list of holidays, payees, batches, entries, payments or email
 | | `POST /batches` | `entry_class` (`CCD` or `PPD`), and optionally `payee_ids` to choose among. It takes an `Idempotency-Key` too |
 | | `GET /batches`, `GET /batches/:id`, `GET /batches/:id/entries`, `GET /batches/:id/file` | |
 | | `POST /batches/:id/sent` | `sent_on` |
-| | `POST /batches/:id/cancel` | |
+| | `POST /batches/:id/cancel`, `POST /batches/:id/rejected` | |
 | | `POST /returns` | An entry's `trace_number`, and `code` |
 | Admin | `POST /treasurers` | `email`, which is mailed an invitation |
 | | `POST /treasurers/:id/disable`, `POST /treasurers/:id/enable` | |
@@ -145,6 +155,7 @@ Of the functions that decide:
 - Any change of bank details puts a payee back in `prenote`. Entering the same details again keeps a waiting or live payee's test entry.
 - A test entry or a return is accepted if, and only if, it names the current details and those haven't been returned. A test entry also can't be dated after today, or before the day that its details were entered, and its wait has to end by the year 9999. New bank details are always accepted.
 - A return stops a payee until it's given details again, and those need a new test.
+- Withdrawing a test entry puts its payee in `prenote`, with the same details and version. It can't undo a return. Only a test entry that's recorded afterwards can make that payee wait or go live.
 - A payee's state and details read back from its columns as they were.
 
 Of every route and job, including any that's added later:
@@ -158,7 +169,8 @@ Of batches:
 - A batch's file is written from the entries that are saved with it. Each entry's bank details and version come from the same read of its payee, and they're numbered on from the last trace number that was found.
 - Each entry has one line in the file, in order. The two control lines are given the number of those entries and their hash, and the last one the number of blocks. The hash's sum, each line's layout and their joining into one text are only tested, and a line's length is checked as it's written.
 - Marking a batch sent records a test entry for a payee if, and only if, it's in `prenote` with the version of its details that the batch's entry has. Just those entries are `recorded`, and `recorded_count` is their number. Which outcome the others get is only tested.
-- Only a batch that was read as open is sent or cancelled. Its test entries are dated `sent_on`, which is from `made_on` to today.
+- Only a batch that was read as open is sent, or cancelled without being rejected. Its test entries are dated `sent_on`, which is from `made_on` to today.
+- Only a batch that was read as sent is rejected. That withdraws a payee's test entry if, and only if, its entry is `recorded` and it's waiting or live with that entry's version of its details. `withdrawn_count` is their number, and the batch is cancelled with its other fields as they were.
 - A return by trace number names the payee and version of the entry that was found.
 
 Of `POST /payments` and the emails:
@@ -179,16 +191,16 @@ These hold for each write, even another program's:
 - An approval is only recorded for a live payee's current details, and no payment's record is edited. One can be deleted.
 - Each numbered change of state has at most one email. That isn't deleted, or queued again once it has ended.
 - One version of a payee's details isn't in two uncancelled batches, and no two entries have the same trace number.
-- A batch's file doesn't change, and it has as many entries as its `entry_count`. Those keep their payees, versions and trace numbers, and aren't deleted. A sent or cancelled batch stays so.
+- A batch's file doesn't change, and it has as many entries as its `entry_count`. Those keep their payees, versions and trace numbers, and aren't deleted. A cancelled batch stays so, and a sent one can only be rejected, which keeps its `sent_on` and `recorded_count`.
 
-These catch slips, but don't make it safe for another program to write. The database doesn't read a batch's file or count holidays, and takes the row's word for the number of days and the test entry's date. Nor does it know BANK_TIME_ZONE, so it allows any zone's date. In New York, that lets a payee be made live up to 20 hours early, or new details be dated a day back.
+These catch slips, but don't make it safe for another program to write. The database doesn't read a batch's file, count holidays or check that a rejected batch's test entries were withdrawn, and takes the row's word for the number of days and the test entry's date. Nor does it know BANK_TIME_ZONE, so it allows any zone's date. In New York, that lets a payee be made live up to 20 hours early, or new details be dated a day back.
 
 ### Only tested
-- That the SQL reads and saves what it should. That includes reading every holiday of a calendar that has over 36,000, which waits are found when the calendar changes, and which kind of email is queued. A model compares five payees with the server through random histories, with and without batches.
+- That the SQL reads and saves what it should. That includes reading every holiday of a calendar that has over 36,000, which waits are found when the calendar changes, and which kind of email is queued. A model compares five payees with the server through random histories, with and without batches and their rejection.
 - That each route turns its request into the right event, that BANKING_DAYS is read right, that days begin and end in the bank's zone, and that the timer fires.
 - That a new payee's details are dated on the day that it's added, and that an upgrade dates those of the stored payees once and changes nothing else.
 - That the calendar can be changed under 30,000 waiting payees, while treasurers go on working.
-- Which payees a batch takes, its file's dates and modifier, and that sending it saves everything or nothing. Two real servers share out 5,001 payees, and send the full batch while treasurers work.
+- Which payees a batch takes, its file's dates and modifier, and that sending or rejecting it saves everything or nothing. Two real servers share out 5,001 payees, and send and reject the full batch while treasurers work.
 - That the admin who hears of a return is the one who was added last, that there always is one, and what the emails say.
 - That an email goes at most once through crashes, races and a failing relay, and that requests which overlap behave as if they took turns.
 - Who may call each route, that the newest admin can disable anyone else, that a stranger can't tell that a payee exists, and that the payables system can't tell bank details that haven't passed their test.
