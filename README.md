@@ -155,7 +155,7 @@ Of the functions that decide:
 - Any change of bank details puts a payee back in `prenote`. Entering the same details again keeps a waiting or live payee's test entry.
 - A test entry or a return is accepted if, and only if, it names the current details and those haven't been returned. A test entry also can't be dated after today, or before the day that its details were entered, and its wait has to end by the year 9999. New bank details are always accepted.
 - A return stops a payee until it's given details again, and those need a new test.
-- Withdrawing a test entry puts its payee in `prenote`, with the same details and version. It can't undo a return. Only a test entry that's recorded afterwards can make that payee wait or go live.
+- Withdrawing a test entry puts its payee in `prenote`, with the same details and version. It can't undo a return. That payee can't wait or go live until a test entry is recorded again, though that may have the withdrawn one's date.
 - A payee's state and details read back from its columns as they were.
 
 Of every route and job, including any that's added later:
@@ -166,8 +166,8 @@ Of every route and job, including any that's added later:
 - A payment is recorded as approved if, and only if, its payee was read as live in the same transaction.
 
 Of batches:
-- A batch's file is written from the entries that are saved with it. Each entry's bank details and version come from the same read of its payee, and they're numbered on from the last trace number that was found.
-- Each entry has one line in the file, in order. The two control lines are given the number of those entries and their hash, and the last one the number of blocks. The hash's sum, each line's layout and their joining into one text are only tested, and a line's length is checked as it's written.
+- A batch's file is written from the entries that are saved with it. Each entry's bank details and version come from the same read of its payee. That it gets the next trace number is only tested.
+- Each entry has one line in the file, in order. The file's counts and hash are worked out from just those entries. What the lines actually say, including the account numbers and totals, is only tested, as is joining them into one text. A line's length is checked as it's written.
 - Marking a batch sent records a test entry for a payee if, and only if, it's in `prenote` with the version of its details that the batch's entry has. Just those entries are `recorded`, and `recorded_count` is their number. Which outcome the others get is only tested.
 - Only a batch that was read as open is sent, or cancelled without being rejected. Its test entries are dated `sent_on`, which is from `made_on` to today.
 - Only a batch that was read as sent is rejected. That withdraws a payee's test entry if, and only if, its entry is `recorded` and it's waiting or live with that entry's version of its details. `withdrawn_count` is their number, and the batch is cancelled with its other fields as they were.
@@ -176,8 +176,8 @@ Of batches:
 Of `POST /payments` and the emails:
 - The reply has the payee's stored state, and is an approval if, and only if, that's `live`. Only an approval names an account, which is the stored one. Each answer is recorded once.
 - A try sends at most one mail, to one address: the payee's if it has gone live, or for a return, that of the treasurer who added it. If they're disabled, it's that of an admin who isn't. Its subject and text don't depend on the bank details.
-- Whatever ends a return's email, it's as `sent`, `unconfirmed` or `failed`, and never `dropped`.
-- The server only agrees to complete a mail once the transaction that marks it has committed. A marked mail isn't tried again, unless the relay is known not to have taken it.
+- A return's email is never `dropped`. That's proved of the function that ends emails, but not of the other code that saves their status.
+- The server saves that it's handing a mail over before it lets the relay take it. From then on the mail isn't tried again, unless the relay is known not to have taken it.
 
 **The proofs stop** at the small functions that send SQL, such as `payees.save` and `holidays.load_calendar`. They cover what those are given and what's done with their answers, but not that they save or read the right thing. They also stop at the settings, the clock and its zones, and Stet's libraries.
 
@@ -202,5 +202,6 @@ These catch slips, but don't make it safe for another program to write. The data
 - That the calendar can be changed under 30,000 waiting payees, while treasurers go on working.
 - Which payees a batch takes, its file's dates and modifier, and that sending or rejecting it saves everything or nothing. Two real servers share out 5,001 payees, and send and reject the full batch while treasurers work.
 - That the admin who hears of a return is the one who was added last, that there always is one, and what the emails say.
+- That a queued email is offered to the relay at all, and is tried again if the relay doesn't take it.
 - That an email goes at most once through crashes, races and a failing relay, and that requests which overlap behave as if they took turns.
 - Who may call each route, that the newest admin can disable anyone else, that a stranger can't tell that a payee exists, and that the payables system can't tell bank details that haven't passed their test.
