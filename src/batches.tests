@@ -237,11 +237,13 @@ test "a cancelled batch's trace number can still be returned" {
   })
 }
 
-// Adds these payees on Monday 2027-01-04, and marks batch 1, which has them, sent that day.
-fn send_on_monday(names: [Str]) -> TestClient {
+// Adds these payees on Monday 2027-01-04, and marks batch 1, which has them, sent that day. The
+// test entries of those in `singly` are recorded just before that.
+fn send_on_monday(names: [Str], singly: [Int] = []) -> TestClient {
   admin = at_noon("2027-01-04")
   for name in names { _ = add_payee(admin, name) }
   _ = make_batch(admin)
+  for id in singly { expect send_test(admin, id, "2027-01-04").status() == 200 }
   expect send_batch(admin, 1, "2027-01-04").status() == 200
   admin
 }
@@ -355,6 +357,40 @@ test "a rejection withdraws the batch's own test entries, even corrected ones, a
     expect admin.get("/payees/{d}").text_at("name") == "Renamed"
     expect outcomes_in(admin, 1) == [:already_recorded, :recorded, :recorded, :recorded]
     expect payees_in(admin, make_batch(admin).int_at("id")) == [c, d]
+  })
+}
+
+test "a rejection stops a live payee whose test entry was recorded before its batch was sent" {
+  with_server(() => {
+    _ = send_on_monday(["a", "b"], singly: [1])
+    admin = at_noon("2027-01-08")
+    expect state_of(admin, 1) == "live" and state_of(admin, 2) == "live"
+
+    rejected = reject_batch(admin, 1)
+    expect is_untested(admin, 1) and is_untested(admin, 2)
+    expect rejected.int_at("recorded_count") == 1 and rejected.int_at("withdrawn_count") == 2
+    expect outcomes_in(admin, 1) == [:already_recorded, :recorded]
+    expect payees_in(admin, make_batch(admin).int_at("id")) == [1, 2]
+
+    // A test entry that really was separate can be recorded again.
+    expect send_test(admin, 1, "2027-01-04").text_at("state") == "live"
+  })
+}
+
+test "a rejection leaves such a payee alone once it has been returned or given new details" {
+  with_server(() => {
+    (c, d, e) = (1, 2, 3)
+    _ = send_on_monday(["c", "d", "e"], singly: [c, d, e])
+    admin = at_noon("2027-01-05")
+    _ = return_test(admin, d)
+    _ = put_bank(admin, e, bank("2222"))
+    _ = send_test(admin, e, "2027-01-05", version: 2)
+
+    rejected = reject_batch(admin, 1)
+    expect rejected.int_at("recorded_count") == 0 and rejected.int_at("withdrawn_count") == 1
+    expect is_untested(admin, c) and state_of(admin, d) == "needs_details"
+    payee = admin.get("/payees/{e}")
+    expect payee.text_at("state") == "waiting" and payee.text_at("last_banking_day") == "2027-01-08"
   })
 }
 
