@@ -384,7 +384,7 @@ fn withdrawals(entries: [Entry], stored: [Payee]) -> List<(Payee, Event)> {
   require stored.size == entries.size
   require every at, entry in entries { stored[at].id == entry.payee_id }
 
-  // No payee is left with a test entry for details that this batch recorded.
+  // No payee is left waiting or live on the details in this file, whatever its entry's outcome.
   claim every at, entry in entries {
     if entry.is_in_force_for(stored[at]) {
       result.has((stored[at], :test_withdrawn(entry.details_version)))
@@ -415,7 +415,7 @@ fn withdrawals(entries: [Entry], stored: [Payee]) -> List<(Payee, Event)> {
 }
 
 spec fn Entry.is_in_force_for(self, payee: Payee) -> Bool {
-  @outcome == :recorded and @is_for(payee) and payee.columns.state is not :prenote | :needs_details
+  @is_for(payee) and payee.columns.state is not :prenote | :needs_details
 }
 
 fn close(edit tx: Tx, was: Batch, now: Batch) { tx.save(Batches.rows(), was, now) }

@@ -39,7 +39,7 @@ data ModelBatch {
   entries: List<ModelEntry>,
   file: Text,
   status: Text = "open",
-  states_at_rejection: List<Text> = [],  // Those of its `recorded` entries' payees.
+  at_rejection: List<(Text?, Text)> = [],  // Each entry's outcome, and its payee's state.
 }
 
 // `at` is the payee's place in the model's list.
@@ -54,7 +54,6 @@ data ModelPayee {
   entered_on: Int = 0,
   sent_on: Int? = none,
   banking_days: Int = 0,
-  recorded_by: Int? = none,  // The batch that its details' test entry came from, even if corrected.
   is_returned: Bool = false,
   entered: List<Text> = ["prenote"],  // Each state that it has been in, in order.
 }
@@ -157,7 +156,6 @@ fn ModelPayee.enter_details(
   @version += 1
   @entered_on = today
   @sent_on = none
-  @recorded_by = none
   @is_returned = false
 }
 
@@ -248,7 +246,6 @@ fn Model.send(edit self, treasurer: TestClient, at: Int, day: Int) {
       entry.outcome = "recorded"
       payee.sent_on = day
       payee.banking_days = @banking_days
-      payee.recorded_by = batch.id
     }
   }
 
@@ -272,14 +269,13 @@ fn Model.reject(edit self, treasurer: TestClient, at: Int) {
   if batch.status != "sent" { return expect_refusal(reply, "batch_not_sent") }
 
   @batches[at].status = "cancelled"
-  @batches[at].states_at_rejection =
-    batch.entries.filter(it => it.outcome == "recorded").map(it => @state_of(@payees[it.at]))
+  @batches[at].at_rejection = batch.entries.map(it => (it.outcome, @state_of(@payees[it.at])))
 
   var withdrawn = 0
-  for edit payee in @payees {
-    if payee.recorded_by != batch.id or payee.sent_on is none { continue }
+  for entry in batch.entries {
+    edit payee = @payees[entry.at]
+    if payee.version != entry.version or payee.sent_on is none { continue }
     payee.sent_on = none
-    payee.recorded_by = none
     withdrawn += 1
   }
 
@@ -472,9 +468,12 @@ test "they agree through long histories in which batches are rejected" {
     made = run_history(seed, 300, has_batches: true, has_rejections: true)[300].batches
 
     // The history has to reach the cases that matter.
+    reached = made.flat_map(batch => batch.at_rejection)
     for state in ["prenote", "waiting", "live", "needs_details"] {
-      expect made.any(batch => batch.states_at_rejection.has(state))
+      expect reached.has(("recorded", state))
     }
+
+    expect reached.has(("already_recorded", "waiting")) or reached.has(("already_recorded", "live"))
   })
 }
 
