@@ -19,6 +19,7 @@
 12. A trace number is never reused.
 13. No payment is approved on a test entry that has been withdrawn.
 14. A rejection is saved for the whole batch, or not at all.
+15. A rejection leaves nobody waiting or live on the version of their details in its file.
 
 ## Other rules
 - The banks are those of the US ACH network. Unless they're set, BANKING_DAYS is 3 and BANK_TIME_ZONE is New York's.

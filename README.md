@@ -89,10 +89,10 @@ If the bank rejects the whole file after it's marked sent, record that:
 
     ann -X POST $URL/batches/1/rejected
 
-The batch becomes `cancelled`, and keeps its `sent_on`, its `recorded_count` and its entries' outcomes. The test entries that it recorded are withdrawn, and it shows their number as `withdrawn_count`. Those payees are in `prenote` again, even if they had gone live, with the same details and version, ready for the next batch. Nobody is emailed, and approved payments stand. A payee that goes live again is emailed again.
+The batch becomes `cancelled`, and keeps its `sent_on`, its `recorded_count` and its entries' outcomes. The test entries of its `recorded` and `already_recorded` payees are withdrawn, and it shows their number as `withdrawn_count`. Those payees are in `prenote` again, even if they had gone live, with the same details and version, ready for the next batch. Nobody is emailed, and approved payments stand. A payee that goes live again is emailed again.
 
-- A test entry that's recorded again singly counts as a correction, and so is withdrawn too. If it really was a separate one, record it again after the rejection.
-- A payee is left alone if it has had new details or been returned since, or if its outcome wasn't `recorded`. So an `already_recorded` payee goes on waiting, or stays live, even if its test entry was only ever in this file.
+- A test entry that was recorded singly for the file's details is withdrawn too, whether that was before the batch was marked sent or after. If it really was a separate one, record it again after the rejection.
+- A payee is left alone if it has had new details or been returned since the batch was made.
 
 | 409 | When |
 |-|-|
@@ -170,7 +170,7 @@ Of batches:
 - Each entry has one line in the file, in order. The file's counts and hash are worked out from just those entries. What the lines actually say, including the account numbers and totals, is only tested, as is joining them into one text. A line's length is checked as it's written.
 - Marking a batch sent records a test entry for a payee if, and only if, it's in `prenote` with the version of its details that the batch's entry has. Just those entries are `recorded`, and `recorded_count` is their number. Which outcome the others get is only tested.
 - Only a batch that was read as open is sent, or cancelled without being rejected. Its test entries are dated `sent_on`, which is from `made_on` to today.
-- Only a batch that was read as sent is rejected. That withdraws a payee's test entry if, and only if, its entry is `recorded` and it's waiting or live with that entry's version of its details. `withdrawn_count` is their number, and the batch is cancelled with its other fields as they were.
+- Only a batch that was read as sent is rejected. That withdraws a payee's test entry if, and only if, it's waiting or live with the version of its details that the batch's entry has, whatever that entry's outcome. `withdrawn_count` is their number, and the batch is cancelled with its other fields as they were.
 - A return by trace number names the payee and version of the entry that was found.
 
 Of `POST /payments` and the emails:

@@ -351,7 +351,8 @@ pub fn cancel(edit tx: Tx, batch: Batch) -> Batch {
   cancelled
 }
 
-// Cancels a batch whose file the bank turned down, and withdraws the test entries that it recorded.
+// Cancels a batch whose file the bank turned down, and withdraws the test entries of the details in
+// it.
 pub fn reject(edit tx: Tx, batch: Batch) -> Batch {
   proved require batch.status is :sent
 
@@ -404,8 +405,7 @@ fn withdrawals(entries: [Entry], stored: [Payee]) -> List<(Payee, Event)> {
   var events = List<(Payee, Event)>()
   for at, entry in entries {
     payee = stored[at]
-    if entry.outcome == :recorded
-        and entry.details_version == payee.columns.details_version
+    if entry.details_version == payee.columns.details_version
         and payee.columns.state is :waiting | :live {
       events.push((payee, :test_withdrawn(entry.details_version)))
     }

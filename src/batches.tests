@@ -332,7 +332,7 @@ test "a rejection stops a live payee's payments, and leaves those that were appr
   })
 }
 
-test "a rejection withdraws the batch's own test entries, even corrected ones, and no others" {
+test "a rejection withdraws the test entries of its file's details, even corrected ones, and no others" {
   with_server(() => {
     var admin = at_noon("2027-01-04")
     [a, b, c, d] =
@@ -347,16 +347,14 @@ test "a rejection withdraws the batch's own test entries, even corrected ones, a
     expect send_test(admin, c, "2027-01-05").status() == 200
     expect admin.patch("/payees/{d}", `{"name":"Renamed"}`).status() == 200
 
-    expect reject_batch(admin, 1).int_at("withdrawn_count") == 2
-    for (id, last_day) in [(a, "2027-01-07"), (b, "2027-01-08")] {
-      payee = admin.get("/payees/{id}")
-      expect payee.text_at("state") == "waiting" and payee.text_at("last_banking_day") == last_day
-    }
+    expect reject_batch(admin, 1).int_at("withdrawn_count") == 3
+    payee = admin.get("/payees/{b}")
+    expect payee.text_at("state") == "waiting" and payee.text_at("last_banking_day") == "2027-01-08"
 
-    expect is_untested(admin, c) and is_untested(admin, d)
+    expect [a, c, d].all(id => is_untested(admin, id))
     expect admin.get("/payees/{d}").text_at("name") == "Renamed"
     expect outcomes_in(admin, 1) == [:already_recorded, :recorded, :recorded, :recorded]
-    expect payees_in(admin, make_batch(admin).int_at("id")) == [c, d]
+    expect payees_in(admin, make_batch(admin).int_at("id")) == [a, c, d]
   })
 }
 

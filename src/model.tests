@@ -260,7 +260,20 @@ fn Model.rejection_step(edit self, edit rng: random.Rng, treasurer: TestClient) 
   }
 
   @make(make_batch(treasurer), @payees.map(payee => payee.id), treasurer)
+
+  // Without the next two, few rejections would find a payee that's `already_recorded`, or live.
+  edit payee = @payees[rng.below(@payees.size)]
+  if payee.sent_on is none and not payee.is_returned {
+    expect send_test(treasurer, payee.id, day_text(@today), payee.version).status() == 200
+    payee.sent_on = @today
+    payee.banking_days = @banking_days
+  }
+
   if not @batches.is_empty() { @send(treasurer, @batches.size - 1, @today) }
+  if rng.below(2) == 0 {
+    @today += 7
+    jump_to("{day_text(@today)}T17:00:00Z")
+  }
 }
 
 fn Model.reject(edit self, treasurer: TestClient, at: Int) {
@@ -473,7 +486,7 @@ test "they agree through long histories in which batches are rejected" {
       expect reached.has(("recorded", state))
     }
 
-    expect reached.has(("already_recorded", "waiting")) or reached.has(("already_recorded", "live"))
+    for state in ["waiting", "live"] { expect reached.has(("already_recorded", state)) }
   })
 }
 
