@@ -5,6 +5,7 @@ import time
 import server/db { Schema }
 import server/scenarios { anonymous, checkpoint, move_clock, start, wait }
 import server/test_db
+import ./relay
 
 pub const payables_token: Str = "the-payables-token-for-tests"
 
@@ -27,7 +28,19 @@ pub fn with_old_database(migration_count: Size, rows: Sql, scene: fn()) {
   run(database.Migrations.steps[..migration_count], [rows], ach_settings, autostart: false, scene)
 }
 
-fn run(migrations: [db.Step], inserts: [Sql], ach: [Str], autostart: Bool, scene: fn()) {
+// The relay in relay.tests is running too, so the test has to provide `Relay`.
+pub fn with_fake_relay(scene: fn()) {
+  run(database.Migrations.steps, [], ach_settings, autostart: true, beside: relay.serve, scene)
+}
+
+fn run(
+  migrations: [db.Step],
+  inserts: [Sql],
+  ach: [Str],
+  autostart: Bool,
+  beside: concurrent fn() = scenarios.no_service,
+  scene: fn(),
+) {
   settings: [Str] = [
     "ADMIN_EMAIL=admin@example.com",
     "ADMIN_PASSWORD=the password of admin",
@@ -36,7 +49,7 @@ fn run(migrations: [db.Step], inserts: [Sql], ach: [Str], autostart: Bool, scene
     "MAIL_FROM=accounts@example.com",
   ]
 
-  test_db.run(main, migrations, autostart, settings + ach, inserts: inserts, scene)
+  test_db.run(main, migrations, autostart, settings + ach, inserts: inserts, beside: beside, scene)
 }
 
 // Sets the clock, and lets the jobs that are then due run.

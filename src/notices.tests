@@ -5,13 +5,14 @@ import server/scenarios {
   wait, write,
 }
 import server/test_db
-import ./main { jump_to, with_server }
+import ./main { jump_to, with_fake_relay, with_server }
 import ./payee_routes {
   add_live_payee, add_payee, add_payee_last_week, bank, put_bank, return_test, send_test,
 }
+import ./relay { Answer, FakeRelay, Offer, Relay, no_such_user }
 import ./treasurers { id_of, invited, logged_in, new_admin, set_disabled }
 
-with scenarios
+with scenarios, Relay = FakeRelay {}
 
 fn statuses(treasurer: TestClient, id: Int) -> List<Status> {
   json.decode<Notices>(treasurer.get("/payees/{id}/emails").body).items.map(notice => notice.status)
@@ -327,5 +328,55 @@ test "an odd name doesn't stop an email, or send it to anyone else" {
     expect statuses(admin, id) == [:sent, :sent]
     expect since.outgoing_calls("MAIL").size == 2
     expect since.outgoing_calls("MAIL thief@example.com").is_empty()
+  })
+}
+
+// The scene gets the admin and Bob. Mail goes to the relay in relay.tests once Bob has joined.
+fn with_bob(scene: fn(TestClient, TestClient)) {
+  with_fake_relay(() => {
+    (admin, bob) = (logged_in("admin"), invited("bob"))
+    kill()
+    start([relay.setting])
+    scene(admin, bob)
+  })
+}
+
+// The mails that have reached someone, or may have.
+fn taken() -> List<Offer> {
+  Relay.offers.filter(it => it.answer is :takes | :hangs_up_at_end)
+}
+
+fn takers() -> List<Text> { taken().map(it => it.address) }
+
+test "the admin is emailed in place of a treasurer whose mailbox has closed" {
+  with_bob((admin, bob) => {
+    Relay.answers["bob@example.com"] = no_such_user()
+    id = add_payee(bob)
+    _ = put_bank(bob, id, bank("77441188"))
+    _ = return_test(admin, id, version: 2)
+    wait(10s)
+    expect statuses(admin, id) == [:sent] and takers() == ["admin@example.com"]
+
+    email = taken()[0].text
+    expect email.contains("R03: The bank can't find the account.")
+    expect email.contains("This email was refused for bob@example.com")
+    expect not email.contains("disabled") and not email.contains("77441188")
+  })
+}
+
+test "a return's email stays with its treasurer if the relay defers it, or may have taken it" {
+  (answer, status) = each(
+    (Answer.refuses("451 4.3.0 try later"), Status.sent),
+    (Answer.hangs_up_at_end, Status.unconfirmed),
+  )
+
+  with_bob((admin, bob) => {
+    Relay.answers["bob@example.com"] = answer
+    id = add_payee(bob)
+    _ = return_test(admin, id)
+    expect becomes_true(5s, () => Relay.offers.size == 1)
+    Relay.answers.clear()
+    wait(30s)
+    expect statuses(admin, id) == [status] and takers() == ["bob@example.com"]
   })
 }
