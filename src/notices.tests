@@ -380,3 +380,81 @@ test "a return's email stays with its treasurer if the relay defers it, or may h
     expect statuses(admin, id) == [status] and takers() == ["bob@example.com"]
   })
 }
+
+fn is_refusal(answer: Answer) -> Bool { answer is :refuses(_) | :refuses_at_end(_) }
+
+fn final_answers() -> List<Answer> {
+  [:takes, :hangs_up_at_end, no_such_user(), :refuses_at_end("552 5.3.4 too big")]
+}
+
+// Cy is the newest admin, and "admin" an earlier one.
+test "one person hears of a return, unless neither its treasurer nor the newest admin can" {
+  set_time_limit(5m)
+  (adder, has_left) = each(("bob", false), ("bob", true), ("admin", false), ("cy", false))
+  cys_answer = each(final_answers())
+  adders_answer = if adder == "cy" { cys_answer } else { each(final_answers()) }
+  with_bob((_, _) => {
+    cy = new_admin("cy")
+    Relay.answers["cy@example.com"] = cys_answer
+    Relay.answers["{adder}@example.com"] = adders_answer
+    id = add_payee(logged_in(adder))
+    if has_left { set_disabled(cy, adder) }
+    _ = return_test(cy, id)
+    wait(30s)
+
+    stays = not has_left and not is_refusal(adders_answer)
+    (name, answer) = if stays { (adder, adders_answer) } else { ("cy", cys_answer) }
+    offered = Relay.offers.map(it => it.address)
+    expect Set.of(offered).size == offered.size
+    if is_refusal(answer) {
+      expect statuses(cy, id) == [:failed] and takers().is_empty() and offered.has("cy@example.com")
+    } else {
+      expect statuses(cy, id) == [if answer is :takes { Status.sent } else { Status.unconfirmed }]
+      expect takers() == ["{name}@example.com"]
+      email = taken()[0].text
+      expect email.contains("R03") and (stays or email.contains("{adder}@example.com"))
+      expect email.contains("disabled") == has_left
+      expect email.contains("refused for") == (not stays and not has_left)
+    }
+  })
+}
+
+test "the admin hears of a return whose treasurer is refused on the last try, or has no true address" {
+  is_last_try = each(true, false)
+  with_bob((admin, bob) => {
+    Relay.answers["bob@example.com"] = :refuses("451 4.3.0 try later")
+    id = add_payee(bob)
+    _ = return_test(admin, id)
+    wait(2s)
+    with Db = test_db.of_scene() {
+      _ = if is_last_try {
+        db.execute("update {Notice.rows()} set tries = {max_tries - 1}")
+      } else {
+        // An earlier build could invite this one.
+        db.execute("update st_member set name = 'a%b@example.com' where name = 'bob@example.com'")
+      }
+    }
+
+    Relay.answers["bob@example.com"] = no_such_user()
+    wait(30s)
+    expect statuses(admin, id) == [:sent] and takers() == ["admin@example.com"]
+  })
+}
+
+test "whatever fails while a refused email is passed on, the admin gets it at most once" {
+  set_time_limit(10m)
+  with_bob((admin, bob) => {
+    Relay.answers["bob@example.com"] = no_such_user()
+    id = add_payee(bob)
+    simulate(() => {
+      _ = return_test(admin, id)
+      wait(2s)
+    })
+
+    _ = return_test(admin, id)  // The client tries again.
+    wait(20m, jumps: 8)
+    [status] = statuses(admin, id) else panic("there should be one notice")
+    expect takers() == ["admin@example.com"] and status is :sent | :unconfirmed
+      or takers().is_empty() and status is :unconfirmed
+  })
+}
