@@ -40,9 +40,10 @@
 - A routing number has to have the right check digit, and an account number has 1 to 17 digits, letters or hyphens. A name or a reference has 1 to 200 characters, and an amount is above zero.
 - Each payment request is decided afresh and recorded, even a repeat. The service doesn't look for duplicate payments. A request for an unknown payee gets 404.
 - If the treasurer who added a payee is disabled when a return's email is tried, it goes to the admin who was added last, and to nobody else. It then also gives that treasurer's address, and says that they're disabled.
+- If the relay refuses a return's email for good, it goes at once to the admin who was added last, with the treasurer's address, and says that it was refused. So does one whose treasurer's address can't be mailed. It's still one email, with the tries that it has left, or one if it has none. It's `failed` if that admin is refused too, or was the one refused.
 - An email that has ended, even as `dropped` or `unconfirmed`, isn't sent again to anyone.
 - An email is lost rather than repeated. If the relay may or may not have taken it, it's listed as `unconfirmed`, and isn't sent again.
-- An email that the relay didn't take is tried for about three days, and is then listed as `failed`. One to an address that it refuses fails at once.
+- An email that the relay didn't take is tried for about three days, and is then listed as `failed`. One that it refuses for good fails at once, unless it's passed on to the admin.
 - If a payee stops being live before its email has gone out, that email is `dropped`.
 - `payee_ids` may be left out, but not null. Repeats are ignored, and so are ids that are unknown or can't be taken.
 - A cancelled batch keeps its entries and trace numbers, and counts toward its day's modifiers.

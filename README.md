@@ -7,7 +7,7 @@ An HTTP service on Postgres that holds each new payee until its zero-value test 
 | `prenote` | No test entry is recorded for its current bank details, or it was withdrawn | |
 | `waiting` | The test entry has gone out, and the banking days haven't all passed | |
 | `live` | They have, so payments are approved | The payee |
-| `needs_details` | The bank returned the test entry | The treasurer who added it, or the newest admin if they're disabled |
+| `needs_details` | The bank returned the test entry | The treasurer who added it, or the newest admin if they're disabled or the relay refuses them |
 
 A test entry can be dated from the day on which its bank details were entered up to today, in the bank's time zone. For a payee's first details, that's the day on which it was added.
 
@@ -175,7 +175,8 @@ Of batches:
 
 Of `POST /payments` and the emails:
 - The reply has the payee's stored state, and is an approval if, and only if, that's `live`. Only an approval names an account, which is the stored one. Each answer is recorded once.
-- A try sends at most one mail, to one address: the payee's if it has gone live, or for a return, that of the treasurer who added it. If they're disabled, it's that of an admin who isn't. Its subject and text don't depend on the bank details.
+- A try sends at most one mail, to one address: the payee's if it has gone live, or for a return, that of the treasurer who added it. If they're disabled, or the email is saved as having been refused for them, it's that of an admin who isn't disabled. Its subject and text don't depend on the bank details.
+- A try passes a return's email on to the admin if, and only if, it was for a treasurer other than that admin, and the mail library gave it up or couldn't take the address. Which of the relay's answers it gives up on, and that the passing on is saved, are only tested.
 - A return's email is never `dropped`. That's proved of the function that ends emails, but not of the other code that saves their status.
 - The server saves that it's handing a mail over before it lets the relay take it. From then on the mail isn't tried again, unless the relay is known not to have taken it.
 

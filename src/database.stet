@@ -290,5 +290,9 @@ pub Migrations is db.Schema {
         """,
     ).ignorable(),
     db_rules.drop("batch_is_only_closed").ignorable(),
+    db.step(
+      "add_notice_was_refused",
+      "alter table notice add column was_refused boolean not null default false",
+    ).ignorable(),
   ]
 }

@@ -76,6 +76,7 @@ claim never uses payees.record_all except [batches.mark_sent, batches.reject]
 claim never uses batches.insert except [batches.make]
 claim never uses notices.announce except [payees.apply]
 claim never uses notices.queue_again except [notices.finish]
+claim never uses notices.pass_on except [notices.finish]
 
 // Only these functions write to our tables, and each table can only be named in its own module.
 claim never uses Db.write except [
@@ -92,6 +93,7 @@ claim never uses Db.write except [
   notices.begin,
   notices.hand_over,
   notices.queue_again,
+  notices.pass_on,
   notices.end,
 ]
 

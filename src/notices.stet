@@ -1,5 +1,6 @@
 // The emails about changes of state. A payee hears that it's live, and the treasurer who added it
-// hears that its test entry was returned. If that treasurer has left, the newest admin does.
+// hears that its test entry was returned. If that treasurer has left, or the relay refuses them,
+// the newest admin does.
 //
 // A notice is saved with its change, and is sent at most once. It's marked just before the relay
 // gets the last line of the mail, and after that it's only tried again if the relay is known not to
@@ -27,7 +28,7 @@ import ./treasurers
 pub fn add_routes(edit router: http.Router<Text>) { router.query("GET /payees/:id/emails", list) }
 
 // A `returned` notice has a return code, and the other kind has none.
-data Notice is Json, Row {
+data Notice is Row {
   id: Int,
   payee_id: Id<Payees>,
   state_change: Int,
@@ -36,8 +37,10 @@ data Notice is Json, Row {
   status: Status,
   tries: Int,
   due_at: Moment?,
+  was_refused: Bool = false,  // For its treasurer, so it's now for the newest admin.
 }
 
+Notice is Json { skip was_refused }
 Notice is tables.Shared { name = "notice" }
 
 type Kind = went_live | returned
@@ -112,10 +115,13 @@ pub fn send_all(outgoing: Mailer) {
 }
 
 data Attempt { notice: Notice, payee: Payee }
-type Outcome = accepted | refused | not_taken | unknown
+type Outcome = accepted | refused | passed_on | not_taken | unknown
 
-// `in_place_of` is the address of a disabled treasurer, who would otherwise have had the email.
-data Recipient { address: Text, in_place_of: Text? = none }
+// `has_stand_in` says that the email is passed on to the newest admin if this person is refused.
+data Recipient { address: Text, in_place_of: Absentee? = none, has_stand_in: Bool = false }
+
+// The address of the treasurer who would otherwise have had the email.
+type Absentee = disabled(Text) | refused(Text)
 
 fn begin(edit tx: Tx, notice: Notice, _was_cut_short: Bool) -> Attempt? {
   // A mail that may have been handed over is never tried again, now or later.
@@ -170,12 +176,22 @@ fn send(outgoing: Mailer, attempt: Attempt) -> Outcome {
   // It asks for another try only if the relay is known not to have taken the mail.
   claim if succeeds and result is :not_taken { mail.try_send_smtp_if returned :retry(_) | :busy(_) }
 
+  // A mail that's refused is passed on if its recipient has a stand-in, and no other mail is.
+  claim if succeeds {
+    last Attempt.recipient(attempt) returned person
+      and (result is :passed_on)
+        == (person.has_stand_in
+          and (mail.try_send_smtp_if.calls.size == 0
+            or mail.try_send_smtp_if returned :give_up(_, _)))
+  }
+
   claim if succeeds {
     (result is :accepted) == (mail.try_send_smtp_if returned :done(_))
   }
 
   recipient = attempt.recipient()
-  address = smtp.Address.parse_international(recipient.address) else return :refused
+  refusal: Outcome = if recipient.has_stand_in { :passed_on } else { :refused }
+  address = smtp.Address.parse_international(recipient.address) else return refusal
   (subject, text) = attempt.wording(recipient)
   message = smtp.Mail {
     sender: smtp.Mailbox { name: "", address: outgoing.sender },
@@ -196,7 +212,7 @@ fn send(outgoing: Mailer, attempt: Attempt) -> Outcome {
 
   (outcome, why): (Outcome, error.Error) = match verdict {
     :done(_) => return :accepted
-    :give_up(e, _) => (:refused, e)
+    :give_up(e, _) => (refusal, e)
     // Failing has the other notices hold back too, so that a wrong login isn't tried for each one.
     // But only `finish` can take a mark off, or give up.
     :busy(e) if not may_be_marked and attempt.notice.tries < max_tries => fail e
@@ -213,19 +229,33 @@ fn Attempt.recipient(self) -> Recipient {
   claim if @notice.kind is :went_live { succeeds and result == Recipient { address: @payee.email } }
   claim if succeeds and @notice.kind is :returned {
     last members_sql.get(@payee.added_by) returned some(adder)
-      and if adder.disabled {
-        last treasurers.newest_admin returned admin
-          and result == Recipient { address: admin.name, in_place_of: adder.name }
+      and last treasurers.newest_admin returned admin
+      and if @notice.was_refused or adder.disabled {
+        result.address == admin.name and not result.has_stand_in
       } else {
-        result == Recipient { address: adder.name }
+        result.address == adder.name and result.has_stand_in == (adder.id != admin.id)
       }
+      and result.in_place_of
+        == if @notice.was_refused {
+          some(Absentee.refused(adder.name))
+        } else if adder.disabled {
+          some(Absentee.disabled(adder.name))
+        } else {
+          none
+        }
   }
 
   if @notice.kind is :went_live { return Recipient { address: @payee.email } }
   treasurer =
     members_sql.get(@payee.added_by) else panic("a payee has a foreign key to its treasurer")
-  if not treasurer.disabled { return Recipient { address: treasurer.name } }
-  Recipient { address: treasurers.newest_admin().name, in_place_of: treasurer.name }
+  admin = treasurers.newest_admin()
+  if @notice.was_refused {
+    Recipient { address: admin.name, in_place_of: :refused(treasurer.name) }
+  } else if treasurer.disabled {
+    Recipient { address: admin.name, in_place_of: :disabled(treasurer.name) }
+  } else {
+    Recipient { address: treasurer.name, has_stand_in: treasurer.id != admin.id }
+  }
 }
 
 // Returns the subject and the text. Neither has any bank details.
@@ -248,8 +278,14 @@ fn Attempt.wording(self, recipient: Recipient) -> (Text, Text) {
     Payments to them are refused until new bank details have passed a test.
     """
 
-  if recipient.in_place_of is some(treasurer) {
-    text += "\n\nThe treasurer who added this payee, {treasurer}, is disabled."
+  match recipient.in_place_of {
+    some(:disabled(address)) => {
+      text += "\n\nThe treasurer who added this payee, {address}, is disabled."
+    }
+    some(:refused(address)) => {
+      text += "\n\nThis email was refused for {address}, the treasurer who added this payee."
+    }
+    none => {}
   }
 
   ("Test entry returned for {@payee.name}", text)
@@ -280,13 +316,16 @@ fn finish(edit tx: Tx, found: Notice?, outcome: Outcome) {
   // Any other outcome ends the notice.
   claim before queue_again { outcome is :not_taken }
   claim before Tx.save<Notice, sql.Everyone, Notice>(_, _, _, now) {
-    if now.status is :queued { outcome is :not_taken }
+    if now.status is :queued {
+      outcome is :not_taken or outcome is :passed_on and now.was_refused
+    }
   }
 
   notice = found else panic("notices are never deleted")
   match outcome {
     :accepted => end(edit tx, notice, :sent)
     :unknown => end(edit tx, notice, :unconfirmed)
+    :passed_on => pass_on(edit tx, notice)
     :not_taken if notice.tries < max_tries => queue_again(edit tx, notice)
     :not_taken | :refused => end(edit tx, notice, :failed)
   }
@@ -295,6 +334,15 @@ fn finish(edit tx: Tx, found: Notice?, outcome: Outcome) {
 fn queue_again(edit tx: Tx, notice: Notice) {
   due_at = Clock.now() + waits[min(notice.tries, waits.size) - 1]
   tx.save(Notice.rows(), notice, Notice { ..notice, status: :queued, due_at })
+}
+
+fn pass_on(edit tx: Tx, notice: Notice) {
+  tx.save(Notice.rows(), notice, Notice {
+    ..notice,
+    status: :queued,
+    due_at: Clock.now(),
+    was_refused: true,
+  })
 }
 
 fn end(edit tx: Tx, notice: Notice, status: Status) {
