@@ -458,3 +458,36 @@ test "whatever fails while a refused email is passed on, the admin gets it at mo
       or takers().is_empty() and status is :unconfirmed
   })
 }
+
+fn retry_emails(treasurer: TestClient) -> Int {
+  reply = treasurer.post("/emails/retry", "")
+  expect reply.status() == 200
+  reply.int_at("queued")
+}
+
+fn wrong_setting() -> Answer { :refuses("550 relay not permitted") }
+
+fn set_address(treasurer: TestClient, id: Int, address: Str) {
+  expect treasurer.patch("/payees/{id}", json.object().put("email", address).finish()).status()
+    == 200
+}
+
+test "once the relay is mended, a retry sends the failed emails that are still true" {
+  with_bob((admin, bob) => {
+    Relay.usual = wrong_setting()
+    (f, g, h) = (add_live_payee(admin, "f"), add_live_payee(admin, "g"), add_payee(bob, "h"))
+    _ = return_test(admin, h)
+    wait(10s)
+    for id in [f, g, h] { expect statuses(admin, id) == [:failed] }
+
+    _ = put_bank(admin, g, bank("2222"))
+    set_address(admin, f, "new@payee.example")
+    Relay.usual = :takes
+    expect retry_emails(bob) == 2
+    wait(10s)
+    expect takers().sorted() == ["bob@example.com", "new@payee.example"]
+    expect taken().all(it => not it.text.contains("refused for"))
+    expect [f, g, h].map(id => statuses(admin, id)) == [[Status.sent], [:failed], [:sent]]
+    expect retry_emails(admin) == 0
+  })
+}
