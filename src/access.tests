@@ -67,6 +67,14 @@ test "a stranger and the payables system can't use batches" {
   })
 }
 
+test "a stranger and the payables system can't retry emails" {
+  with_server(() => {
+    for outsider in [anonymous(), payables()] {
+      expect outsider.post("/emails/retry", "").status() == 401
+    }
+  })
+}
+
 // `two_worlds` tries the other routes by itself, but can't make up a body for this one.
 fn guess_code(outsider: TestClient) {
   expect outsider.post("/password", `{"code":"1","password":"a thief's password"}`).status() == 403

@@ -1,3 +1,4 @@
+import random
 import tasks
 import server/db { Db }
 import server/scenarios {
@@ -489,5 +490,140 @@ test "once the relay is mended, a retry sends the failed emails that are still t
     expect taken().all(it => not it.text.contains("refused for"))
     expect [f, g, h].map(id => statuses(admin, id)) == [[Status.sent], [:failed], [:sent]]
     expect retry_emails(admin) == 0
+  })
+}
+
+// A payee whom Bob added, and what should have become of its emails.
+data Followed {
+  id: Int,
+  address: Text,
+  state: Text = "live",
+  version: Int = 1,
+  emails: List<Status> = [],
+}
+
+// The payee has just entered this state, or its email about that is tried again.
+fn Followed.try_email(edit self, edit arrived: List<Text>) {
+  if @state is not "live" | "needs_details" { return }
+  @emails.push(match Relay.usual {
+    :takes => :sent
+    :hangs_up_at_end => :unconfirmed
+    else => :failed
+  })
+
+  if is_refusal(Relay.usual) { return }
+  arrived.push(if @state == "live" { @address } else { "bob@example.com" })
+}
+
+// Changes the payee's state, often to one that it has been in before.
+fn Followed.change_state(edit self, edit rng: random.Rng, treasurer: TestClient) {
+  reply = if @state == "needs_details" {
+    @version += 1
+    put_bank(treasurer, @id, bank("1111"))
+  } else if @state == "prenote" or rng.below(3) == 0 {
+    return_test(treasurer, @id, version: @version)
+  } else {
+    send_test(treasurer, @id, if @state == "live" { "2027-03-01" } else { "2027-02-22" })
+  }
+
+  expect reply.text_at("state") != @state
+  @state = reply.text_at("state")
+}
+
+test "a retry sends each failed email about its payee's latest change, and touches no other" (
+  seed: u32,
+) {
+  set_time_limit(5m)
+  with_bob((admin, bob) => {
+    var rng = random.new(seed), payees = List<Followed>(), arrived = List<Text>()
+    for step in 0..40 {
+      Relay.usual = [Answer.takes, :hangs_up_at_end, wrong_setting(), wrong_setting()][rng.below(4)]
+      choice = if step == 0 { 0 } else { rng.below(8) }
+      if choice == 0 {
+        var new = Followed { id: add_live_payee(bob, "p{step}"), address: "p{step}@payee.example" }
+        new.try_email(edit arrived)
+        payees.push(new)
+      } else if choice < 3 {
+        var queued = 0
+        for edit payee in payees {
+          if payee.state is "live" | "needs_details" and payee.emails.last() == Status.failed {
+            _ = payee.emails.pop()
+            payee.try_email(edit arrived)
+            queued += 1
+          }
+        }
+
+        expect retry_emails(admin) == queued
+      } else {
+        edit payee = payees[rng.below(payees.size)]
+        if choice == 3 {
+          payee.address = "moved{step}@payee.example"
+          set_address(admin, payee.id, payee.address)
+        } else {
+          payee.change_state(edit rng, admin)
+          payee.try_email(edit arrived)
+        }
+      }
+
+      wait(3s)
+      expect takers().sorted() == arrived.sorted()
+      for payee in payees { expect statuses(admin, payee.id) == payee.emails }
+    }
+  })
+}
+
+// The scene gets the admin, and a live payee whose email has failed. The relay has been mended.
+fn with_failed_email(scene: fn(TestClient, Int)) {
+  with_bob((admin, _) => {
+    Relay.usual = wrong_setting()
+    id = add_live_payee(admin)
+    expect becomes_true(5s, () => statuses(admin, id) == [:failed])
+    Relay.usual = :takes
+    scene(admin, id)
+  })
+}
+
+test "retries that overlap queue an email once" {
+  with_failed_email((admin, id) => {
+    counts = simulate(only: [], () => tasks.map_index(2, _ => retry_emails(admin)))
+    wait(5s)
+    expect counts.sorted() == [0, 1] and statuses(admin, id) == [:sent] and takers().size == 1
+  })
+}
+
+test "whatever fails while an email is retried again and again, it's sent at most once" {
+  set_time_limit(10m)
+  with_failed_email((admin, id) => {
+    simulate(() => {
+      for _ in 0..2 {
+        _ = admin.post("/emails/retry", "")
+        wait(1s)
+      }
+    })
+
+    _ = retry_emails(admin)
+    wait(20m, jumps: 8)
+    expect retry_emails(admin) == 0
+    [status] = statuses(admin, id) else panic("there should be one notice")
+    expect (status is :sent and takers().size == 1)
+      or (status is :unconfirmed and takers().size <= 1)
+  })
+}
+
+test "a retried email has all of its tries, and one from before the retry can't complete it" {
+  with_failed_email((admin, id) => {
+    with Db = test_db.of_scene() {
+      stalled = db.one<Notice>("select * from {Notice.rows()}") else panic("there's a notice")
+      _ = db.execute("update {Notice.rows()} set tries = {max_tries}")
+      Relay.usual = :refuses("451 4.3.0 try later")
+      expect retry_emails(admin) == 1
+      wait(3s)
+      expect admin.get("/payees/{id}/emails").int_at("items.0.tries") == stalled.tries
+      expect not db.transaction(tx => hand_over(edit tx, stalled))
+    }
+
+    Relay.usual = :takes
+    wait(30s)
+    expect statuses(admin, id) == [:sent] and takers().size == 1
   })
 }

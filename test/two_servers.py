@@ -1,6 +1,6 @@
 #!/usr/bin/env python3
 # Runs two copies of the built server on one database, with a mail relay. It changes the calendar
-# under many payees, and sends and rejects the largest batch.
+# under many payees, sends and rejects the largest batch, and retries many emails.
 import collections
 import concurrent.futures
 import contextlib
@@ -16,6 +16,7 @@ import threading
 import time
 
 PAYEES = int(os.environ.get("PAYEES", 500))
+FAILED = int(os.environ.get("FAILED", 5_000))
 WAITING = int(os.environ.get("WAITING", 30_000))
 PORTS = [int(os.environ["PORT"]), int(os.environ["PORT"]) + 1]
 PAYABLES_TOKEN = "the-payables-token-for-tests"
@@ -255,6 +256,47 @@ def largest_batch(token):
     assert [entry["payee_id"] for entry in entries_of(make({}, copy=1))] == payees[:5000]
 
 
+def many_emails_are_retried(token):
+    """Two retries that overlap share out the failed emails while treasurers work, and each is sent once."""
+    # Going around the table's rules is the quick way to have this many live payees.
+    details = "name, added_by, routing_number, account_number, account_type, changed_on"
+    wait = "state, state_changes, sent_on, banking_days, last_banking_day"
+    payees = [int(id) for id in sql(f"""
+        alter table payee disable trigger user;
+        insert into payee (email, {details}, {wait})
+          select 'retried' || n || '@example.com', {details}, {wait}
+          from (select * from payee where state = 'live' limit 1) live, generate_series(1, {FAILED + 2}) n
+          order by n returning id;
+        alter table payee enable trigger user""")]
+    sql(f"""
+        insert into notice (payee_id, state_change, kind, tries, due_at, status)
+          select id, state_changes, 'went_live', 1, null,
+            case id when {payees[-2]} then 'unconfirmed' when {payees[-1]} then 'dropped' else 'failed' end
+          from payee where id >= {payees[0]}""")
+
+    def other_work():
+        call("PATCH", f"/payees/{random.choice(payees)}", {"name": f"{time.time()}"}, token, copy=1)
+        assert pay(random.choice(payees))["approved"]
+
+    def retry(copy):
+        return call("POST", "/emails/retry", token=token, copy=copy)["queued"]
+
+    def statuses():
+        return sql(f"select status from notice where payee_id >= {payees[0]} order by payee_id")
+
+    with meanwhile(other_work), concurrent.futures.ThreadPoolExecutor(2) as pool:
+        began = time.monotonic()
+        assert sum(pool.map(retry, [0, 1])) == FAILED
+        print(f"{FAILED} emails were queued again in {time.monotonic() - began:.1f} s")
+
+    expected = ["sent"] * FAILED + ["unconfirmed", "dropped"]
+    wait_until(lambda: statuses() == expected, "the retried emails", seconds=60 + FAILED / 10)
+    print(f"they were all sent within {time.monotonic() - began:.1f} s")
+    assert retry(0) == 0
+    assert sorted(to for to in delivered if to.startswith("retried")) == sorted(
+        f"retried{n + 1}@example.com" for n in range(FAILED))
+
+
 relay = RelayServer(("127.0.0.1", 0), Relay)
 threading.Thread(target=relay.serve_forever, daemon=True).start()
 settings = {
@@ -286,6 +328,7 @@ try:
     many_go_live(admin)
     calendar_changes_while_busy(admin)
     largest_batch(admin)
+    many_emails_are_retried(admin)
 except BaseException:
     with open("servers.log") as log:
         print("".join(log.readlines()[-30:]))
