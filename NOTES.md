@@ -20,6 +20,7 @@
 13. No payment is approved on a test entry that has been withdrawn.
 14. A rejection is saved for the whole batch, or not at all.
 15. A rejection leaves nobody waiting or live on the version of their details in its file.
+16. One change of state sends at most one email, however often or concurrently it's retried.
 
 ## Other rules
 - The banks are those of the US ACH network. Unless they're set, BANKING_DAYS is 3 and BANK_TIME_ZONE is New York's.
@@ -41,7 +42,8 @@
 - Each payment request is decided afresh and recorded, even a repeat. The service doesn't look for duplicate payments. A request for an unknown payee gets 404.
 - If the treasurer who added a payee is disabled when a return's email is tried, it goes to the admin who was added last, and to nobody else. It then also gives that treasurer's address, and says that they're disabled.
 - If the relay refuses a return's email for good, it goes at once to the admin who was added last, with the treasurer's address, and says that it was refused. So does one whose treasurer's address can't be mailed. It's still one email, with the tries that it has left, or one if it has none. It's `failed` if that admin is refused too, or was the one refused.
-- An email that has ended, even as `dropped` or `unconfirmed`, isn't sent again to anyone.
+- An email that has ended isn't sent again to anyone, unless it's `failed` and a treasurer retries it.
+- A retry leaves a `failed` email alone if its payee has changed state since the change that it's about, even back again. A retried email's `tries` start at 0, and a return's goes first to its treasurer, even if they were refused before.
 - An email is lost rather than repeated. If the relay may or may not have taken it, it's listed as `unconfirmed`, and isn't sent again.
 - An email that the relay didn't take is tried for about three days, and is then listed as `failed`. One that it refuses for good fails at once, unless it's passed on to the admin.
 - If a payee stops being live before its email has gone out, that email is `dropped`.

@@ -135,6 +135,7 @@ Bodies are JSON. A list of holidays, payees, batches, entries, payments or email
 | | `PUT /payees/:id/test-entry` | `sent_on`, and the payee's `details_version` that it was sent to |
 | | `POST /payees/:id/return` | `code`, such as R03, and that `details_version` |
 | | `GET /payees/:id/payments`, `GET /payees/:id/emails` | |
+| | `POST /emails/retry` | |
 | | `POST /batches` | `entry_class` (`CCD` or `PPD`), and optionally `payee_ids` to choose among. It takes an `Idempotency-Key` too |
 | | `GET /batches`, `GET /batches/:id`, `GET /batches/:id/entries`, `GET /batches/:id/file` | |
 | | `POST /batches/:id/sent` | `sent_on` |
@@ -145,6 +146,8 @@ Bodies are JSON. A list of holidays, payees, batches, entries, payments or email
 | Payables | `POST /payments` | `payee_id`, `amount_cents`, `reference` |
 
 A payment request gets 200 whether it's approved or refused, so read `approved`. The reply also has `payee_state`, and an approval has `pay_to`, which is the account that passed the test and the only one to pay.
+
+If emails are listed as `failed` because the relay was set up wrongly or was down for days, mend it and call `POST /emails/retry`. That queues again each `failed` email whose payee hasn't changed state since, and replies with their number as `queued`. Each is tried like a new one, at today's address, and is still listed once. An `unconfirmed` email may have arrived, so it's left alone.
 
 ## How sure it is
 ### Proved
@@ -178,7 +181,7 @@ Of `POST /payments` and the emails:
 - A try sends at most one mail, to one address: the payee's if it has gone live, or for a return, that of the treasurer who added it. If they're disabled, or the email is saved as having been refused for them, it's that of an admin who isn't disabled. Its subject and text don't depend on the bank details.
 - A try passes a return's email on to the admin if, and only if, it was for a treasurer other than that admin, and the mail library gave it up or couldn't take the address. Which of the relay's answers it gives up on, and that the passing on is saved, are only tested.
 - A return's email is never `dropped`. That's proved of the function that ends emails, but not of the other code that saves their status.
-- The server saves that it's handing a mail over before it lets the relay take it. From then on the mail isn't tried again, unless the relay is known not to have taken it.
+- The server saves that it's handing a mail over before it lets the relay take it. From then on no try queues the mail again, unless the relay is known not to have taken it. `POST /emails/retry` is plain SQL, which this leaves out.
 
 **The proofs stop** at the small functions that send SQL, such as `payees.save` and `holidays.load_calendar`. They cover what those are given and what's done with their answers, but not that they save or read the right thing. They also stop at the settings, the clock and its zones, and Stet's libraries.
 
@@ -190,7 +193,7 @@ These hold for each write, even another program's:
 - A new payee's details, or changed ones, are dated no earlier than today, and their test entry no earlier than that. The date then stays.
 - A wait has at least the required number of weekdays, and a payee isn't live until the last has ended.
 - An approval is only recorded for a live payee's current details, and no payment's record is edited. One can be deleted.
-- Each numbered change of state has at most one email. That isn't deleted, or queued again once it has ended.
+- Each numbered change of state has at most one email. That isn't deleted. Once it has ended it's only queued again if it ended as `failed`, and the retry is counted.
 - One version of a payee's details isn't in two uncancelled batches, and no two entries have the same trace number.
 - A batch's file doesn't change, and it has as many entries as its `entry_count`. Those keep their payees, versions and trace numbers, and aren't deleted. A cancelled batch stays so, and a sent one can only be rejected, which keeps its `sent_on` and `recorded_count`.
 
@@ -204,5 +207,6 @@ These catch slips, but don't make it safe for another program to write. The data
 - Which payees a batch takes, its file's dates and modifier, and that sending or rejecting it saves everything or nothing. Two real servers share out 5,001 payees, and send and reject the full batch while treasurers work.
 - That the admin who hears of a return is the one who was added last, that there always is one, and what the emails say.
 - That a queued email is offered to the relay at all, and is tried again if the relay doesn't take it.
-- That an email goes at most once through crashes, races and a failing relay, and that requests which overlap behave as if they took turns.
+- Which emails a retry queues. Two real servers retry 5,000 at once, while treasurers work.
+- That an email goes at most once through crashes, races, retries and a failing relay, and that requests which overlap behave as if they took turns.
 - Who may call each route, that the newest admin can disable anyone else, that a stranger can't tell that a payee exists, and that the payables system can't tell bank details that haven't passed their test.

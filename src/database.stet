@@ -294,5 +294,25 @@ pub Migrations is db.Schema {
       "add_notice_was_refused",
       "alter table notice add column was_refused boolean not null default false",
     ).ignorable(),
+    db.step("add_notice_retries", "alter table notice add column retries bigint not null default 0")
+      .ignorable(),
+    db.step(
+      "index_failed_notices",
+      "create index concurrently if not exists failed_notice on notice (id) where status = 'failed'",
+    ).ignorable(),
+    // This takes the place of ended_notice_stays_ended. It also lets a failed notice be retried.
+    db_rules.on_update(
+      "only_failed_notice_is_retried",
+      "notice",
+      """
+        new.payee_id = old.payee_id and new.state_change = old.state_change
+        and case when old.status in ('queued', 'handing_over') then true
+          when old.status = 'failed'
+            then new.status not in ('queued', 'handing_over') or new.retries > old.retries
+          else new.status not in ('queued', 'handing_over', 'failed')
+        end
+        """,
+    ).ignorable(),
+    db_rules.drop("ended_notice_stays_ended").ignorable(),
   ]
 }

@@ -183,11 +183,28 @@ test "an email that has gone can't be queued again" {
     _ = add_live_payee(logged_in("admin"))
     wait(5s)
     expect test_db.rows("select status from notice") == [[some("sent")]]
-    expect broken_by("update notice set status = 'queued'") == "ended_notice_stays_ended"
-    expect broken_by("update notice set state_change = 0") == "ended_notice_stays_ended"
+    expect broken_by("update notice set status = 'queued'") == "only_failed_notice_is_retried"
+    expect broken_by("update notice set state_change = 0") == "only_failed_notice_is_retried"
     expect broken_by("delete from notice") == "notice_is_kept"
     again: sql.Statement = "insert into notice (payee_id, state_change, kind) select payee_id, state_change, kind from notice"
     expect broken_by(again) == "duplicate"  // A unique constraint's failure doesn't have its name.
+  })
+}
+
+test "of the emails that have ended, only a failed one can be queued again, and only by a retry" {
+  status = each("sent", "unconfirmed", "dropped", "failed")
+  with_server(() => {
+    _ = add_payee(logged_in("admin"))
+    expect broken_by("""
+      insert into notice (payee_id, state_change, kind, status) values (1, 0, 'went_live', {status})
+      """)
+      is none
+
+    rule = "only_failed_notice_is_retried"
+    unless_failed = if status == "failed" { none } else { some(rule) }
+    expect broken_by("update notice set status = 'queued'") == rule
+    expect broken_by("update notice set status = 'failed'") == unless_failed
+    expect broken_by("update notice set status = 'queued', retries = 1") == unless_failed
   })
 }
 

@@ -90,6 +90,7 @@ claim never uses Db.write except [
   batches.close,
   payments.record,
   notices.announce,
+  notices.retry,
   notices.begin,
   notices.hand_over,
   notices.queue_again,

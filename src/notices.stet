@@ -25,7 +25,12 @@ import ./mailer { Mailer }
 import ./payees { Change, Payee, Payees }
 import ./treasurers
 
-pub fn add_routes(edit router: http.Router<Text>) { router.query("GET /payees/:id/emails", list) }
+pub fn add_routes(edit router: http.Router<Text>) {
+  router.query("GET /payees/:id/emails", list)
+
+  // There may be thousands, and it may start again a few times if it meets other writes.
+  router.with(http.Options { time_limit: 5m }, group => group.change("POST /emails/retry", retry))
+}
 
 // A `returned` notice has a return code, and the other kind has none.
 data Notice is Row {
@@ -38,9 +43,10 @@ data Notice is Row {
   tries: Int,
   due_at: Moment?,
   was_refused: Bool = false,  // For its treasurer, so it's now for the newest admin.
+  retries: Int = 0,           // Each starts `tries` again.
 }
 
-Notice is Json { skip was_refused }
+Notice is Json { skip was_refused, retries }
 Notice is tables.Shared { name = "notice" }
 
 type Kind = went_live | returned
@@ -93,6 +99,20 @@ fn NewNotice.of(change: Change) -> NewNotice? {
 fn list(_: Treasurer, edit tx: Tx, id: Id<Payees>, paging: owned.Wanted<100>) -> Page<Notice> {
   _ = error.found(payees.find(edit tx, id))
   tx.page<Notice>(Notice.rows().where("payee_id = {id}"), "id", paging.page())
+}
+
+data Retried is Json { queued: Int }
+
+// Queues again, as if it were new, each failed notice that's about its payee's latest change.
+fn retry(_: Treasurer, edit tx: Tx) -> Retried {
+  queued = tx.execute_and_count("""
+    update {Notice.rows()}
+    set status = 'queued', tries = 0, due_at = now(), was_refused = false, retries = retries + 1
+    where status = 'failed'
+      and state_change = (select state_changes from {payees.everyone()} where id = notice.payee_id)
+    """)
+
+  Retried { queued }
 }
 
 // With these, a notice is tried for about three days.
@@ -307,7 +327,9 @@ fn hand_over(edit tx: Tx, notice: Notice) -> Bool {
   if notice.is_stale(payee_of(edit tx, notice)) { return false }
   tx.execute_one<Int>("""
     update {Notice.rows()} set status = 'handing_over'
-    where id = {notice.id} and tries = {notice.tries} and status = 'queued' returning id
+    where id = {notice.id} and retries = {notice.retries} and tries = {notice.tries}
+      and status = 'queued'
+    returning id
     """)
     is not none
 }

@@ -105,7 +105,10 @@ pub fn page(edit tx: Tx, state: State?, wanted: db.PageRequest) -> Page<Payee> {
   tx.page<Payee>(rows, "id", wanted)
 }
 
-// The payees whose details have no test entry yet, for another module's query to choose from.
+// These two are for other modules' queries to choose from.
+pub fn everyone() -> sql.Rows<Payees> { Payees.rows().read_only() }
+
+// The payees whose details have no test entry yet.
 pub fn untested() -> sql.Rows<Payees> { Payees.rows().where("state = 'prenote'").read_only() }
 
 pub fn add(edit tx: Tx, name: Name, email: Email, bank: BankDetails, added_by: Str) -> Payee {
