@@ -147,3 +147,68 @@ fn shut_out(admin: TestClient, names: [Text]) {
     expect try_login(name, "the password of {name}").status() == 403
   }
 }
+
+// `refuses` has what the server logged.
+type Start = serves | warns | refuses(Text)
+
+// Restarts the server with these admin settings. An empty one counts as missing.
+fn restart(email: Str, password: Str) -> Start {
+  kill()
+  since = checkpoint()
+  start(["ADMIN_EMAIL={email}", "ADMIN_PASSWORD={password}"])
+  logged = since.log_lines().join("\n")
+  if not since.exit_codes().is_empty() {
+    expect since.exit_codes() == [2]
+    return :refuses(logged)
+  }
+
+  expect anonymous().get("/healthz").status() == 200
+  if logged.lower_ascii().contains("admin") and logged.contains("WARNING") {
+    :warns
+  } else {
+    :serves
+  }
+}
+
+fn accounts_listed() -> List<Account> {
+  json.decode<Accounts>(logged_in("admin").get("/treasurers").body).items
+}
+
+test "a restart warns about the admin only if the settings name someone else's account" {
+  with_server(() => {
+    _ = invited("bob")
+    expect restart("admin@example.com", "the password of admin") is :serves
+    expect restart("ADMIN@example.com", "the password of admin") is :serves
+    expect restart("", "") is :serves
+    expect restart("bob@example.com", "the password of admin") is :warns
+
+    for _ in 0..2 {
+      expect restart("cy@example.com", "the password of cy") is :serves
+    }
+
+    expect accounts_listed().map(it => it.is_admin) == [true, false, true]
+    set_disabled(logged_in("cy"), "admin")
+  })
+}
+
+test "a bad admin setting stops the start, even once there are accounts" {
+  (email, password, at_fault) = each(
+    ("cy", "the password of cy", "ADMIN_EMAIL"),
+    ("a%b@example.com", "the password of cy", "ADMIN_EMAIL"),
+    ("admin@example.com", "short", "ADMIN_PASSWORD"),
+    ("cy@example.com", "", "ADMIN_PASSWORD"),
+  )
+
+  with_server(() => {
+    expect restart(email, password) is :refuses(logged) and logged.contains(at_fault)
+    expect restart("", "") is :serves and accounts_listed().size == 1
+  })
+}
+
+test "an address that can't be mailed isn't invited" {
+  with_server(() => {
+    reply = logged_in("admin").post("/treasurers", address_of("a%b"))
+    expect reply.status() == 400 and reply.text_at("field") == "email"
+    expect accounts_listed().size == 1
+  })
+}
