@@ -3,6 +3,7 @@ import server/scenarios {
   Reply, TestClient, anonymous, as_user, becomes_true, checkpoint, kill, last_as_reply, start,
 }
 import ./main { with_server }
+import ./payee_routes { add_payee }
 
 with scenarios
 
@@ -210,5 +211,75 @@ test "an address that can't be mailed isn't invited" {
     reply = logged_in("admin").post("/treasurers", address_of("a%b"))
     expect reply.status() == 400 and reply.text_at("field") == "email"
     expect accounts_listed().size == 1
+  })
+}
+
+// What an ADMIN_EMAIL can be.
+type Named = nobody | working_admin | other_account | newcomer | malformed
+
+test "the start refuses, warns or adds an admin just as the two settings and the accounts call for" {
+  set_time_limit(5m)
+  (email, named) = each(
+    ("", Named.nobody),
+    ("cy@example.com", Named.working_admin),
+    ("Admin@Example.com", Named.working_admin),
+    ("gone@example.com", Named.other_account),
+    ("BOB@example.com", Named.other_account),
+    ("asked@example.com", Named.other_account),
+    ("dee@example.com", Named.newcomer),
+    ("dee", Named.malformed),
+    ("dee@example", Named.malformed),
+    (" dee@example.com", Named.malformed),
+    ("dee!x@example.com", Named.malformed),
+  )
+
+  (password, is_malformed) = each(
+    ("", false),
+    ("the password of dee", false),
+    ("short", true),
+    ("the password\nof dee", true),
+  )
+
+  with_server(() => {
+    _ = invited("bob")
+    expect logged_in("admin").post("/treasurers", address_of("asked")).status() == 204
+    _ = new_admin("gone")
+    set_disabled(new_admin("cy"), "gone")
+    before = accounts_listed()
+
+    result = restart(email, password)
+    if named is :malformed {
+      expect result is :refuses(logged) and logged.contains("ADMIN_EMAIL")
+    } else if is_malformed or (named is :newcomer and password == "") {
+      expect result is :refuses(logged) and logged.contains("ADMIN_PASSWORD")
+    } else {
+      expect result == if named is :other_account { Start.warns } else { Start.serves }
+    }
+
+    expect restart("", "") is :serves
+    if named is :newcomer and result is :serves {
+      expect accounts_listed()[..before.size] == before
+      set_disabled(logged_in("dee"), "cy")
+    } else {
+      expect accounts_listed() == before
+    }
+  })
+}
+
+test "an address that's refused for a payee is refused for a treasurer and for an admin" {
+  set_time_limit(5m)
+  pattern = each("a_b@example.com", "_b@example.com", "a@exam_ple.com")
+  with_server(() => {
+    admin = logged_in("admin")
+    path = "/payees/{add_payee(admin)}"
+    for char in " !\"#$%&'()*+,-./:;<=>?@[\\]^_`\{|}~é\u{2028}".chars {
+      address = pattern.replace("_", "{char}")
+      body = json.object().put("email", address).finish()
+      if admin.patch(path, body).status() == 200 { continue }
+      expect admin.post("/treasurers", body).status() == 400
+      expect restart(address, "the password of dee") is :refuses(logged)
+        and logged.contains("ADMIN_EMAIL")
+      expect restart("", "") is :serves and accounts_listed().size == 1
+    }
   })
 }
