@@ -28,6 +28,8 @@
 - Changing BANKING_DAYS leaves alone the waits that have begun. A wait keeps the number that was set when its test entry was recorded.
 - All treasurers share one company's payees and calendar, and see full bank details. No email has any.
 - An admin can disable or enable any treasurer or earlier admin, but not themselves or a later admin.
+- An address that's refused for a payee gets 400 as an invitation, and is malformed as ADMIN_EMAIL. An account that already has one keeps it, and can sign in, but ADMIN_EMAIL can't name it.
+- ADMIN_PASSWORD is checked whenever it's set, even if it isn't used. One of the most common passwords is malformed too.
 - The calendar starts empty, and every holiday in it counts, however many there are. Removing one shortens the waits that include it.
 - A holiday that's entered late can send a live payee back to waiting. It's emailed again when it goes live again, and approved payments stand.
 - A change to the calendar is saved under 30,000 waits while treasurers work, without a 503. It may hold up payments and other writes while it counts, for up to 15 s.

@@ -17,7 +17,7 @@ Build it with `stet build`, which writes tmp/main. Any number of copies can shar
 | Setting | |
 |-|-|
 | `DATABASE_URL` | Postgres 14 or later. The server makes its own tables |
-| `ADMIN_EMAIL`, `ADMIN_PASSWORD` | The admin, a treasurer who invites and disables the others |
+| `ADMIN_EMAIL`, `ADMIN_PASSWORD` | The admin, a treasurer who invites and disables the others. A new address needs a password, of 8 characters or more. Both can be left out once there are accounts |
 | `PAYABLES_TOKEN` | The payables system's bearer token, of 16 bytes or more |
 | `SMTP`, `MAIL_FROM` | The relay's HOST:PORT, or `log` to print mail, and the sender's address |
 | `SMTP_LOGIN` | user:password@HOST, if the relay needs a login |
@@ -31,6 +31,8 @@ Build it with `stet build`, which writes tmp/main. Any number of copies can shar
 A malformed setting stops the start, and an empty one counts as missing.
 
 An earlier build, which doesn't date a new payee's details, gets 500 for `POST /payees` once this one has started on its database. So replace all of the copies together.
+
+The start warns if `ADMIN_EMAIL` names an account that isn't a working admin's, and leaves that account as it is.
 
 To replace an admin, restart with an `ADMIN_EMAIL` that has no account yet. The new admin can then disable the old one, and anyone whom they invited.
 
@@ -209,4 +211,5 @@ These catch slips, but don't make it safe for another program to write. The data
 - That a queued email is offered to the relay at all, and is tried again if the relay doesn't take it.
 - Which emails a retry queues. Two real servers retry 5,000 at once, while treasurers work.
 - That an email goes at most once through crashes, races, retries and a failing relay, and that requests which overlap behave as if they took turns.
+- Which admin settings stop the start or get a warning, and which addresses can be invited.
 - Who may call each route, that the newest admin can disable anyone else, that a stranger can't tell that a payee exists, and that the payables system can't tell bank details that haven't passed their test.

@@ -125,6 +125,7 @@ fn main() {
   given_policy = policy.from_settings()
   _ = mailer.from_settings()
   account.reserve_hash_memory()
+  admin = treasurers.admin_from_settings()
   session.bearer_only()
 
   // Transactions behave as if they ran one at a time, across all copies of the server. So what a
@@ -137,7 +138,7 @@ fn main() {
   with Db = opened, settings.Given = settings.give(given_policy) {
     // Both are safe to repeat, even if a try was saved and its reply was lost.
     backoff.retry_any_failure(payees.date_first_details)
-    backoff.retry_any_failure(treasurers.add_admin)
+    backoff.retry_any_failure(() => treasurers.add_admin(admin))
   }
 
   cores.each(config.core_count(port), _ => {

@@ -152,7 +152,8 @@ fn shut_out(admin: TestClient, names: [Text]) {
 // `refuses` has what the server logged.
 type Start = serves | warns | refuses(Text)
 
-// Restarts the server with these admin settings. An empty one counts as missing.
+// Restarts the server with these admin settings. An empty one counts as missing. If they're
+// refused, it's started with neither.
 fn restart(email: Str, password: Str) -> Start {
   kill()
   since = checkpoint()
@@ -160,6 +161,7 @@ fn restart(email: Str, password: Str) -> Start {
   logged = since.log_lines().join("\n")
   if not since.exit_codes().is_empty() {
     expect since.exit_codes() == [2]
+    start(["ADMIN_EMAIL=", "ADMIN_PASSWORD="])
     return :refuses(logged)
   }
 
@@ -202,7 +204,7 @@ test "a bad admin setting stops the start, even once there are accounts" {
 
   with_server(() => {
     expect restart(email, password) is :refuses(logged) and logged.contains(at_fault)
-    expect restart("", "") is :serves and accounts_listed().size == 1
+    expect accounts_listed().size == 1
   })
 }
 
@@ -256,7 +258,6 @@ test "the start refuses, warns or adds an admin just as the two settings and the
       expect result == if named is :other_account { Start.warns } else { Start.serves }
     }
 
-    expect restart("", "") is :serves
     if named is :newcomer and result is :serves {
       expect accounts_listed()[..before.size] == before
       set_disabled(logged_in("dee"), "cy")
@@ -279,7 +280,8 @@ test "an address that's refused for a payee is refused for a treasurer and for a
       expect admin.post("/treasurers", body).status() == 400
       expect restart(address, "the password of dee") is :refuses(logged)
         and logged.contains("ADMIN_EMAIL")
-      expect restart("", "") is :serves and accounts_listed().size == 1
     }
+
+    expect accounts_listed().size == 1
   })
 }
