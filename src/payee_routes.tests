@@ -124,3 +124,57 @@ test "a retry doesn't add a payee twice, even if a reply is lost" {
     expect admin.get("/payees").int_at("items.size") == 1
   })
 }
+
+fn is_refused_for(reply: Reply, field: Str) -> Bool {
+  reply.status() == 400 and reply.text_at("field") == field
+}
+
+fn bank_body(routing_number: Str, account_number: Str) -> Text {
+  json.object()
+    .put("routing_number", routing_number)
+    .put("account_number", account_number)
+    .put("account_type", "checking")
+    .finish()
+}
+
+fn payee_body(name: Str = "acme", bank: Str = bank_body("021000021", "1111")) -> Text {
+  `{"email":"ap@payee.example","name":` + json.encode(name) + `,"bank":` + bank + "}"
+}
+
+test "bank details that no account could have are refused" {
+  with_server(() => {
+    admin = logged_in("admin")
+    path = "/payees/{add_payee(admin)}/bank"
+    impossible = [
+      (bank_body("000000000", "1111"), "routing_number"),
+      (bank_body("021000021", "-"), "account_number"),
+      (bank_body("021000021", "---"), "account_number"),
+    ]
+
+    for (bank, field) in impossible {
+      expect is_refused_for(admin.post("/payees", payee_body(bank: bank)), "bank.{field}")
+      expect is_refused_for(admin.put(path, bank), field)
+    }
+
+    for bank in [bank_body("021000021", "0"), bank_body("021000021", "99-7")] {
+      expect admin.post("/payees", payee_body(bank: bank)).status() == 201
+      expect admin.put(path, bank).status() == 200
+    }
+  })
+}
+
+fn name_body(name: Str) -> Text { json.object().put("name", name).finish() }
+
+test "a name with a line feed or a tab is refused" {
+  with_server(() => {
+    admin = logged_in("admin")
+    path = "/payees/{add_payee(admin)}"
+    for name in ["Acme\nLtd", "Acme\tLtd"] {
+      expect is_refused_for(admin.post("/payees", payee_body(name)), "name")
+      expect is_refused_for(admin.patch(path, name_body(name)), "name")
+    }
+
+    expect admin.post("/payees", payee_body("José & Søn")).text_at("name") == "José & Søn"
+    expect admin.patch(path, name_body("José & Søn")).text_at("name") == "José & Søn"
+  })
+}

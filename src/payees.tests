@@ -2,9 +2,11 @@
 import tasks
 import server/db { Db }
 import server/scenarios {
-  anonymous, becomes_true, checkpoint, consistently, day, kill, move_clock, start, wait,
+  anonymous, becomes_true, checkpoint, consistently, day, kill, last_as_reply, move_clock, start,
+  wait,
 }
 import server/test_db
+import ./batch_routes { file_of, make_batch }
 import ./holidays { put_holiday }
 import ./main { jump_to, with_old_database, with_server }
 import ./payee_routes {
@@ -314,5 +316,43 @@ test "the database itself refuses new details for a payee that stays live" {
     }
 
     expect test_db.rows("select account_number from payee") == [[some("1111")]]
+  })
+}
+
+// Payee 1 is waiting until Thursday 2027-03-04 has ended, and payee 2 is untested.
+const impossible_payees: Sql = """
+  insert into st_member (id, name, login_name, stamp) values ('m1', 'bo@example.com', 'bo@example.com', '');
+  insert into payee (name, email, added_by, routing_number, account_number, account_type, changed_on)
+    select 'Acme' || chr(10) || 'Ltd', 'acme@payee.example', 'm1', '000000000', '-', 'checking', '2027-03-01'
+    from generate_series(1, 2);
+  update payee set state = 'waiting', state_changes = 1, due_at = '2027-03-05 00:00-05',
+    sent_on = '2027-03-01', banking_days = 3, last_banking_day = '2027-03-04' where id = 1;
+  insert into payment (payee_id, amount_cents, reference, approved, payee_state, details_version)
+    values (1, 100, ' ', false, 'waiting', 1)
+  """
+
+test "payees and payments that an earlier build stored with impossible values go on working" {
+  with_old_database(33, impossible_payees, () => {
+    since = checkpoint()
+    start([])
+    expect becomes_true(5s, () => anonymous().get("/healthz").end is :status(200))
+    admin = logged_in("admin")
+    listed = admin.get("/payees")
+    expect listed.text_at("items.0.name") == "Acme\nLtd"
+    expect listed.text_at("items.0.bank.routing_number") == "000000000"
+    expect listed.text_at("items.0.bank.account_number") == "-"
+    expect admin.get("/payees/1/payments").text_at("items.0.reference") == " "
+    expect admin.patch("/payees/1", `{"email":"new@payee.example"}`).text_at("name") == "Acme\nLtd"
+    expect file_of(admin, make_batch(admin).int_at("id")).body.contains("Acme?Ltd")
+
+    jump_to("2027-03-04T23:59:00-05:00")
+    expect state_of(admin, 1) == "waiting"
+    jump_to("2027-03-05T00:00:00-05:00")
+    expect pay(1).text_at("pay_to.account_number") == "-"
+    email = last_as_reply(since.outgoing_calls("MAIL new@payee.example"))
+    expect email.body.starts_with("Dear Acme Ltd,")
+
+    expect return_test(admin, 1).status() == 200
+    expect put_bank(admin, 1, bank("2222")).text_at("state") == "prenote"
   })
 }

@@ -10,8 +10,13 @@ pub fn payables() -> TestClient {
   as_user("payables").with_header("authorization", "Bearer {payables_token}")
 }
 
-pub fn pay(id: Int, cents: Int = 12_500, client: TestClient = payables()) -> Reply {
-  body = json.object().put("payee_id", id).put("amount_cents", cents).put("reference", "INV-7")
+pub fn pay(
+  id: Int,
+  cents: Int = 12_500,
+  client: TestClient = payables(),
+  reference: Str = "INV-7",
+) -> Reply {
+  body = json.object().put("payee_id", id).put("amount_cents", cents).put("reference", reference)
   client.post("/payments", body.finish())
 }
 
@@ -83,6 +88,18 @@ test "a payment needs a payee and an amount" {
     expect pay(99).status() == 404
     expect pay(id, cents: 0).status() == 400
     expect pay(id, cents: Int.max_value()).body == approval("1111")
+  })
+}
+
+test "a payment with a blank reference is refused, and isn't recorded" {
+  with_server(() => {
+    admin = logged_in("admin")
+    id = add_live_payee(admin)
+    refused = pay(id, reference: " ")
+    expect refused.status() == 400 and refused.text_at("field") == "reference"
+    expect pay(id, reference: "INV 7").body == approval("1111")
+    kept = json.decode<Kept>(admin.get("/payees/{id}/payments").body).items
+    expect kept.map(payment => payment.reference) == ["INV 7"]
   })
 }
 

@@ -313,7 +313,8 @@ settings = {
 bad_settings = [
     ("BANKING_DAYS", "0"), ("BANK_TIME_ZONE", "Mars"), ("PAYABLES_TOKEN", "short"), ("MAIL_FROM", "me"),
     ("ADMIN_EMAIL", "a%b@example.com"), ("ADMIN_PASSWORD", "short"), ("ADMIN_PASSWORD", ""),
-    ("ACH_ROUTING", "011401534"), ("ACH_COMPANY_ID", "123456789"), ("ACH_COMPANY_ID", "12345-7890"),
+    ("ACH_ROUTING", "011401534"), ("ACH_ROUTING", "000000000"),
+    ("ACH_COMPANY_ID", "123456789"), ("ACH_COMPANY_ID", "12345-7890"),
     ("ACH_COMPANY_NAME", "Seventeen letters"), ("ACH_COMPANY_NAME", "Zoë"), ("ACH_COMPANY_NAME", "Acme\n"),
 ]
 for name, bad in bad_settings:
