@@ -8,7 +8,8 @@ import server/scenarios {
 import server/test_db
 import ./main { jump_to, with_fake_relay, with_server }
 import ./payee_routes {
-  add_live_payee, add_payee, add_payee_last_week, bank, put_bank, return_test, send_test,
+  add_live_payee, add_payee, add_payee_last_week, bank, line_breakers, put_bank, return_test,
+  send_test,
 }
 import ./relay { Answer, FakeRelay, Offer, Relay, no_such_user }
 import ./treasurers { id_of, invited, logged_in, new_admin, set_disabled }
@@ -329,6 +330,32 @@ test "an odd name doesn't stop an email, or send it to anyone else" {
     expect statuses(admin, id) == [:sent, :sent]
     expect since.outgoing_calls("MAIL").size == 2
     expect since.outgoing_calls("MAIL thief@example.com").is_empty()
+  })
+}
+
+// Gives every payee this name, as an earlier build could.
+fn store_name(name: Str) {
+  with Db = test_db.of_scene() { _ = db.execute("update payee set name = {name}") }
+}
+
+test "an email reads as if each control character or line separator in a name were a space" {
+  breakers = line_breakers()[1..].map(char => "{char}")  // Postgres can't store the first.
+  with_server(() => {
+    admin = logged_in("admin")
+    id = add_payee_last_week(admin)
+    store_name("A{breakers.join("é")}Z")
+    since = checkpoint()
+    _ = send_test(admin, id, "2027-02-22")
+    wait(5s)
+    _ = return_test(admin, id)
+    wait(5s)
+
+    shown = "A{breakers.map(_ => " ").join("é")}Z"
+    went_live = last_as_reply(since.outgoing_calls("MAIL acme@payee.example"))
+    expect went_live.body.starts_with("Dear {shown},\n")
+    returned = last_as_reply(since.outgoing_calls("MAIL admin@example.com"))
+    expect returned.header("subject") == "Test entry returned for {shown}"
+    expect returned.body.starts_with("The bank returned the test entry for {shown} (payee {id}).\n")
   })
 }
 

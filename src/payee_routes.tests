@@ -1,4 +1,5 @@
 import server/scenarios { Reply, TestClient, day, kill, move_clock, start }
+import ./holidays { put_holiday }
 import ./main { with_server }
 import ./treasurers { id_of, logged_in }
 
@@ -176,5 +177,61 @@ test "a name with a line feed or a tab is refused" {
 
     expect admin.post("/payees", payee_body("José & Søn")).text_at("name") == "José & Søn"
     expect admin.patch(path, name_body("José & Søn")).text_at("name") == "José & Søn"
+  })
+}
+
+// The control characters, and the separators of lines and paragraphs.
+pub fn line_breakers() -> List<Char> {
+  codes = List.filled_by(0x20, n => n) + List.filled_by(0x21, n => 0x7f + n) + [0x2028, 0x2029]
+  codes.map(char_of)
+}
+
+fn char_of(code: Int) -> Char { Char.of(u32(code)) else panic("it's a character") }
+
+test "wherever a name is entered, it's refused if, and only if, it has such a character" {
+  set_time_limit(2m)
+  (before, after) = each(("", "Acme"), ("Acme", "Ltd"), ("Acme", ""))
+  with_server(() => {
+    admin = logged_in("admin")
+    path = "/payees/{add_payee(admin)}"
+    for code in List.filled_by(0xb0, n => n) + List.filled_by(0x30, n => 0x2000 + n) {
+      name = "{before}{char_of(code)}{after}"
+      replies = [
+        admin.post("/payees", payee_body(name)),
+        admin.patch(path, name_body(name)),
+        put_holiday(admin, "2027-05-31", name),
+      ]
+
+      for reply in replies {
+        if line_breakers().has(char_of(code)) {
+          expect is_refused_for(reply, "name")
+        } else {
+          expect reply.status() < 300
+        }
+      }
+    }
+  })
+}
+
+test "wherever bank details are entered, they need a bank, and a digit or a letter in the account" {
+  (routing_number, is_bank) = each(("000000000", false), ("000000518", true), ("021000021", true))
+  with_server(() => {
+    admin = logged_in("admin")
+    path = "/payees/{add_payee(admin)}/bank"
+    for size in 1..=17 {
+      hyphens = "-".repeat(size - 1)
+      for mark in ["-", "0", "x"] {
+        for account_number in ["{mark}{hyphens}", "{hyphens}{mark}"] {
+          bank = bank_body(routing_number, account_number)
+          for reply in [admin.post("/payees", payee_body(bank: bank)), admin.put(path, bank)] {
+            expect if is_bank and mark != "-" {
+              reply.status() < 300
+            } else {
+              reply.status() == 400
+            }
+          }
+        }
+      }
+    }
   })
 }

@@ -103,6 +103,18 @@ test "a payment with a blank reference is refused, and isn't recorded" {
   })
 }
 
+test "a reference is accepted if, and only if, it has more than white space" {
+  with_server(() => {
+    id = add_live_payee(logged_in("admin"))
+    for space in " \t\n\r\u{b}\u{c}\u{85}\u{a0}\u{1680}\u{2003}\u{2028}\u{202f}\u{3000}".chars {
+      for blank in ["{space}", "{space} {space}"] {
+        expect pay(id, reference: blank).text_at("field") == "reference"
+        expect pay(id, reference: "{blank}7{blank}").status() == 200
+      }
+    }
+  })
+}
+
 test "only the payables system asks for payments" {
   with_server(() => {
     admin = logged_in("admin")
