@@ -21,6 +21,7 @@
 14. A rejection is saved for the whole batch, or not at all.
 15. A rejection leaves nobody waiting or live on the version of their details in its file.
 16. One change of state sends at most one email, however often or concurrently it's retried.
+17. Everything that an earlier build stored still opens.
 
 ## Other rules
 - The banks are those of the US ACH network. Unless they're set, BANKING_DAYS is 3 and BANK_TIME_ZONE is New York's.
@@ -40,7 +41,9 @@
 - A test entry or a return that names any `details_version` but the current one is refused with 409.
 - A return may be recorded in any state but `needs_details`, even after the payee has gone live. Any code from R00 to R99 is accepted, and the common ones are explained.
 - Entering the same bank details again changes nothing, except after a return, when it starts a new test. Changing a name or an email address never does, and doesn't move the day on which the details were entered.
-- A routing number has to have the right check digit, and an account number has 1 to 17 digits, letters or hyphens. A name or a reference has 1 to 200 characters, and an amount is above zero.
+- A routing number has to have the right check digit, and can't be all zeros. That goes for ACH_ROUTING too. An account number has 1 to 17 digits, letters or hyphens, and not hyphens alone. An amount is above zero.
+- A name or a reference has 1 to 200 characters, and isn't white space alone, which includes zero-width spaces. A payee's or a holiday's name has no control character, U+2028 or U+2029.
+- Values that an earlier build stored are listed, batched and paid as they are, even if they can't be entered now. An email shows a space for each character that a name can't have.
 - Each payment request is decided afresh and recorded, even a repeat. The service doesn't look for duplicate payments. A request for an unknown payee gets 404.
 - If the treasurer who added a payee is disabled when a return's email is tried, it goes to the admin who was added last, and to nobody else. It then also gives that treasurer's address, and says that they're disabled.
 - If the relay refuses a return's email for good, it goes at once to the admin who was added last, with the treasurer's address, and says that it was refused. So does one whose treasurer's address can't be mailed. It's still one email, with the tries that it has left, or one if it has none. It's `failed` if that admin is refused too, or was the one refused.

@@ -211,5 +211,6 @@ These catch slips, but don't make it safe for another program to write. The data
 - That a queued email is offered to the relay at all, and is tried again if the relay doesn't take it.
 - Which emails a retry queues. Two real servers retry 5,000 at once, while treasurers work.
 - That an email goes at most once through crashes, races, retries and a failing relay, and that requests which overlap behave as if they took turns.
+- Which names, bank details and references are refused, and that those which an earlier build stored go on working.
 - Which admin settings stop the start or get a warning, and which addresses can be invited.
 - Who may call each route, that the newest admin can disable anyone else, that a stranger can't tell that a payee exists, and that the payables system can't tell bank details that haven't passed their test.

@@ -2,6 +2,7 @@
 import json { Json }
 import sql { Row }
 
+// As they're stored. Earlier builds accepted some that `NewBankDetails` doesn't.
 pub data BankDetails is Json, Row {
   routing_number: RoutingNumber,
   account_number: AccountNumber,
@@ -16,6 +17,26 @@ pub type AccountNumber = Text
 
 pub type AccountType = checking | savings
 pub AccountType is Row
+
+// As they're entered.
+pub data NewBankDetails is Json {
+  routing_number: NewRoutingNumber,
+  account_number: NewAccountNumber,
+  account_type: AccountType,
+}
+
+pub type NewRoutingNumber = RoutingNumber where it != "000000000", "can't be all zeros"
+
+pub type NewAccountNumber = AccountNumber
+  where it.bytes.any(byte => byte != '-'), "must have a digit or a letter"
+
+pub fn NewBankDetails.to_stored(self) -> BankDetails {
+  BankDetails {
+    routing_number: @routing_number,
+    account_number: @account_number,
+    account_type: @account_type,
+  }
+}
 
 const check_weights = [3, 7, 1, 3, 7, 1, 3, 7, 1]
 

@@ -22,6 +22,7 @@ import server/verbs { Verbs }
 import ./access { Treasurer }
 import ./ach { BankDetails, ReturnCode }
 import ./mailer { Mailer }
+import ./names
 import ./payees { Change, Payee, Payees }
 import ./treasurers
 
@@ -280,18 +281,19 @@ fn Attempt.recipient(self) -> Recipient {
 
 // Returns the subject and the text. Neither has any bank details.
 fn Attempt.wording(self, recipient: Recipient) -> (Text, Text) {
+  name = names.on_one_line(@payee.name)
   code = @notice.return_code
     else return (
       "Your payments will begin",
       """
-        Dear {@payee.name},
+        Dear {name},
 
         We've finished testing your bank details, and payments to you will now begin.
         """,
     )
 
   var text = """
-    The bank returned the test entry for {@payee.name} (payee {@payee.id.value}).
+    The bank returned the test entry for {name} (payee {@payee.id.value}).
 
     {code}: {ach.return_reason(code)}.
 
@@ -308,7 +310,7 @@ fn Attempt.wording(self, recipient: Recipient) -> (Text, Text) {
     none => {}
   }
 
-  ("Test entry returned for {@payee.name}", text)
+  ("Test entry returned for {name}", text)
 }
 
 // An email reads the same whatever the payee's bank details are. Nothing calls this, but it's

@@ -322,7 +322,7 @@ test "an odd name doesn't stop an email, or send it to anyone else" {
     admin = logged_in("admin")
     since = checkpoint()
     id = add_payee_last_week(admin)
-    expect admin.patch("/payees/{id}", json.object().put("name", name).finish()).status() == 200
+    store_name(name)
     _ = send_test(admin, id, "2027-02-22")
     wait(5s)
     _ = return_test(admin, id)

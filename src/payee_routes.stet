@@ -8,9 +8,10 @@ import server/owned
 import server/row_ids { Id }
 import server/verbs { Verbs }
 import ./access { Treasurer }
-import ./ach { BankDetails, ReturnCode }
+import ./ach { BankDetails, NewBankDetails, ReturnCode }
 import ./batches
-import ./payees { Email, Name, Payee, Payees }
+import ./names { NewName }
+import ./payees { Email, Payee, Payees }
 import ./policy
 import ./standing { State, TestEntry }
 
@@ -71,13 +72,13 @@ fn show(_: Treasurer, edit tx: Tx, id: Id<Payees>) -> PayeeView {
   PayeeView.of(error.found(payees.find(edit tx, id)))
 }
 
-data NewPayee is Json { name: Name, email: Email, bank: BankDetails }
+data NewPayee is Json { name: NewName, email: Email, bank: NewBankDetails }
 
 fn add(treasurer: Treasurer, edit tx: Tx, new: NewPayee) -> Created<PayeeView> {
   Created(PayeeView.of(payees.add(edit tx, new.name, new.email, new.bank, treasurer.id)))
 }
 
-data Contact { name: Name?, email: Email? }
+data Contact { name: NewName?, email: Email? }
 Contact is Json { null_is_none = false }
 
 fn change_contact(_: Treasurer, edit tx: Tx, id: Id<Payees>, contact: Contact) -> PayeeView {
@@ -113,6 +114,6 @@ fn record_traced_return(_: Treasurer, edit tx: Tx, returned: TracedReturn) -> Pa
   )
 }
 
-fn enter_details(_: Treasurer, edit tx: Tx, id: Id<Payees>, bank: BankDetails) -> PayeeView {
-  PayeeView.of(payees.record(edit tx, id, :details_entered(bank)))
+fn enter_details(_: Treasurer, edit tx: Tx, id: Id<Payees>, bank: NewBankDetails) -> PayeeView {
+  PayeeView.of(payees.record(edit tx, id, :details_entered(bank.to_stored())))
 }

@@ -8,9 +8,10 @@ import server/jobs_sql
 import server/row
 import server/row_ids { Id }
 import server/tables
-import ./ach { BankDetails, ReturnCode }
+import ./ach { BankDetails, NewBankDetails, ReturnCode }
 import ./calendar { BankingDays, Calendar }
 import ./holidays
+import ./names { NewName }
 import ./notices
 import ./policy
 import ./standing { Event, Stage, Standing, State, TestEntry }
@@ -27,6 +28,7 @@ pub Payees is row_ids.Table {
   fn column() -> row_ids.Column { Payees.whole().ids_in("id") }
 }
 
+// As it's stored. Earlier builds accepted some that `NewName` doesn't.
 pub type Name = Text
   where not it.is_blank() and it.char_count() <= 200, "must have 1 to 200 characters"
 
@@ -111,7 +113,7 @@ pub fn everyone() -> sql.Rows<Payees> { Payees.rows().read_only() }
 // The payees whose details have no test entry yet.
 pub fn untested() -> sql.Rows<Payees> { Payees.rows().where("state = 'prenote'").read_only() }
 
-pub fn add(edit tx: Tx, name: Name, email: Email, bank: BankDetails, added_by: Str) -> Payee {
+pub fn add(edit tx: Tx, name: NewName, email: Email, bank: NewBankDetails, added_by: Str) -> Payee {
   row.required(tx.execute_one<Payee>("""
     insert into {Payees.rows()} (name, email, added_by, routing_number, account_number, account_type,
       changed_on)
@@ -139,7 +141,7 @@ pub fn date_first_details() {
   }
 }
 
-pub fn set_contact(edit tx: Tx, id: Id<Payees>, name: Name?, email: Email?) -> Payee {
+pub fn set_contact(edit tx: Tx, id: Id<Payees>, name: NewName?, email: Email?) -> Payee {
   error.found(tx.execute_one<Payee>("""
     update {Payees.rows()} set name = coalesce({name}, name), email = coalesce({email}, email)
     where id = {id} returning *

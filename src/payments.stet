@@ -41,7 +41,10 @@ type Payments {}
 Payments is tables.Shared { name = "payment" }
 
 type Cents = Int where it > 0
-type Reference = Text where 1 <= it.char_count() <= 200
+
+type Reference = Text
+  where not it.is_blank() and it.char_count() <= 200,
+    "must have 1 to 200 characters, and not just white space"
 
 data Request is Json { payee_id: Id<Payees>, amount_cents: Cents, reference: Reference }
 

@@ -3,7 +3,7 @@ import settings
 import time { Date }
 import tzdata
 import zone { LocalTime, Zone }
-import ./ach { RoutingNumber }
+import ./ach { NewRoutingNumber }
 import ./calendar { BankingDays }
 import ./nacha { CompanyId, CompanyName, Originator }
 
@@ -28,8 +28,8 @@ pub fn from_settings() -> Policy {
 fn originator_from_settings() -> Originator? {
   routing_number = settings.parsed(
     "ACH_ROUTING",
-    text => RoutingNumber.of(text),
-    "nine digits, with the right check digit",
+    text => NewRoutingNumber.of(text),
+    "nine digits, with the right check digit, and not all zeros",
   )
   company_id = settings.parsed("ACH_COMPANY_ID", text => CompanyId.of(text), "10 letters or digits")
 
