@@ -1,8 +1,7 @@
 # Notes
 
 ## Open questions
-- Should rejecting a batch undo a return? A payee that the batch recorded may have been returned since. Putting it back in `prenote` would let the returned details be paid, against rule 4. So it stays in `needs_details`, and isn't in `withdrawn_count`.
-- Should a test entry that's recorded singly after a rejection be refused if it's dated before the rejection? For now it's a new test entry, taken on the treasurer's word, since a real one may have been withdrawn as a correction. So typing the rejected file's date again can make a payee live at once.
+- Which of a relay's answers refuse an email "for good"? For now it's those that blame the address or the mail's size, such as `550 5.1.1`, `552 5.3.4` or a 550 with no further code. Others, such as `550 5.4.1`, `550 5.7.1` and `554`, may be about our own server, so the email is tried for three days and is then `failed`, without going to the admin. Some relays answer that way for a closed mailbox too.
 
 ## Rules that must always hold
 1. A payee never becomes live before the required number of banking days has passed since its test entry.
@@ -55,6 +54,8 @@
 - `payee_ids` may be left out, but not null. Repeats are ignored, and so are ids that are unknown or can't be taken.
 - A cancelled batch keeps its entries and trace numbers, and counts toward its day's modifiers.
 - The last seven digits of trace numbers go on rising if ACH_ROUTING changes.
+- A rejection never undoes a return. That payee stays in `needs_details`, and isn't in `withdrawn_count`.
+- A date that's typed after a rejection is taken on the treasurer's word, even if it's the rejected file's. So it can make a payee live at once.
 - A rejected batch is a cancelled one from then on, so its trace numbers can still be returned.
 - A payment request that overlaps a rejection may count as coming before it, and be approved.
 - Marking a batch sent when it isn't open gets 409 `batch_closed` even if `sent_on` is missing or isn't a date.

@@ -59,6 +59,12 @@ And in another shell:
 
 That payment is refused, since the payee is `waiting`. It's approved once the payee's `last_banking_day` has ended.
 
+### Limits
+- A return stops one payee, and not others with the same account.
+- `ADMIN_PASSWORD` only sets a new admin's password, so changing it does nothing to an existing one. To change a password, send the address to `POST /password/forgot`, and then the mailed code and the new password to `POST /password`.
+- Restoring a backup can give out trace numbers and payee ids again, which the bank and the payables system may know as another payee's.
+- `/healthz` only shows that the process is up. It says so even while the database or the relay is down.
+
 ## Batches
 A batch puts test entries in a NACHA file for the bank, so that nobody retypes them. It takes the `prenote` payees whose current details aren't in an open batch, lowest id first. To go on from the example above:
 
@@ -107,7 +113,7 @@ The batch becomes `cancelled`, and keeps its `sent_on`, its `recorded_count` and
 | `trace_numbers_used_up` | The batch would go past the last trace number |
 | `no_banking_day` | The calendar leaves no effective date before the year 10000 |
 
-### Limits
+### Limits of batches
 - A batch has up to 5,000 entries, so make more batches for the rest. A full one takes about a second to make, to mark sent or to reject.
 - A batch has one entry class, and the service doesn't know which payees are companies (`CCD`) and which are people (`PPD`). Use `payee_ids` to keep them apart. That body can be up to 2 MB, which is over 200,000 ids.
 - The file has only the first 22 characters of a name, with `?` for each code point outside printable ASCII.
@@ -115,6 +121,7 @@ The batch becomes `cancelled`, and keeps its `sent_on`, its `recorded_count` and
 - There are 9,999,999 trace numbers in all, and a cancelled batch's aren't used again.
 - A file never changes. It keeps the bank details, the settings and the effective date from when it was made, so if those are out of date, cancel the batch and make another.
 - The service doesn't talk to the bank. It takes the treasurer's word that a file went out, and when.
+- After any change of a payee's details, even back again, an older trace number's return is refused with 409 `details_changed`. If the account is the same, record it on the payee, by `POST /payees/:id/return`.
 - A sent batch can only be undone by rejecting it, which is final. If just its date was wrong, correct that for each payee, by `PUT /payees/:id/test-entry`.
 - Payees go live one at a time, so a full batch may need 10 to 30 s after its last banking day ends.
 
