@@ -44,7 +44,7 @@
 - A name or a reference has 1 to 200 characters, and isn't white space alone, which includes zero-width spaces. A payee's or a holiday's name has no control character, U+2028 or U+2029.
 - Values that an earlier build stored are listed, batched and paid as they are, even if they can't be entered now. An email shows a space for each character that a name can't have.
 - Each payment request is decided afresh and recorded, even a repeat. The service doesn't look for duplicate payments. A request for an unknown payee gets 404.
-- If the treasurer who added a payee is disabled when a return's email is tried, it goes to the admin who was added last, and to nobody else. It then also gives that treasurer's address, and says that they're disabled.
+- If the treasurer who added a payee is disabled when a return's email is tried, it goes to the admin who was added last, and to nobody else. It then also gives that treasurer's address, and says that they're disabled, unless it was already refused for them.
 - If the relay refuses a return's email for good, it goes at once to the admin who was added last, with the treasurer's address, and says that it was refused. So does one whose treasurer's address can't be mailed. It's still one email, with the tries that it has left, or one if it has none. It's `failed` if that admin is refused too, or was the one refused.
 - An email that has ended isn't sent again to anyone, unless it's `failed` and a treasurer retries it.
 - A retry leaves a `failed` email alone if its payee has changed state since the change that it's about, even back again. A retried email's `tries` start at 0, and a return's goes first to its treasurer, even if they were refused before.

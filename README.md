@@ -188,7 +188,7 @@ Of batches:
 Of `POST /payments` and the emails:
 - The reply has the payee's stored state, and is an approval if, and only if, that's `live`. Only an approval names an account, which is the stored one. Each answer is recorded once.
 - A try sends at most one mail, to one address: the payee's if it has gone live, or for a return, that of the treasurer who added it. If they're disabled, or the email is saved as having been refused for them, it's that of an admin who isn't disabled. Its subject and text don't depend on the bank details.
-- A try passes a return's email on to the admin if, and only if, it was for a treasurer other than that admin, and the mail library gave it up or couldn't take the address. Which of the relay's answers it gives up on, and that the passing on is saved, are only tested.
+- A try passes a return's email on to the admin if, and only if, it was for a treasurer other than that admin, and it either wasn't offered to the relay or was given up by the mail library. It's only tested that just an address that can't be mailed goes unoffered, which of the relay's answers the library gives up on, and that the passing on is saved.
 - A return's email is never `dropped`. That's proved of the function that ends emails, but not of the other code that saves their status.
 - The server saves that it's handing a mail over before it lets the relay take it. From then on no try queues the mail again, unless the relay is known not to have taken it. `POST /emails/retry` is plain SQL, which this leaves out.
 
