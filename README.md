@@ -61,6 +61,7 @@ That payment is refused, since the payee is `waiting`. It's approved once the pa
 
 ### Limits
 - A return stops one payee, and not others with the same account.
+- Disable a treasurer when they leave. A relay only refuses an email for good by an answer that blames the address or the mail's size, such as `550 5.1.1`, `552 5.3.4` or a 550 with no further code. Some answer `550 5.4.1`, `550 5.7.1` or `554` for a closed mailbox. After those, a return's email is tried for about three days and then fails, without going to the admin.
 - `ADMIN_PASSWORD` only sets a new admin's password, so changing it does nothing to an existing one. To change a password, send the address to `POST /password/forgot`, and then the mailed code and the new password to `POST /password`.
 - Restoring a backup can give out trace numbers and payee ids again, which the bank and the payables system may know as another payee's.
 - `/healthz` only shows that the process is up. It says so even while the database or the relay is down.
