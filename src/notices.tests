@@ -2,8 +2,8 @@ import random
 import tasks
 import server/db { Db }
 import server/scenarios {
-  TestClient, becomes_true, checkpoint, close, kill, last_as_reply, listen_at, set_peer, start,
-  wait, write,
+  TestClient, becomes_true, checkpoint, close, kill, last_as_reply, listen_at, move_clock, set_peer,
+  start, wait, write,
 }
 import server/test_db
 import ./main { jump_to, with_fake_relay, with_server }
@@ -652,5 +652,68 @@ test "a retried email has all of its tries, and one from before the retry can't 
     Relay.usual = :takes
     wait(30s)
     expect statuses(admin, id) == [:sent] and takers().size == 1
+  })
+}
+
+test "a return with an uncommon code says to ask the bank, and its email is listed once it has gone" {
+  with_server(() => {
+    admin = logged_in("admin")
+    since = checkpoint()
+    id = add_payee(admin)
+    expect return_test(admin, id, "R77").text_at("return_reason")
+      == "Ask the bank what this code means"
+    wait(10s)
+    expect only_email(since, "admin").body.lines().has("R77: Ask the bank what this code means.")
+    expect admin.get("/payees/{id}/emails").json_at("items")
+      == `[{"id":1,"payee_id":1,"state_change":1,"kind":"returned","return_code":"R77",`
+        + `"status":"sent","tries":1}]`
+  })
+}
+
+// How often the payee's first email has been tried.
+fn tries_of(treasurer: TestClient, id: Int) -> Int {
+  treasurer.get("/payees/{id}/emails").int_at("items.0.tries")
+}
+
+test "after 550 5.4.1, the admin hears of a return only by a retry once its treasurer is disabled" {
+  set_time_limit(2m)
+  with_bob((admin, bob) => {
+    Relay.answers["bob@example.com"] = :refuses("550 5.4.1 access denied")
+    id = add_payee(bob)
+    _ = return_test(admin, id)
+    for tries in 1..=max_tries {
+      wait(3s)
+      expect tries_of(admin, id) == tries
+      expect statuses(admin, id) == [if tries < max_tries { Status.queued } else { Status.failed }]
+      move_clock(1h)
+    }
+
+    expect Relay.offers.all(it => it.address == "bob@example.com") and takers().is_empty()
+
+    set_disabled(admin, "bob")
+    expect retry_emails(admin) == 1
+    wait(10s)
+    expect takers() == ["admin@example.com"]
+    email = taken()[0].text
+    expect email.contains("bob@example.com, is disabled") and not email.contains("refused for")
+    expect statuses(admin, id) == [:sent] and tries_of(admin, id) == 1
+  })
+}
+
+test "an email that was passed on says that it was refused, even if its treasurer is then disabled" {
+  with_bob((admin, bob) => {
+    Relay.answers["bob@example.com"] = no_such_user()
+    Relay.answers["admin@example.com"] = :refuses("451 4.3.0 try later")
+    id = add_payee(bob)
+    _ = return_test(admin, id)
+    expect becomes_true(5s, () => Relay.offers.size == 2)
+
+    set_disabled(admin, "bob")
+    Relay.answers["admin@example.com"] = :takes
+    wait(30s)
+    expect takers() == ["admin@example.com"]
+    email = taken()[0].text
+    expect email.contains("refused for bob@example.com") and not email.contains("disabled")
+    expect statuses(admin, id) == [:sent] and tries_of(admin, id) == 3
   })
 }

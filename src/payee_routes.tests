@@ -1,6 +1,7 @@
 import server/scenarios { Reply, TestClient, day, kill, move_clock, start }
 import ./holidays { put_holiday }
 import ./main { with_server }
+import ./payments { pay }
 import ./treasurers { id_of, logged_in }
 
 with scenarios
@@ -126,7 +127,7 @@ test "a retry doesn't add a payee twice, even if a reply is lost" {
   })
 }
 
-fn is_refused_for(reply: Reply, field: Str) -> Bool {
+pub fn is_refused_for(reply: Reply, field: Str) -> Bool {
   reply.status() == 400 and reply.text_at("field") == field
 }
 
@@ -233,5 +234,31 @@ test "wherever bank details are entered, they need a bank, and a digit or a lett
         }
       }
     }
+  })
+}
+
+test "names and references have 1 to 200 characters, and only a reference may have a line feed" {
+  (text, is_name, is_reference) = each(
+    ("é".repeat(200), true, true),
+    ("é".repeat(201), false, false),
+    ("\u{200b}", false, false),
+    ("a\nb", false, true),
+  )
+
+  with_server(() => {
+    admin = logged_in("admin")
+    id = add_payee(admin)
+    named = [
+      (admin.post("/payees", payee_body(text)), 201),
+      (admin.patch("/payees/{id}", name_body(text)), 200),
+      (put_holiday(admin, "2027-05-31", text), 204),
+    ]
+
+    for (reply, accepted) in named {
+      expect if is_name { reply.status() == accepted } else { is_refused_for(reply, "name") }
+    }
+
+    paid = pay(id, reference: text)
+    expect if is_reference { paid.status() == 200 } else { is_refused_for(paid, "reference") }
   })
 }

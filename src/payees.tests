@@ -1,4 +1,5 @@
 // Scenes of payees' waits. They begin on Monday 2027-03-01, when it's 04:00 in New York.
+import json
 import tasks
 import server/db { Db }
 import server/scenarios {
@@ -10,7 +11,8 @@ import ./batch_routes { file_of, make_batch }
 import ./holidays { put_holiday }
 import ./main { jump_to, with_old_database, with_server }
 import ./payee_routes {
-  add_live_payee, add_payee, add_payee_last_week, bank, put_bank, return_test, send_test, state_of,
+  add_live_payee, add_payee, add_payee_last_week, bank, is_refused_for, put_bank, return_test,
+  send_test, state_of,
 }
 import ./payments { pay }
 import ./treasurers { logged_in }
@@ -354,5 +356,26 @@ test "payees and payments that an earlier build stored with impossible values go
 
     expect return_test(admin, 1).status() == 200
     expect put_bank(admin, 1, bank("2222")).text_at("state") == "prenote"
+  })
+}
+
+test "an account number that only an earlier build accepted can't be entered again" {
+  stored: Sql = """
+    insert into st_member (id, name, login_name, stamp) values ('m1', 'bo@example.com', 'bo@example.com', '');
+    insert into payee (name, email, added_by, routing_number, account_number, account_type, changed_on)
+      values ('acme', 'acme@payee.example', 'm1', '021000021', '-', 'checking', '2027-03-01');
+    update payee set state = 'waiting', state_changes = 1, due_at = '2027-03-05 00:00-05',
+      sent_on = '2027-03-01', banking_days = 3, last_banking_day = '2027-03-04'
+    """
+
+  with_old_database(33, stored, () => {
+    start([])
+    expect becomes_true(5s, () => anonymous().get("/healthz").end is :status(200))
+    admin = logged_in("admin")
+    expect is_refused_for(put_bank(admin, 1, bank("-")), "account_number")
+    payee = admin.get("/payees/1")
+    expect payee.json_at("bank") == json.encode(bank("-"))
+    expect payee.text_at("state") == "waiting" and payee.int_at("details_version") == 1
+    expect payee.text_at("last_banking_day") == "2027-03-04"
   })
 }

@@ -61,6 +61,26 @@ test "payments are approved only while a payee is live, and each answer is kept"
 
 data Kept is Json { items: List<Payment> }
 
+test "a payee's payments are listed a page at a time, and an unknown payee has no lists" {
+  with_server(() => {
+    admin = logged_in("admin")
+    id = add_payee(admin)
+    for reference in ["A", "B", "C"] {
+      expect pay(id, reference: reference).body == refusal("prenote")
+    }
+
+    first = admin.get("/payees/{id}/payments?limit=2")
+    expect references_in(first) == ["A", "B"]
+    rest = admin.get("/payees/{id}/payments?limit=2&after={first.text_at("next")}")
+    expect references_in(rest) == ["C"] and not rest.body.contains("next")
+    for list in ["payments", "emails"] { expect admin.get("/payees/99/{list}").status() == 404 }
+  })
+}
+
+fn references_in(page: Reply) -> List<Text> {
+  json.decode<Kept>(page.body).items.map(payment => payment.reference)
+}
+
 test "an approval isn't replayed once the details have changed" {
   with_server(() => {
     (admin, retrying) = (logged_in("admin"), payables().with_header("idempotency-key", "k"))
@@ -98,8 +118,7 @@ test "a payment with a blank reference is refused, and isn't recorded" {
     refused = pay(id, reference: " ")
     expect refused.status() == 400 and refused.text_at("field") == "reference"
     expect pay(id, reference: "INV 7").body == approval("1111")
-    kept = json.decode<Kept>(admin.get("/payees/{id}/payments").body).items
-    expect kept.map(payment => payment.reference) == ["INV 7"]
+    expect references_in(admin.get("/payees/{id}/payments")) == ["INV 7"]
   })
 }
 

@@ -2,7 +2,7 @@ import json
 import server/scenarios {
   Reply, TestClient, anonymous, as_user, becomes_true, checkpoint, kill, last_as_reply, start,
 }
-import ./main { with_server }
+import ./main { with_empty_database, with_server }
 import ./payee_routes { add_payee }
 
 with scenarios
@@ -158,6 +158,12 @@ fn restart(email: Str, password: Str) -> Start {
   kill()
   since = checkpoint()
   start(["ADMIN_EMAIL={email}", "ADMIN_PASSWORD={password}"])
+
+  // An empty database's migrations outlast `start`.
+  expect becomes_true(1m, () => {
+    not since.exit_codes().is_empty() or anonymous().get("/healthz").end is :status(200)
+  })
+
   logged = since.log_lines().join("\n")
   if not since.exit_codes().is_empty() {
     expect since.exit_codes() == [2]
@@ -165,7 +171,6 @@ fn restart(email: Str, password: Str) -> Start {
     return :refuses(logged)
   }
 
-  expect anonymous().get("/healthz").status() == 200
   if logged.lower_ascii().contains("admin") and logged.contains("WARNING") {
     :warns
   } else {
@@ -205,6 +210,19 @@ test "a bad admin setting stops the start, even once there are accounts" {
   with_server(() => {
     expect restart(email, password) is :refuses(logged) and logged.contains(at_fault)
     expect accounts_listed().size == 1
+  })
+}
+
+test "with no accounts and no admin settings the server starts, and a later start adds the admin" {
+  with_empty_database(() => {
+    since = checkpoint()
+    expect restart("", "") is :serves
+    expect since.log_lines().any(line => line.contains("there are no accounts"))
+    expect try_login("ann", "the password of ann").status() == 401
+    expect restart("ann@example.com", "password") is :refuses(logged)
+      and logged.contains("ADMIN_PASSWORD")
+    expect restart("ann@example.com", "the password of ann") is :serves
+    expect try_login("ann", "the password of ann").status() == 200
   })
 }
 
