@@ -75,7 +75,7 @@ claim never uses payees.save except [payees.apply]
 claim never uses payees.record_all except [batches.mark_sent, batches.reject]
 claim never uses batches.insert except [batches.make]
 claim never uses notices.announce except [payees.apply]
-claim never uses notices.queue_again except [notices.finish]
+claim never uses notices.set_timer_for_next_try except [notices.finish]
 claim never uses notices.pass_on except [notices.finish]
 
 // Only these functions write to our tables, and each table can only be named in its own module.
@@ -90,10 +90,10 @@ claim never uses Db.write except [
   batches.close,
   payments.record,
   notices.announce,
-  notices.retry,
+  notices.retry_for_treasurer,
   notices.begin,
   notices.hand_over,
-  notices.queue_again,
+  notices.set_timer_for_next_try,
   notices.pass_on,
   notices.end,
 ]

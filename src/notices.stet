@@ -30,28 +30,52 @@ pub fn add_routes(edit router: http.Router<Text>) {
   router.query("GET /payees/:id/emails", list)
 
   // There may be thousands, and it may start again a few times if it meets other writes.
-  router.with(http.Options { time_limit: 5m }, group => group.change("POST /emails/retry", retry))
+  router.with(
+    http.Options { time_limit: 5m },
+    group => group.change("POST /emails/retry", retry_for_treasurer),
+  )
 }
 
-// A `returned` notice has a return code, and the other kind has none.
-data Notice is Row {
+// The timer tries a notice again and again until it ends. If it ends as `failed`, a treasurer can
+// retry it, and the timer's tries then start from 0.
+data Notice {
   id: Int,
   payee_id: Id<Payees>,
   state_change: Int,
   kind: Kind,
   return_code: ReturnCode?,
   status: Status,
-  tries: Int,
+  timer_tries: Int,
   due_at: Moment?,
-  was_refused: Bool = false,  // For its treasurer, so it's now for the newest admin.
-  retries: Int = 0,           // Each starts `tries` again.
+  is_passed_on: Bool = false,  // It couldn't reach its treasurer, so it's for the newest admin.
+  treasurer_retries: Int = 0,
 }
 
-Notice is Json { skip was_refused, retries }
+Notice is Row {
+  timer_tries as "tries"
+  is_passed_on as "was_refused"
+  treasurer_retries as "retries"
+}
+
+Notice is Json {
+  timer_tries as "tries"
+  skip is_passed_on, treasurer_retries
+}
+
 Notice is tables.Shared { name = "notice" }
 
 type Kind = went_live | returned
 Kind is Row
+
+// What a notice is about. It's stored as `kind` and `return_code`.
+type News = went_live | returned(ReturnCode)
+
+fn Notice.news(self) -> News {
+  match @kind {
+    :went_live => :went_live
+    :returned => :returned(@return_code else panic("the table's check gives a return its code"))
+  }
+}
 
 type Status =
   | queued
@@ -105,7 +129,9 @@ fn list(_: Treasurer, edit tx: Tx, id: Id<Payees>, paging: owned.Wanted<100>) ->
 data Retried is Json { queued: Int }
 
 // Queues again, as if it were new, each failed notice that's about its payee's latest change.
-fn retry(_: Treasurer, edit tx: Tx) -> Retried {
+// For a return that's stricter than `is_no_longer_true`, on purpose. The timer sends its email
+// whatever has become of the payee, but a retry leaves it once the payee has new details.
+fn retry_for_treasurer(_: Treasurer, edit tx: Tx) -> Retried {
   queued = tx.execute_and_count("""
     update {Notice.rows()}
     set status = 'queued', tries = 0, due_at = now(), was_refused = false, retries = retries + 1
@@ -118,7 +144,7 @@ fn retry(_: Treasurer, edit tx: Tx) -> Retried {
 
 // With these, a notice is tried for about three days.
 const waits: List<Duration> = jobs.doubling(10s, 1h)
-const max_tries = 80
+const max_timer_tries = 80
 
 // Sends the notices until the server stops.
 pub fn send_all(outgoing: Mailer) {
@@ -136,13 +162,21 @@ pub fn send_all(outgoing: Mailer) {
 }
 
 data Attempt { notice: Notice, payee: Payee }
-type Outcome = accepted | refused | passed_on | not_taken | unknown
 
-// `has_stand_in` says that the email is passed on to the newest admin if this person is refused.
+// How a try ended.
+type Outcome =
+  | accepted
+  | refused    // For good, and there's nobody else to send it to.
+  | passed_on  // It can't reach its treasurer, so the newest admin is next.
+  | not_taken  // The relay doesn't have it, but may take it later.
+  | unknown
+
+// `has_stand_in` says that the email is passed on to the newest admin if it can't reach this
+// person.
 data Recipient { address: Text, in_place_of: Absentee? = none, has_stand_in: Bool = false }
 
 // The address of the treasurer who would otherwise have had the email.
-type Absentee = disabled(Text) | refused(Text)
+type Absentee = disabled(Text) | unreachable(Text)
 
 fn begin(edit tx: Tx, notice: Notice, _was_cut_short: Bool) -> Attempt? {
   // A mail that may have been handed over is never tried again, now or later.
@@ -153,7 +187,7 @@ fn begin(edit tx: Tx, notice: Notice, _was_cut_short: Bool) -> Attempt? {
 
   // A try is for this notice and its payee.
   claim if succeeds and result is some(attempt) {
-    attempt.notice == Notice { ..notice, tries: attempt.notice.tries }
+    attempt.notice == Notice { ..notice, timer_tries: attempt.notice.timer_tries }
       and payees.find(_, notice.payee_id) returned some(attempt.payee)
   }
 
@@ -163,12 +197,12 @@ fn begin(edit tx: Tx, notice: Notice, _was_cut_short: Bool) -> Attempt? {
     return none
   }
 
-  if notice.is_stale(payee) {
+  if notice.is_no_longer_true(payee) {
     end(edit tx, notice, :dropped)
     return none
   }
 
-  begun = Notice { ..copy notice, tries: notice.tries + 1 }
+  begun = Notice { ..copy notice, timer_tries: notice.timer_tries + 1 }
   tx.save(Notice.rows(), notice, begun)
   Attempt { notice: begun, payee }
 }
@@ -177,8 +211,10 @@ fn payee_of(edit tx: Tx, notice: Notice) -> Payee {
   payees.find(edit tx, notice.payee_id) else panic("a notice has a foreign key to its payee")
 }
 
-// A payee who has stopped being live mustn't be told that payments will begin.
-fn Notice.is_stale(self, payee: Payee) -> Bool {
+// A payee who has stopped being live mustn't be told that payments will begin. A return stays true
+// whatever follows it, so the timer never drops its email, though `retry_for_treasurer` may skip
+// it.
+fn Notice.is_no_longer_true(self, payee: Payee) -> Bool {
   @kind is :went_live and @state_change != payee.state_changes
 }
 
@@ -197,7 +233,8 @@ fn send(outgoing: Mailer, attempt: Attempt) -> Outcome {
   // It asks for another try only if the relay is known not to have taken the mail.
   claim if succeeds and result is :not_taken { mail.try_send_smtp_if returned :retry(_) | :busy(_) }
 
-  // A mail that's refused is passed on if its recipient has a stand-in, and no other mail is.
+  // A mail that can't reach its recipient is passed on if they have a stand-in, and no other mail
+  // is.
   claim if succeeds {
     last Attempt.recipient(attempt) returned person
       and (result is :passed_on)
@@ -211,8 +248,8 @@ fn send(outgoing: Mailer, attempt: Attempt) -> Outcome {
   }
 
   recipient = attempt.recipient()
-  refusal: Outcome = if recipient.has_stand_in { :passed_on } else { :refused }
-  address = smtp.Address.parse_international(recipient.address) else return refusal
+  if_unreachable: Outcome = if recipient.has_stand_in { :passed_on } else { :refused }
+  address = smtp.Address.parse_international(recipient.address) else return if_unreachable
   (subject, text) = attempt.wording(recipient)
   message = smtp.Mail {
     sender: smtp.Mailbox { name: "", address: outgoing.sender },
@@ -233,10 +270,10 @@ fn send(outgoing: Mailer, attempt: Attempt) -> Outcome {
 
   (outcome, why): (Outcome, error.Error) = match verdict {
     :done(_) => return :accepted
-    :give_up(e, _) => (refusal, e)
+    :give_up(e, _) => (if_unreachable, e)
     // Failing has the other notices hold back too, so that a wrong login isn't tried for each one.
     // But only `finish` can take a mark off, or give up.
-    :busy(e) if not may_be_marked and attempt.notice.tries < max_tries => fail e
+    :busy(e) if not may_be_marked and attempt.notice.timer_tries < max_timer_tries => fail e
     :retry(e) | :busy(e) => (:not_taken, e)
     :outcome_unknown(e) => (:unknown, e)
   }
@@ -251,14 +288,14 @@ fn Attempt.recipient(self) -> Recipient {
   claim if succeeds and @notice.kind is :returned {
     last members_sql.get(@payee.added_by) returned some(adder)
       and last treasurers.newest_admin returned admin
-      and if @notice.was_refused or adder.disabled {
+      and if @notice.is_passed_on or adder.disabled {
         result.address == admin.name and not result.has_stand_in
       } else {
         result.address == adder.name and result.has_stand_in == (adder.id != admin.id)
       }
       and result.in_place_of
-        == if @notice.was_refused {
-          some(Absentee.refused(adder.name))
+        == if @notice.is_passed_on {
+          some(Absentee.unreachable(adder.name))
         } else if adder.disabled {
           some(Absentee.disabled(adder.name))
         } else {
@@ -266,12 +303,12 @@ fn Attempt.recipient(self) -> Recipient {
         }
   }
 
-  if @notice.kind is :went_live { return Recipient { address: @payee.email } }
+  if @notice.news() is :went_live { return Recipient { address: @payee.email } }
   treasurer =
     members_sql.get(@payee.added_by) else panic("a payee has a foreign key to its treasurer")
   admin = treasurers.newest_admin()
-  if @notice.was_refused {
-    Recipient { address: admin.name, in_place_of: :refused(treasurer.name) }
+  if @notice.is_passed_on {
+    Recipient { address: admin.name, in_place_of: :unreachable(treasurer.name) }
   } else if treasurer.disabled {
     Recipient { address: admin.name, in_place_of: :disabled(treasurer.name) }
   } else {
@@ -282,35 +319,40 @@ fn Attempt.recipient(self) -> Recipient {
 // Returns the subject and the text. Neither has any bank details.
 fn Attempt.wording(self, recipient: Recipient) -> (Text, Text) {
   name = names.on_one_line(@payee.name)
-  code = @notice.return_code
-    else return (
-      "Your payments will begin",
-      """
-        Dear {name},
-
-        We've finished testing your bank details, and payments to you will now begin.
-        """,
+  match @notice.news() {
+    :went_live => ("Your payments will begin", went_live_text(name))
+    :returned(code) => (
+      "Test entry returned for {name}",
+      returned_text(name, @payee.id.value, code) + postscript(recipient.in_place_of),
     )
+  }
+}
 
-  var text = """
-    The bank returned the test entry for {name} (payee {@payee.id.value}).
+fn went_live_text(name: Str) -> Text {
+  """
+    Dear {name},
+
+    We've finished testing your bank details, and payments to you will now begin.
+    """
+}
+
+fn returned_text(name: Str, payee_id: Int, code: Str) -> Text {
+  """
+    The bank returned the test entry for {name} (payee {payee_id}).
 
     {code}: {ach.return_reason(code)}.
 
     Payments to them are refused until new bank details have passed a test.
     """
+}
 
-  match recipient.in_place_of {
-    some(:disabled(address)) => {
-      text += "\n\nThe treasurer who added this payee, {address}, is disabled."
-    }
-    some(:refused(address)) => {
-      text += "\n\nThis email was refused for {address}, the treasurer who added this payee."
-    }
-    none => {}
+// Tells the admin why the email has come to them.
+fn postscript(in_place_of: Absentee?) -> Text {
+  match in_place_of else return "" {
+    :disabled(address) => "\n\nThe treasurer who added this payee, {address}, is disabled."
+    :unreachable(address) =>
+      "\n\nThis email was refused for {address}, the treasurer who added this payee."
   }
-
-  ("Test entry returned for {name}", text)
 }
 
 // An email reads the same whatever the payee's bank details are. Nothing calls this, but it's
@@ -326,10 +368,10 @@ pub fn hides_bank_details(notice: Notice, payee: Payee, to: Recipient, other: Ba
 // Returns whether this try may complete the mail. Only the latest one may, in case an earlier one
 // is still running on a server that stalled.
 fn hand_over(edit tx: Tx, notice: Notice) -> Bool {
-  if notice.is_stale(payee_of(edit tx, notice)) { return false }
+  if notice.is_no_longer_true(payee_of(edit tx, notice)) { return false }
   tx.execute_one<Int>("""
     update {Notice.rows()} set status = 'handing_over'
-    where id = {notice.id} and retries = {notice.retries} and tries = {notice.tries}
+    where id = {notice.id} and retries = {notice.treasurer_retries} and tries = {notice.timer_tries}
       and status = 'queued'
     returning id
     """)
@@ -338,10 +380,10 @@ fn hand_over(edit tx: Tx, notice: Notice) -> Bool {
 
 fn finish(edit tx: Tx, found: Notice?, outcome: Outcome) {
   // Any other outcome ends the notice.
-  claim before queue_again { outcome is :not_taken }
+  claim before set_timer_for_next_try { outcome is :not_taken }
   claim before Tx.save<Notice, sql.Everyone, Notice>(_, _, _, now) {
     if now.status is :queued {
-      outcome is :not_taken or outcome is :passed_on and now.was_refused
+      outcome is :not_taken or outcome is :passed_on and now.is_passed_on
     }
   }
 
@@ -350,13 +392,13 @@ fn finish(edit tx: Tx, found: Notice?, outcome: Outcome) {
     :accepted => end(edit tx, notice, :sent)
     :unknown => end(edit tx, notice, :unconfirmed)
     :passed_on => pass_on(edit tx, notice)
-    :not_taken if notice.tries < max_tries => queue_again(edit tx, notice)
+    :not_taken if notice.timer_tries < max_timer_tries => set_timer_for_next_try(edit tx, notice)
     :not_taken | :refused => end(edit tx, notice, :failed)
   }
 }
 
-fn queue_again(edit tx: Tx, notice: Notice) {
-  due_at = Clock.now() + waits[min(notice.tries, waits.size) - 1]
+fn set_timer_for_next_try(edit tx: Tx, notice: Notice) {
+  due_at = Clock.now() + waits[min(notice.timer_tries, waits.size) - 1]
   tx.save(Notice.rows(), notice, Notice { ..notice, status: :queued, due_at })
 }
 
@@ -365,7 +407,7 @@ fn pass_on(edit tx: Tx, notice: Notice) {
     ..notice,
     status: :queued,
     due_at: Clock.now(),
-    was_refused: true,
+    is_passed_on: true,
   })
 }
 

@@ -293,7 +293,7 @@ test "a mail is given up after its last try" {
     id = add_live_payee(admin)
     wait(2s)
     with Db = test_db.of_scene() {
-      _ = db.execute("update {Notice.rows()} set tries = {max_tries - 1}")
+      _ = db.execute("update {Notice.rows()} set tries = {max_timer_tries - 1}")
     }
 
     expect becomes_true(1m, () => statuses(admin, id) == [:failed])
@@ -456,7 +456,7 @@ test "the admin hears of a return whose treasurer is refused on the last try, or
     wait(2s)
     with Db = test_db.of_scene() {
       _ = if is_last_try {
-        db.execute("update {Notice.rows()} set tries = {max_tries - 1}")
+        db.execute("update {Notice.rows()} set tries = {max_timer_tries - 1}")
       } else {
         // An earlier build could invite this one.
         db.execute("update st_member set name = 'a%b@example.com' where name = 'bob@example.com'")
@@ -641,11 +641,11 @@ test "a retried email has all of its tries, and one from before the retry can't 
   with_failed_email((admin, id) => {
     with Db = test_db.of_scene() {
       stalled = db.one<Notice>("select * from {Notice.rows()}") else panic("there's a notice")
-      _ = db.execute("update {Notice.rows()} set tries = {max_tries}")
+      _ = db.execute("update {Notice.rows()} set tries = {max_timer_tries}")
       Relay.usual = :refuses("451 4.3.0 try later")
       expect retry_emails(admin) == 1
       wait(3s)
-      expect admin.get("/payees/{id}/emails").int_at("items.0.tries") == stalled.tries
+      expect admin.get("/payees/{id}/emails").int_at("items.0.tries") == stalled.timer_tries
       expect not db.transaction(tx => hand_over(edit tx, stalled))
     }
 
@@ -681,10 +681,11 @@ test "after 550 5.4.1, the admin hears of a return only by a retry once its trea
     Relay.answers["bob@example.com"] = :refuses("550 5.4.1 access denied")
     id = add_payee(bob)
     _ = return_test(admin, id)
-    for tries in 1..=max_tries {
+    for tries in 1..=max_timer_tries {
       wait(3s)
       expect tries_of(admin, id) == tries
-      expect statuses(admin, id) == [if tries < max_tries { Status.queued } else { Status.failed }]
+      expect statuses(admin, id)
+        == [if tries < max_timer_tries { Status.queued } else { Status.failed }]
       move_clock(1h)
     }
 
