@@ -1,6 +1,4 @@
-// The emails about changes of state. A payee hears that it's live, and the treasurer who added it
-// hears that its test entry was returned. If that treasurer has left, or the relay refuses them,
-// the newest admin does.
+// The emails about changes of state.
 //
 // A notice is saved with its change, and is sent at most once. It's marked just before the relay
 // gets the last line of the mail, and after that it's only tried again if the relay is known not to
@@ -14,17 +12,16 @@ import server/http
 import server/jobs
 import server/jobs_sql
 import server/mail
-import server/members_sql
 import server/owned
 import server/row_ids { Id }
 import server/tables
 import server/verbs { Verbs }
 import ./access { Treasurer }
-import ./ach { BankDetails, ReturnCode }
+import ./ach { ReturnCode }
 import ./mailer { Mailer }
-import ./names
+import ./notice_recipients
+import ./notice_wording
 import ./payees { Change, Payee, Payees }
-import ./treasurers
 
 pub fn add_routes(edit router: http.Router<Text>) {
   router.query("GET /payees/:id/emails", list)
@@ -38,7 +35,7 @@ pub fn add_routes(edit router: http.Router<Text>) {
 
 // The timer tries a notice again and again until it ends. If it ends as `failed`, a treasurer can
 // retry it, and the timer's tries then start from 0.
-data Notice {
+pub data Notice {
   id: Int,
   payee_id: Id<Payees>,
   state_change: Int,
@@ -64,20 +61,20 @@ Notice is Json {
 
 Notice is tables.Shared { name = "notice" }
 
-type Kind = went_live | returned
+pub type Kind = went_live | returned
 Kind is Row
 
 // What a notice is about. It's stored as `kind` and `return_code`.
-type News = went_live | returned(ReturnCode)
+pub type News = went_live | returned(ReturnCode)
 
-fn Notice.news(self) -> News {
+pub fn Notice.news(self) -> News {
   match @kind {
     :went_live => :went_live
     :returned => :returned(@return_code else panic("the table's check gives a return its code"))
   }
 }
 
-type Status =
+pub type Status =
   | queued
   | handing_over
   | sent
@@ -171,13 +168,6 @@ type Outcome =
   | not_taken  // The relay doesn't have it, but may take it later.
   | unknown
 
-// `has_stand_in` says that the email is passed on to the newest admin if it can't reach this
-// person.
-data Recipient { address: Text, in_place_of: Absentee? = none, has_stand_in: Bool = false }
-
-// The address of the treasurer who would otherwise have had the email.
-type Absentee = disabled(Text) | unreachable(Text)
-
 fn begin(edit tx: Tx, notice: Notice, _was_cut_short: Bool) -> Attempt? {
   // A mail that may have been handed over is never tried again, now or later.
   claim if succeeds and notice.status is :handing_over { result is none }
@@ -222,12 +212,13 @@ fn send(outgoing: Mailer, attempt: Attempt) -> Outcome {
   // A try offers the relay one mail, which has this wording and goes to the recipient alone.
   claim mail.try_send_smtp_if.calls.size <= 1
   claim before mail.try_send_smtp_if(_, _, offered) {
-    last Attempt.recipient(attempt) returned person
+    last notice_recipients.choose(attempt.notice, attempt.payee) returned person
       and offered.to is [only]
       and smtp.Address.parse_international(person.address) == only.address
       and offered.cc.is_empty()
       and offered.bcc.is_empty()
-      and (offered.subject, offered.text) == attempt.wording(person)
+      and (offered.subject, offered.text)
+        == notice_wording.compose(attempt.notice, attempt.payee, person)
   }
 
   // It asks for another try only if the relay is known not to have taken the mail.
@@ -236,7 +227,7 @@ fn send(outgoing: Mailer, attempt: Attempt) -> Outcome {
   // A mail that can't reach its recipient is passed on if they have a stand-in, and no other mail
   // is.
   claim if succeeds {
-    last Attempt.recipient(attempt) returned person
+    last notice_recipients.choose(attempt.notice, attempt.payee) returned person
       and (result is :passed_on)
         == (person.has_stand_in
           and (mail.try_send_smtp_if.calls.size == 0
@@ -247,10 +238,11 @@ fn send(outgoing: Mailer, attempt: Attempt) -> Outcome {
     (result is :accepted) == (mail.try_send_smtp_if returned :done(_))
   }
 
-  recipient = attempt.recipient()
+  Attempt { notice, payee } = attempt
+  recipient = notice_recipients.choose(notice, payee)
   if_unreachable: Outcome = if recipient.has_stand_in { :passed_on } else { :refused }
   address = smtp.Address.parse_international(recipient.address) else return if_unreachable
-  (subject, text) = attempt.wording(recipient)
+  (subject, text) = notice_wording.compose(notice, payee, recipient)
   message = smtp.Mail {
     sender: smtp.Mailbox { name: "", address: outgoing.sender },
     to: [smtp.Mailbox { name: "", address }],
@@ -262,10 +254,10 @@ fn send(outgoing: Mailer, attempt: Attempt) -> Outcome {
   verdict = mail.try_send_smtp_if(outgoing.relay, "", message, confirm: () => {
     // The mail is only completed once its mark has been saved.
     claim if succeeds { db.transaction<Bool> returned result }
-    claim if succeeds { last hand_over(_, attempt.notice) returned result }
+    claim if succeeds { last hand_over(_, notice) returned result }
 
     may_be_marked = true
-    db.transaction(tx => hand_over(edit tx, attempt.notice))
+    db.transaction(tx => hand_over(edit tx, notice))
   })
 
   (outcome, why): (Outcome, error.Error) = match verdict {
@@ -273,96 +265,13 @@ fn send(outgoing: Mailer, attempt: Attempt) -> Outcome {
     :give_up(e, _) => (if_unreachable, e)
     // Failing has the other notices hold back too, so that a wrong login isn't tried for each one.
     // But only `finish` can take a mark off, or give up.
-    :busy(e) if not may_be_marked and attempt.notice.timer_tries < max_timer_tries => fail e
+    :busy(e) if not may_be_marked and notice.timer_tries < max_timer_tries => fail e
     :retry(e) | :busy(e) => (:not_taken, e)
     :outcome_unknown(e) => (:unknown, e)
   }
 
-  Log.line("notice {attempt.notice.id}: {outcome}: {why}")
+  Log.line("notice {notice.id}: {outcome}: {why}")
   outcome
-}
-
-// Each try asks this afresh, since a treasurer may leave while an email waits for the relay.
-fn Attempt.recipient(self) -> Recipient {
-  claim if @notice.kind is :went_live { succeeds and result == Recipient { address: @payee.email } }
-  claim if succeeds and @notice.kind is :returned {
-    last members_sql.get(@payee.added_by) returned some(adder)
-      and last treasurers.newest_admin returned admin
-      and if @notice.is_passed_on or adder.disabled {
-        result.address == admin.name and not result.has_stand_in
-      } else {
-        result.address == adder.name and result.has_stand_in == (adder.id != admin.id)
-      }
-      and result.in_place_of
-        == if @notice.is_passed_on {
-          some(Absentee.unreachable(adder.name))
-        } else if adder.disabled {
-          some(Absentee.disabled(adder.name))
-        } else {
-          none
-        }
-  }
-
-  if @notice.news() is :went_live { return Recipient { address: @payee.email } }
-  treasurer =
-    members_sql.get(@payee.added_by) else panic("a payee has a foreign key to its treasurer")
-  admin = treasurers.newest_admin()
-  if @notice.is_passed_on {
-    Recipient { address: admin.name, in_place_of: :unreachable(treasurer.name) }
-  } else if treasurer.disabled {
-    Recipient { address: admin.name, in_place_of: :disabled(treasurer.name) }
-  } else {
-    Recipient { address: treasurer.name, has_stand_in: treasurer.id != admin.id }
-  }
-}
-
-// Returns the subject and the text. Neither has any bank details.
-fn Attempt.wording(self, recipient: Recipient) -> (Text, Text) {
-  name = names.on_one_line(@payee.name)
-  match @notice.news() {
-    :went_live => ("Your payments will begin", went_live_text(name))
-    :returned(code) => (
-      "Test entry returned for {name}",
-      returned_text(name, @payee.id.value, code) + postscript(recipient.in_place_of),
-    )
-  }
-}
-
-fn went_live_text(name: Str) -> Text {
-  """
-    Dear {name},
-
-    We've finished testing your bank details, and payments to you will now begin.
-    """
-}
-
-fn returned_text(name: Str, payee_id: Int, code: Str) -> Text {
-  """
-    The bank returned the test entry for {name} (payee {payee_id}).
-
-    {code}: {ach.return_reason(code)}.
-
-    Payments to them are refused until new bank details have passed a test.
-    """
-}
-
-// Tells the admin why the email has come to them.
-fn postscript(in_place_of: Absentee?) -> Text {
-  match in_place_of else return "" {
-    :disabled(address) => "\n\nThe treasurer who added this payee, {address}, is disabled."
-    :unreachable(address) =>
-      "\n\nThis email was refused for {address}, the treasurer who added this payee."
-  }
-}
-
-// An email reads the same whatever the payee's bank details are. Nothing calls this, but it's
-// proved.
-pub fn hides_bank_details(notice: Notice, payee: Payee, to: Recipient, other: BankDetails) -> Bool
-    fails nothing {
-  claim result
-
-  with_other = Payee { ..copy payee, columns: payees.Columns { ..copy payee.columns, bank: other } }
-  Attempt { notice, payee }.wording(to) == Attempt { notice, payee: with_other }.wording(to)
 }
 
 // Returns whether this try may complete the mail. Only the latest one may, in case an earlier one
