@@ -18,6 +18,8 @@ import ./batches
 import ./database
 import ./holidays
 import ./mailer { Mailer }
+import ./notice_routes
+import ./notice_sending
 import ./notices
 import ./payee_routes
 import ./payees
@@ -77,6 +79,9 @@ claim never uses batches.insert except [batches.make]
 claim never uses notices.announce except [payees.apply]
 claim never uses notices.set_timer_for_next_try except [notices.finish]
 claim never uses notices.pass_on except [notices.finish]
+claim never uses notices.retry_for_treasurer except [notice_routes.retry]
+claim never uses notices.hand_over except [notice_sending.send]
+claim never uses notice_sending.send except [notices.run_timer]
 
 // Only these functions write to our tables, and each table can only be named in its own module.
 claim never uses Db.write except [
@@ -106,9 +111,9 @@ fn add_routes(edit router: http.Router<Text>, outgoing: Mailer) {
   payee_routes.add_routes(edit router)
   batch_routes.add_routes(edit router)
   payments.add_routes(edit router)
-  notices.add_routes(edit router)
+  notice_routes.add_routes(edit router)
   router.background(payees.end_waits)
-  router.background(() => notices.send_all(outgoing))
+  router.background(() => notices.run_timer(outgoing))
   router.background(() => treasurers.send_codes(outgoing))
   router.health("/healthz", () => true)
 }

@@ -1,37 +1,21 @@
-// The emails about changes of state.
+// The queue of emails about changes of state. A notice is one email, which is saved with its
+// change.
 //
-// A notice is saved with its change, and is sent at most once. It's marked just before the relay
-// gets the last line of the mail, and after that it's only tried again if the relay is known not to
-// have taken it. So a crash at that moment can lose a mail, but can't repeat one.
-import error
+// A notice is sent at most once. It's marked just before the relay gets the last line of the mail,
+// and after that it's only tried again if the relay is known not to have taken it. So a crash at
+// that moment can lose a mail, but can't repeat one.
 import json { Json }
-import smtp
 import sql { Row }
 import server/db { Page, Tx }
-import server/http
 import server/jobs
 import server/jobs_sql
 import server/mail
-import server/owned
 import server/row_ids { Id }
 import server/tables
-import server/verbs { Verbs }
-import ./access { Treasurer }
 import ./ach { ReturnCode }
 import ./mailer { Mailer }
-import ./notice_recipients
-import ./notice_wording
+import ./notice_sending { Outcome }
 import ./payees { Change, Payee, Payees }
-
-pub fn add_routes(edit router: http.Router<Text>) {
-  router.query("GET /payees/:id/emails", list)
-
-  // There may be thousands, and it may start again a few times if it meets other writes.
-  router.with(
-    http.Options { time_limit: 5m },
-    group => group.change("POST /emails/retry", retry_for_treasurer),
-  )
-}
 
 // The timer tries a notice again and again until it ends. If it ends as `failed`, a treasurer can
 // retry it, and the timer's tries then start from 0.
@@ -118,40 +102,37 @@ fn NewNotice.of(change: Change) -> NewNotice? {
   NewNotice { payee_id: id, state_change: state_changes, kind, return_code: columns.return_code }
 }
 
-fn list(_: Treasurer, edit tx: Tx, id: Id<Payees>, paging: owned.Wanted<100>) -> Page<Notice> {
-  _ = error.found(payees.find(edit tx, id))
-  tx.page<Notice>(Notice.rows().where("payee_id = {id}"), "id", paging.page())
+pub fn page(edit tx: Tx, payee_id: Id<Payees>, wanted: db.PageRequest) -> Page<Notice> {
+  tx.page<Notice>(Notice.rows().where("payee_id = {payee_id}"), "id", wanted)
 }
 
-data Retried is Json { queued: Int }
-
-// Queues again, as if it were new, each failed notice that's about its payee's latest change.
-// For a return that's stricter than `is_no_longer_true`, on purpose. The timer sends its email
-// whatever has become of the payee, but a retry leaves it once the payee has new details.
-fn retry_for_treasurer(_: Treasurer, edit tx: Tx) -> Retried {
-  queued = tx.execute_and_count("""
+// Queues again, as if it were new, each failed notice that's about its payee's latest change, and
+// returns their number. For a return that's stricter than `is_no_longer_true`. The timer sends its
+// email whatever has become of the payee, but a retry leaves it once the payee has new details.
+pub fn retry_for_treasurer(edit tx: Tx) -> Int {
+  tx.execute_and_count("""
     update {Notice.rows()}
     set status = 'queued', tries = 0, due_at = now(), was_refused = false, retries = retries + 1
     where status = 'failed'
       and state_change = (select state_changes from {payees.everyone()} where id = notice.payee_id)
     """)
-
-  Retried { queued }
 }
 
 // With these, a notice is tried for about three days.
 const waits: List<Duration> = jobs.doubling(10s, 1h)
 const max_timer_tries = 80
 
-// Sends the notices until the server stops.
-pub fn send_all(outgoing: Mailer) {
+pub fn Notice.has_timer_tries_left(self) -> Bool { @timer_tries < max_timer_tries }
+
+// Tries each notice as it comes due, until the server stops.
+pub fn run_timer(outgoing: Mailer) {
   jobs_sql.run_due(
     "notices",
     () => Notice.rows().where("status in ('queued', 'handing_over')"),
     "due_at",
     once_per: "id",
     begin,
-    job => send(outgoing, job.value),
+    job => notice_sending.send(outgoing, job.value.notice, job.value.payee),
     finish,
     jobs.Options { waits, try_timeout: mail.try_timeout },
     pace: :one_peer,
@@ -159,14 +140,6 @@ pub fn send_all(outgoing: Mailer) {
 }
 
 data Attempt { notice: Notice, payee: Payee }
-
-// How a try ended.
-type Outcome =
-  | accepted
-  | refused    // For good, and there's nobody else to send it to.
-  | passed_on  // It can't reach its treasurer, so the newest admin is next.
-  | not_taken  // The relay doesn't have it, but may take it later.
-  | unknown
 
 fn begin(edit tx: Tx, notice: Notice, _was_cut_short: Bool) -> Attempt? {
   // A mail that may have been handed over is never tried again, now or later.
@@ -208,75 +181,9 @@ fn Notice.is_no_longer_true(self, payee: Payee) -> Bool {
   @kind is :went_live and @state_change != payee.state_changes
 }
 
-fn send(outgoing: Mailer, attempt: Attempt) -> Outcome {
-  // A try offers the relay one mail, which has this wording and goes to the recipient alone.
-  claim mail.try_send_smtp_if.calls.size <= 1
-  claim before mail.try_send_smtp_if(_, _, offered) {
-    last notice_recipients.choose(attempt.notice, attempt.payee) returned person
-      and offered.to is [only]
-      and smtp.Address.parse_international(person.address) == only.address
-      and offered.cc.is_empty()
-      and offered.bcc.is_empty()
-      and (offered.subject, offered.text)
-        == notice_wording.compose(attempt.notice, attempt.payee, person)
-  }
-
-  // It asks for another try only if the relay is known not to have taken the mail.
-  claim if succeeds and result is :not_taken { mail.try_send_smtp_if returned :retry(_) | :busy(_) }
-
-  // A mail that can't reach its recipient is passed on if they have a stand-in, and no other mail
-  // is.
-  claim if succeeds {
-    last notice_recipients.choose(attempt.notice, attempt.payee) returned person
-      and (result is :passed_on)
-        == (person.has_stand_in
-          and (mail.try_send_smtp_if.calls.size == 0
-            or mail.try_send_smtp_if returned :give_up(_, _)))
-  }
-
-  claim if succeeds {
-    (result is :accepted) == (mail.try_send_smtp_if returned :done(_))
-  }
-
-  Attempt { notice, payee } = attempt
-  recipient = notice_recipients.choose(notice, payee)
-  if_unreachable: Outcome = if recipient.has_stand_in { :passed_on } else { :refused }
-  address = smtp.Address.parse_international(recipient.address) else return if_unreachable
-  (subject, text) = notice_wording.compose(notice, payee, recipient)
-  message = smtp.Mail {
-    sender: smtp.Mailbox { name: "", address: outgoing.sender },
-    to: [smtp.Mailbox { name: "", address }],
-    subject,
-    text,
-  }
-
-  var may_be_marked = false
-  verdict = mail.try_send_smtp_if(outgoing.relay, "", message, confirm: () => {
-    // The mail is only completed once its mark has been saved.
-    claim if succeeds { db.transaction<Bool> returned result }
-    claim if succeeds { last hand_over(_, notice) returned result }
-
-    may_be_marked = true
-    db.transaction(tx => hand_over(edit tx, notice))
-  })
-
-  (outcome, why): (Outcome, error.Error) = match verdict {
-    :done(_) => return :accepted
-    :give_up(e, _) => (if_unreachable, e)
-    // Failing has the other notices hold back too, so that a wrong login isn't tried for each one.
-    // But only `finish` can take a mark off, or give up.
-    :busy(e) if not may_be_marked and notice.timer_tries < max_timer_tries => fail e
-    :retry(e) | :busy(e) => (:not_taken, e)
-    :outcome_unknown(e) => (:unknown, e)
-  }
-
-  Log.line("notice {notice.id}: {outcome}: {why}")
-  outcome
-}
-
 // Returns whether this try may complete the mail. Only the latest one may, in case an earlier one
 // is still running on a server that stalled.
-fn hand_over(edit tx: Tx, notice: Notice) -> Bool {
+pub fn hand_over(edit tx: Tx, notice: Notice) -> Bool {
   if notice.is_no_longer_true(payee_of(edit tx, notice)) { return false }
   tx.execute_one<Int>("""
     update {Notice.rows()} set status = 'handing_over'
@@ -301,7 +208,7 @@ fn finish(edit tx: Tx, found: Notice?, outcome: Outcome) {
     :accepted => end(edit tx, notice, :sent)
     :unknown => end(edit tx, notice, :unconfirmed)
     :passed_on => pass_on(edit tx, notice)
-    :not_taken if notice.timer_tries < max_timer_tries => set_timer_for_next_try(edit tx, notice)
+    :not_taken if notice.has_timer_tries_left() => set_timer_for_next_try(edit tx, notice)
     :not_taken | :refused => end(edit tx, notice, :failed)
   }
 }
