@@ -5,7 +5,6 @@ import time
 import server/db { Schema }
 import server/scenarios { anonymous, checkpoint, move_clock, start, wait }
 import server/test_db
-import ./relay
 
 pub const payables_token: Str = "the-payables-token-for-tests"
 
@@ -31,9 +30,9 @@ pub fn with_old_database(migration_count: Size, rows: Sql, scene: fn()) {
   run(database.Migrations.steps[..migration_count], [rows], ach_settings, autostart: false, scene)
 }
 
-// The relay in relay.tests is running too, so the test has to provide `Relay`.
-pub fn with_fake_relay(scene: fn()) {
-  run(database.Migrations.steps, [], ach_settings, autostart: true, beside: relay.serve, scene)
+// `service` runs on the same network until the scene ends.
+pub fn with_server_beside(service: concurrent fn(), scene: fn()) {
+  run(database.Migrations.steps, [], ach_settings, autostart: true, beside: service, scene)
 }
 
 fn run(
