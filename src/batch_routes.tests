@@ -1,12 +1,13 @@
 import tasks
 import server/scenarios { Reply, TestClient, kill, start }
-import ./ach { BankDetails }
 import ./holidays { put_holiday }
 import ./main { jump_to, with_server, with_settings }
 import ./nacha { example_file }
 import ./payee_routes {
-  add_live_payee, add_payee, bank, put_bank, return_test, send_test, state_of,
+  add_live_payee, add_payee, bank, bank_body, payee_body, put_bank, return_test, send_test,
+  state_of,
 }
+import ./replies { is_bad_field, is_conflict }
 import ./treasurers { logged_in }
 
 with scenarios
@@ -43,26 +44,19 @@ pub fn payees_in(treasurer: TestClient, id: Int) -> List<Int> {
   entries_of(treasurer, id).map(entry => entry.payee_id.value)
 }
 
-pub fn is_refused(reply: Reply, code: Str) -> Bool {
-  reply.status() == 409 and reply.text_at("code") == code
-}
-
 // Makes batch 1, of payees 1 and 2, at 09:30 on Thursday 2027-01-07.
 pub fn make_example_batch() -> (TestClient, Reply) {
   jump_to("2027-01-07T09:30:00-05:00")
   admin = logged_in("admin")
-  savings = BankDetails {
-    routing_number: "121000358",
-    account_number: "99-7",
-    account_type: :savings,
-  }
-
-  for (name, user, details) in [
-    ("Acme", "acme", bank("123456")),
-    ("Zoë Müller Haulage and Sons", "zoe", savings),
+  for body in [
+    payee_body("Acme", "acme@payee.example", bank_body("021000021", "123456")),
+    payee_body(
+      "Zoë Müller Haulage and Sons",
+      "zoe@payee.example",
+      bank_body("121000358", "99-7", "savings"),
+    ),
   ] {
-    new = json.object().put("name", name).put("email", "{user}@payee.example").put("bank", details)
-    expect admin.post("/payees", new.finish()).status() == 201
+    expect admin.post("/payees", body).status() == 201
   }
 
   (admin, make_batch(admin))
@@ -93,9 +87,9 @@ test "a batch takes only untested details that aren't in another" {
     live = add_live_payee(admin)
     _ = send_test(admin, waiting, "2027-03-01")
     _ = return_test(admin, returned)
-    expect is_refused(make_batch_of(admin, [live, waiting, returned]), "nothing_to_send")
+    expect is_conflict(make_batch_of(admin, [live, waiting, returned]), "nothing_to_send")
     expect payees_in(admin, make_batch(admin).int_at("id")) == [untested]
-    expect is_refused(make_batch(admin), "nothing_to_send")
+    expect is_conflict(make_batch(admin), "nothing_to_send")
 
     _ = put_bank(admin, untested, bank("2222"))
     expect entries_of(admin, make_batch(admin).int_at("id")).map(it => it.details_version) == [2]
@@ -157,7 +151,7 @@ test "a batch needs all three settings" {
     _ = add_payee(admin)
     kill()
     start(["{unset}="])
-    expect is_refused(make_batch(admin), "not_configured")
+    expect is_conflict(make_batch(admin), "not_configured")
     expect file_of(admin, 1).status() == 200
     expect send_batch(admin, 1, "2027-03-01").status() == 200
     expect reject_batch(admin, 1).status() == 200
@@ -167,7 +161,7 @@ test "a batch needs all three settings" {
 test "with none of those settings, the server works as before" {
   with_settings([], () => {
     admin = logged_in("admin")
-    expect is_refused(make_batch(admin), "not_configured")
+    expect is_conflict(make_batch(admin), "not_configured")
     _ = add_live_payee(admin)
   })
 }
@@ -183,10 +177,7 @@ test "a batch with a bad field isn't made" {
       (`{"entry_class":"CCD","payee_ids":null}`, "payee_ids"),
     ]
 
-    for (body, field) in mistakes {
-      reply = admin.post("/batches", body)
-      expect reply.status() == 400 and reply.text_at("field") == field
-    }
+    for (body, field) in mistakes { expect is_bad_field(admin.post("/batches", body), field) }
 
     expect admin.get("/batches").int_at("items.size") == 0
   })
@@ -224,7 +215,7 @@ test "batches that are made at once share no payee, trace number or modifier" {
       (replies.1, replies.0)
     }
 
-    expect is_refused(lost, "nothing_to_send")
+    expect is_conflict(lost, "nothing_to_send")
     ids = [won.int_at("id"), replies.2.int_at("id")]
     expect ids.flat_map(id => payees_in(admin, id)) == [1, 2, 3]
     expect ids.flat_map(id => trace_numbers_in(admin, id)).sorted()
@@ -245,18 +236,18 @@ test "payees can be chosen, and a cancelled batch frees its payees but not its t
     for _ in 0..3 { _ = add_payee(admin) }
     first = make_batch_of(admin, [3, 1, 1, 99]).int_at("id")
     expect payees_in(admin, first) == [1, 3] and modifier_of(admin, first) == "A"
-    expect is_refused(make_batch_of(admin, []), "nothing_to_send")
+    expect is_conflict(make_batch_of(admin, []), "nothing_to_send")
     second = make_batch(admin).int_at("id")
     expect payees_in(admin, second) == [2] and modifier_of(admin, second) == "B"
     expect trace_numbers_in(admin, second) == ["011401530000003"]
-    expect is_refused(make_batch(admin), "nothing_to_send")
+    expect is_conflict(make_batch(admin), "nothing_to_send")
 
     cancelled = cancel_batch(admin, first)
     expect cancelled.status() == 200 and cancelled.text_at("status") == "cancelled"
     expect admin.get("/batches/{first}").body == cancelled.body
-    expect is_refused(file_of(admin, first), "batch_cancelled")
-    expect is_refused(cancel_batch(admin, first), "batch_closed")
-    expect is_refused(send_batch(admin, first, "2027-03-01"), "batch_closed")
+    expect is_conflict(file_of(admin, first), "batch_cancelled")
+    expect is_conflict(cancel_batch(admin, first), "batch_closed")
+    expect is_conflict(send_batch(admin, first, "2027-03-01"), "batch_closed")
     expect cancel_batch(admin, 99).status() == 404
 
     third = make_batch(admin).int_at("id")

@@ -5,13 +5,14 @@ import server/scenarios {
   wait,
 }
 import ./batch_routes {
-  cancel_batch, entries_of, file_of, is_refused, make_batch, make_example_batch, payees_in,
-  reject_batch, send_batch,
+  cancel_batch, entries_of, file_of, make_batch, make_example_batch, payees_in, reject_batch,
+  send_batch,
 }
 import ./holidays { put_holiday }
 import ./main { jump_to, with_old_database, with_server }
 import ./payee_routes { add_payee, bank, put_bank, return_test, return_trace, send_test, state_of }
 import ./payments { pay, payables }
+import ./replies { is_conflict }
 import ./treasurers { invited, logged_in }
 
 with scenarios
@@ -24,8 +25,8 @@ test "marking a batch sent starts each payee's wait, once" {
   with_server(() => {
     (admin, made) = make_example_batch()
     since = checkpoint()
-    expect is_refused(send_batch(admin, 1, "2027-01-06"), "sent_too_early")
-    expect is_refused(send_batch(admin, 1, "2027-01-08"), "sent_in_future")
+    expect is_conflict(send_batch(admin, 1, "2027-01-06"), "sent_too_early")
+    expect is_conflict(send_batch(admin, 1, "2027-01-08"), "sent_in_future")
     expect send_batch(admin, 1, "2027-02-30").status() == 400
     expect send_batch(admin, 2, "2027-01-07").status() == 404
     expect admin.get("/batches/1").body == made.body and outcomes_in(admin, 1).is_empty()
@@ -41,10 +42,10 @@ test "marking a batch sent starts each payee's wait, once" {
     }
 
     for sent_on in ["2027-01-07", "2027-01-06", "2027-01-08", "2027-02-30"] {
-      expect is_refused(send_batch(admin, 1, sent_on), "batch_closed")
+      expect is_conflict(send_batch(admin, 1, sent_on), "batch_closed")
     }
 
-    expect is_refused(cancel_batch(admin, 1), "batch_closed")
+    expect is_conflict(cancel_batch(admin, 1), "batch_closed")
 
     jump_to("2027-01-12T23:59:45-05:00")
     expect consistently(10s, () => [1, 2].all(id => state_of(admin, id) == "waiting"))
@@ -142,7 +143,7 @@ test "if one payee's test entry is refused, nothing is saved" {
     start(["BANK_TIME_ZONE=America/Chicago"])  // It's still the day before there.
 
     expect make_batch(admin).text_at("made_on") == "2027-03-01"
-    expect is_refused(send_batch(admin, 1, "2027-03-01"), "sent_too_early")
+    expect is_conflict(send_batch(admin, 1, "2027-03-01"), "sent_too_early")
     expect state_of(admin, earlier) == "prenote" and outcomes_in(admin, 1).is_empty()
     jump_to("2027-03-02T12:00:00-06:00")
     expect send_batch(admin, 1, "2027-03-02").int_at("recorded_count") == 2
@@ -191,10 +192,10 @@ test "a batch that's sent and cancelled at once is only one of those" {
     )
 
     if sent.status() == 200 {
-      expect is_refused(cancelled, "batch_closed") and is_refused(next, "nothing_to_send")
+      expect is_conflict(cancelled, "batch_closed") and is_conflict(next, "nothing_to_send")
       expect state_of(admin, 1) == "waiting"
     } else {
-      expect is_refused(sent, "batch_closed") and cancelled.status() == 200
+      expect is_conflict(sent, "batch_closed") and cancelled.status() == 200
       expect state_of(admin, 1) == "prenote"
     }
   })
@@ -211,10 +212,10 @@ test "a return by trace number stops the details that it was for, and no later o
     returned = return_trace(ann, "011401530000001")
     expect returned.status() == 200 and returned.body == ann.get("/payees/{id}").body
     expect returned.text_at("state") == "needs_details" and returned.text_at("return_code") == "R03"
-    expect is_refused(return_trace(ann, "011401530000001"), "needs_details")
+    expect is_conflict(return_trace(ann, "011401530000001"), "needs_details")
 
     _ = put_bank(bob, id, bank("2222"))
-    expect is_refused(return_trace(ann, "011401530000001"), "details_changed")
+    expect is_conflict(return_trace(ann, "011401530000001"), "details_changed")
     expect state_of(ann, id) == "prenote"
     for unknown in ["011401530000002", "021000020000001", "11401530000001", "1", ""] {
       expect return_trace(ann, unknown).status() == 404
@@ -282,7 +283,7 @@ test "a rejected batch's payees don't go live until they've been through another
     expect admin.get("/batches/1").body == rejected.body
     expect admin.get("/batches").json_at("items") == "[{rejected.body}]"
     expect outcomes_in(admin, 1) == [:recorded, :recorded]
-    expect is_refused(file_of(admin, 1), "batch_cancelled")
+    expect is_conflict(file_of(admin, 1), "batch_cancelled")
     expect is_untested(admin, 1) and is_untested(admin, 2)
 
     admin = at_noon("2027-01-08")
@@ -294,7 +295,7 @@ test "a rejected batch's payees don't go live until they've been through another
         .map(it => (it.payee_id.value, it.details_version, it.trace_number))
       == [(1, 1, "011401530000003"), (2, 1, "011401530000004")]
     expect send_batch(admin, next, "2027-01-08").int_at("recorded_count") == 2
-    expect is_refused(reject_batch(admin, 1), "batch_not_sent")
+    expect is_conflict(reject_batch(admin, 1), "batch_not_sent")
     for id in [1, 2] {
       payee = admin.get("/payees/{id}")
       expect payee.text_at("state") == "waiting"
@@ -409,23 +410,23 @@ test "a rejection doesn't undo a return, and may withdraw nothing" {
 test "only a sent batch can be rejected, and only by a treasurer" {
   with_server(() => {
     (admin, made) = make_example_batch()
-    expect is_refused(reject_batch(admin, 1), "batch_not_sent")
+    expect is_conflict(reject_batch(admin, 1), "batch_not_sent")
     expect admin.get("/batches/1").body == made.body
     cancelled = cancel_batch(admin, 1)
-    expect is_refused(reject_batch(admin, 1), "batch_not_sent")
+    expect is_conflict(reject_batch(admin, 1), "batch_not_sent")
     expect admin.get("/batches/1").body == cancelled.body
       and not cancelled.contains("withdrawn_count")
     expect reject_batch(admin, 99).status() == 404
 
     id = make_batch(admin).int_at("id")
     sent = send_batch(admin, id, "2027-01-07")
-    expect is_refused(cancel_batch(admin, id), "batch_closed")
+    expect is_conflict(cancel_batch(admin, id), "batch_closed")
     for outsider in [anonymous(), payables()] { expect reject_batch(outsider, id).status() == 401 }
     expect admin.get("/batches/{id}").body == sent.body and not sent.contains("withdrawn_count")
 
     expect reject_batch(invited("bob"), id).status() == 200
-    expect is_refused(send_batch(admin, id, "2027-01-07"), "batch_closed")
-    expect is_refused(cancel_batch(admin, id), "batch_closed")
+    expect is_conflict(send_batch(admin, id, "2027-01-07"), "batch_closed")
+    expect is_conflict(cancel_batch(admin, id), "batch_closed")
   })
 }
 
@@ -457,9 +458,9 @@ test "a batch that's rejected twice at once, as another is made, is only rejecte
     )
 
     (won, lost) = if first.status() == 200 { (first, second) } else { (second, first) }
-    expect won.int_at("withdrawn_count") == 2 and is_refused(lost, "batch_not_sent")
+    expect won.int_at("withdrawn_count") == 2 and is_conflict(lost, "batch_not_sent")
     expect is_untested(admin, 1) and is_untested(admin, 2)
-    expect is_refused(next, "nothing_to_send") or next.int_at("entry_count") == 2
+    expect is_conflict(next, "nothing_to_send") or next.int_at("entry_count") == 2
   })
 }
 

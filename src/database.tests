@@ -4,12 +4,11 @@ import sql
 import server/db { Db }
 import server/scenarios { kill, start, wait }
 import server/test_db
-import ./batch_routes {
-  cancel_batch, entries_of, is_refused, make_batch, make_batch_of, send_batch,
-}
+import ./batch_routes { cancel_batch, entries_of, make_batch, make_batch_of, send_batch }
 import ./main { jump_to, with_server }
 import ./payee_routes { add_live_payee, add_payee, bank, put_bank, return_test, send_test }
 import ./payments { pay }
+import ./replies { is_conflict }
 import ./treasurers { logged_in }
 
 with scenarios
@@ -286,9 +285,9 @@ test "trace numbers run out, and don't start again" {
     admin = logged_in("admin")
     for _ in 0..3 { _ = add_payee(admin) }
     expect broken_by(batch_with_serial(9_999_998)) is none
-    expect is_refused(make_batch(admin), "trace_numbers_used_up")
+    expect is_conflict(make_batch(admin), "trace_numbers_used_up")
     last = make_batch_of(admin, [3]).int_at("id")
     expect entries_of(admin, last)[0].trace_number == "011401539999999"
-    expect is_refused(make_batch(admin), "trace_numbers_used_up")
+    expect is_conflict(make_batch(admin), "trace_numbers_used_up")
   })
 }

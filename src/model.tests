@@ -5,14 +5,14 @@ import json { Json }
 import random
 import server/scenarios { TestClient, checkpoint, kill, start, wait }
 import ./batch_routes {
-  cancel_batch, entries_of, file_of, is_refused, make_batch, make_batch_of, reject_batch,
-  send_batch,
+  cancel_batch, entries_of, file_of, make_batch, make_batch_of, reject_batch, send_batch,
 }
 import ./calendar { date }
 import ./holidays { put_holiday }
 import ./main { jump_to, with_server }
 import ./payee_routes { add_payee, bank, put_bank, return_test, return_trace, send_test }
 import ./payments { pay }
+import ./replies { is_conflict }
 import ./treasurers { invited, logged_in, new_admin, set_disabled }
 import ./ach
 
@@ -190,7 +190,7 @@ fn Model.batch_step(edit self, edit rng: random.Rng, treasurer: TestClient) {
   }
 }
 
-fn expect_refusal(reply: scenarios.Reply, code: Str) { expect is_refused(reply, code) }
+fn expect_refusal(reply: scenarios.Reply, code: Str) { expect is_conflict(reply, code) }
 
 fn Model.make(edit self, reply: scenarios.Reply, among: [Int], treasurer: TestClient) {
   in_open_batches =

@@ -2,6 +2,7 @@ import server/scenarios { Reply, TestClient, day, kill, move_clock, start }
 import ./holidays { put_holiday }
 import ./main { with_server }
 import ./payments { pay }
+import ./replies { is_bad_field }
 import ./treasurers { id_of, logged_in }
 
 with scenarios
@@ -10,16 +11,25 @@ pub fn bank(account_number: ach.AccountNumber) -> BankDetails {
   BankDetails { routing_number: "021000021", account_number, account_type: :checking }
 }
 
-fn new_payee(name: Str) -> Text {
+// Unlike `bank`, this can have numbers that aren't valid.
+pub fn bank_body(routing_number: Str, account_number: Str, account_type: Str = "checking") -> Text {
   json.object()
-    .put("name", name)
-    .put("email", "{name}@payee.example")
-    .put("bank", bank("1111"))
+    .put("routing_number", routing_number)
+    .put("account_number", account_number)
+    .put("account_type", account_type)
     .finish()
 }
 
+pub fn payee_body(
+  name: Str = "acme",
+  email: Str = "acme@payee.example",
+  bank: Str = bank_body("021000021", "1111"),
+) -> Text {
+  `{"name":` + json.encode(name) + `,"email":` + json.encode(email) + `,"bank":` + bank + "}"
+}
+
 pub fn add_payee(treasurer: TestClient, name: Str = "acme") -> Int {
-  treasurer.post("/payees", new_payee(name)).int_at("id")
+  treasurer.post("/payees", payee_body(name, "{name}@payee.example")).int_at("id")
 }
 
 // Adds a payee on Monday 2027-02-22, so that a test entry on that day has had its wait.
@@ -64,7 +74,7 @@ pub fn state_of(treasurer: TestClient, id: Int) -> Text {
 test "a new payee awaits its test entry, and outlasts a restart" {
   with_server(() => {
     admin = logged_in("admin")
-    added = admin.post("/payees", new_payee("acme"))
+    added = admin.post("/payees", payee_body())
     expect added.status() == 201 and added.text_at("state") == "prenote"
     expect added.json_at("bank") == json.encode(bank("1111"))
     expect added.text_at("added_by") == id_of("admin")
@@ -88,8 +98,7 @@ test "a payee with a bad field isn't added" {
     ]
 
     for (right, wrong, field) in mistakes {
-      reply = admin.post("/payees", new_payee("acme").replace(right, wrong))
-      expect reply.status() == 400 and reply.text_at("field") == field
+      expect is_bad_field(admin.post("/payees", payee_body().replace(right, wrong)), field)
     }
 
     expect admin.get("/payees").int_at("items.size") == 0
@@ -121,26 +130,10 @@ test "a payee's name and address can be corrected, but its state can't be set" {
 test "a retry doesn't add a payee twice, even if a reply is lost" {
   with_server(() => {
     admin = logged_in("admin").with_header("idempotency-key", "k")
-    _ = simulate(only: [:lost_reply], () => admin.post("/payees", new_payee("acme")))
-    expect admin.post("/payees", new_payee("acme")).status() == 201
+    _ = simulate(only: [:lost_reply], () => admin.post("/payees", payee_body()))
+    expect admin.post("/payees", payee_body()).status() == 201
     expect admin.get("/payees").int_at("items.size") == 1
   })
-}
-
-pub fn is_refused_for(reply: Reply, field: Str) -> Bool {
-  reply.status() == 400 and reply.text_at("field") == field
-}
-
-fn bank_body(routing_number: Str, account_number: Str) -> Text {
-  json.object()
-    .put("routing_number", routing_number)
-    .put("account_number", account_number)
-    .put("account_type", "checking")
-    .finish()
-}
-
-fn payee_body(name: Str = "acme", bank: Str = bank_body("021000021", "1111")) -> Text {
-  `{"email":"ap@payee.example","name":` + json.encode(name) + `,"bank":` + bank + "}"
 }
 
 test "bank details that no account could have are refused" {
@@ -154,8 +147,8 @@ test "bank details that no account could have are refused" {
     ]
 
     for (bank, field) in impossible {
-      expect is_refused_for(admin.post("/payees", payee_body(bank: bank)), "bank.{field}")
-      expect is_refused_for(admin.put(path, bank), field)
+      expect is_bad_field(admin.post("/payees", payee_body(bank: bank)), "bank.{field}")
+      expect is_bad_field(admin.put(path, bank), field)
     }
 
     for bank in [bank_body("021000021", "0"), bank_body("021000021", "99-7")] {
@@ -172,8 +165,8 @@ test "a name with a line feed or a tab is refused" {
     admin = logged_in("admin")
     path = "/payees/{add_payee(admin)}"
     for name in ["Acme\nLtd", "Acme\tLtd"] {
-      expect is_refused_for(admin.post("/payees", payee_body(name)), "name")
-      expect is_refused_for(admin.patch(path, name_body(name)), "name")
+      expect is_bad_field(admin.post("/payees", payee_body(name)), "name")
+      expect is_bad_field(admin.patch(path, name_body(name)), "name")
     }
 
     expect admin.post("/payees", payee_body("José & Søn")).text_at("name") == "José & Søn"
@@ -205,7 +198,7 @@ test "wherever a name is entered, it's refused if, and only if, it has such a ch
 
       for reply in replies {
         if line_breakers().has(char_of(code)) {
-          expect is_refused_for(reply, "name")
+          expect is_bad_field(reply, "name")
         } else {
           expect reply.status() < 300
         }
@@ -255,10 +248,10 @@ test "names and references have 1 to 200 characters, and only a reference may ha
     ]
 
     for (reply, accepted) in named {
-      expect if is_name { reply.status() == accepted } else { is_refused_for(reply, "name") }
+      expect if is_name { reply.status() == accepted } else { is_bad_field(reply, "name") }
     }
 
     paid = pay(id, reference: text)
-    expect if is_reference { paid.status() == 200 } else { is_refused_for(paid, "reference") }
+    expect if is_reference { paid.status() == 200 } else { is_bad_field(paid, "reference") }
   })
 }

@@ -11,10 +11,10 @@ import ./batch_routes { file_of, make_batch }
 import ./holidays { put_holiday }
 import ./main { jump_to, with_old_database, with_server }
 import ./payee_routes {
-  add_live_payee, add_payee, add_payee_last_week, bank, is_refused_for, put_bank, return_test,
-  send_test, state_of,
+  add_live_payee, add_payee, add_payee_last_week, bank, put_bank, return_test, send_test, state_of,
 }
 import ./payments { pay }
+import ./replies { is_bad_field, is_conflict }
 import ./treasurers { logged_in }
 
 with scenarios
@@ -65,16 +65,11 @@ test "a test entry's date is a day in the bank's zone that has come" {
     admin = logged_in("admin")
     id = add_payee_last_week(admin)
     jump_to("2027-03-02T01:00:00Z")
-    refused = send_test(admin, id, "2027-03-02")
-    expect refused.status() == 409 and refused.text_at("code") == "sent_in_future"
+    expect is_conflict(send_test(admin, id, "2027-03-02"), "sent_in_future")
     expect send_test(admin, 99, "2027-03-01").status() == 404
     expect send_test(admin, id, "2027-02-22").text_at("state") == "live"
     expect send_test(admin, id, "2027-03-01").text_at("state") == "waiting"
   })
-}
-
-fn is_too_early(reply: scenarios.Reply) -> Bool {
-  reply.status() == 409 and reply.text_at("code") == "sent_too_early"
 }
 
 test "a test entry can't be dated before its payee was added, even by a correction" {
@@ -86,7 +81,8 @@ test "a test entry can't be dated before its payee was added, even by a correcti
     untested = admin.get("/payees/{id}")
     for sent_on in ["2026-01-07", "0001-01-01", "2027-01-06"] {
       refused = send_test(admin, id, sent_on)
-      expect is_too_early(refused) and refused.contains("before the bank details were entered")
+      expect is_conflict(refused, "sent_too_early")
+        and refused.contains("before the bank details were entered")
       expect admin.get("/payees/{id}").body == untested.body
       expect pay(id).body == `{"approved":false,"payee_state":"prenote"}`
     }
@@ -94,7 +90,7 @@ test "a test entry can't be dated before its payee was added, even by a correcti
     waiting = send_test(admin, id, "2027-01-07")
     expect waiting.text_at("state") == "waiting"
     expect waiting.text_at("last_banking_day") == "2027-01-12"
-    expect is_too_early(send_test(admin, id, "2026-12-07"))
+    expect is_conflict(send_test(admin, id, "2026-12-07"), "sent_too_early")
     expect admin.get("/payees/{id}").body == waiting.body
 
     wait(5s)
@@ -112,7 +108,7 @@ test "a new name or address, or the same details again, doesn't move the earlies
       == 200
     expect put_bank(admin, id, bank("1111")).status() == 200
 
-    expect is_too_early(send_test(admin, id, "2027-01-03"))
+    expect is_conflict(send_test(admin, id, "2027-01-03"), "sent_too_early")
     live = send_test(admin, id, "2027-01-04")
     expect live.text_at("state") == "live" and live.text_at("last_banking_day") == "2027-01-07"
   })
@@ -128,7 +124,7 @@ test "the day on which a payee was added is a day in the bank's zone" {
 
     jump_to("2027-01-08T12:00:00-05:00")
     expect send_test(admin, before_midnight, "2027-01-07").text_at("state") == "waiting"
-    expect is_too_early(send_test(admin, after_midnight, "2027-01-07"))
+    expect is_conflict(send_test(admin, after_midnight, "2027-01-07"), "sent_too_early")
   })
 }
 
@@ -136,9 +132,9 @@ test "the other refusals come before that of a date that's too early" {
   with_server(() => {
     admin = logged_in("admin")
     id = add_payee(admin)
-    expect send_test(admin, id, "2026-03-01", version: 2).text_at("code") == "details_changed"
+    expect is_conflict(send_test(admin, id, "2026-03-01", version: 2), "details_changed")
     _ = return_test(admin, id)
-    expect send_test(admin, id, "2026-03-01").text_at("code") == "needs_details"
+    expect is_conflict(send_test(admin, id, "2026-03-01"), "needs_details")
   })
 }
 
@@ -179,17 +175,17 @@ test "an upgrade keeps the payees as they are, and dates their first details onc
 
     admin = logged_in("admin")
     expect send_test(admin, 1, "2026-12-02").text_at("state") == "live"
-    expect is_too_early(send_test(admin, 1, "2026-11-30"))
+    expect is_conflict(send_test(admin, 1, "2026-11-30"), "sent_too_early")
     expect send_test(admin, 1, "2026-12-01").text_at("state") == "live"
-    expect is_too_early(send_test(admin, 2, "2027-01-06"))
+    expect is_conflict(send_test(admin, 2, "2027-01-06"), "sent_too_early")
     expect send_test(admin, 2, "2027-01-07").text_at("state") == "waiting"
-    expect is_too_early(send_test(admin, 3, "2027-01-05"))
+    expect is_conflict(send_test(admin, 3, "2027-01-05"), "sent_too_early")
     expect send_test(admin, 3, "2027-01-06").text_at("state") == "waiting"
     expect put_bank(admin, 4, bank("1111")).text_at("state") == "prenote"
     wait(5s)
     expect since.outgoing_calls("MAIL").is_empty()
 
-    expect is_too_early(send_test(admin, 5, "2026-12-14"))
+    expect is_conflict(send_test(admin, 5, "2026-12-14"), "sent_too_early")
     expect send_test(admin, 5, "2026-12-15").text_at("state") == "live"
   })
 }
@@ -237,8 +233,8 @@ test "a change to any of a live payee's bank details sends it through the test a
       id = add_live_payee(admin)
       expect put_bank(admin, id, bank("1111")).text_at("state") == "live"
       expect put_bank(admin, id, details).text_at("state") == "prenote"
-      expect send_test(admin, id, "2027-03-01").text_at("code") == "details_changed"
-      expect send_test(admin, id, "2027-02-22", version: 2).text_at("code") == "sent_too_early"
+      expect is_conflict(send_test(admin, id, "2027-03-01"), "details_changed")
+      expect is_conflict(send_test(admin, id, "2027-02-22", version: 2), "sent_too_early")
       expect send_test(admin, id, "2027-03-01", version: 2).text_at("state") == "waiting"
     }
 
@@ -254,14 +250,14 @@ test "a returned payee doesn't go live until new details pass a new test" {
     _ = send_test(admin, id, "2027-03-01")
     expect return_test(admin, id, "closed").status() == 400
     expect return_test(admin, id, "R02").text_at("return_reason") == "The account is closed"
-    expect return_test(admin, id, "R02").text_at("code") == "needs_details"
+    expect is_conflict(return_test(admin, id, "R02"), "needs_details")
 
     jump_to("2027-03-08T12:00:00Z")
     expect state_of(admin, id) == "needs_details"
-    expect send_test(admin, id, "2027-03-08").text_at("code") == "needs_details"
+    expect is_conflict(send_test(admin, id, "2027-03-08"), "needs_details")
     expect put_bank(admin, id, bank("2222")).int_at("details_version") == 2
     _ = send_test(admin, id, "2027-03-08", version: 2)
-    expect return_test(admin, id, version: 1).text_at("code") == "details_changed"
+    expect is_conflict(return_test(admin, id, version: 1), "details_changed")
 
     jump_to("2027-03-12T00:00:00-05:00")
     expect state_of(admin, id) == "live"
@@ -372,7 +368,7 @@ test "an account number that only an earlier build accepted can't be entered aga
     start([])
     expect becomes_true(5s, () => anonymous().get("/healthz").end is :status(200))
     admin = logged_in("admin")
-    expect is_refused_for(put_bank(admin, 1, bank("-")), "account_number")
+    expect is_bad_field(put_bank(admin, 1, bank("-")), "account_number")
     payee = admin.get("/payees/1")
     expect payee.json_at("bank") == json.encode(bank("-"))
     expect payee.text_at("state") == "waiting" and payee.int_at("details_version") == 1

@@ -2,6 +2,7 @@ import tasks
 import server/scenarios { Reply, TestClient, anonymous, as_user }
 import ./main { jump_to, payables_token, with_server }
 import ./payee_routes { add_live_payee, add_payee, bank, put_bank, return_test, send_test }
+import ./replies { is_bad_field }
 import ./treasurers { logged_in }
 
 with scenarios
@@ -115,8 +116,7 @@ test "a payment with a blank reference is refused, and isn't recorded" {
   with_server(() => {
     admin = logged_in("admin")
     id = add_live_payee(admin)
-    refused = pay(id, reference: " ")
-    expect refused.status() == 400 and refused.text_at("field") == "reference"
+    expect is_bad_field(pay(id, reference: " "), "reference")
     expect pay(id, reference: "INV 7").body == approval("1111")
     expect references_in(admin.get("/payees/{id}/payments")) == ["INV 7"]
   })
@@ -127,7 +127,7 @@ test "a reference is accepted if, and only if, it has more than white space" {
     id = add_live_payee(logged_in("admin"))
     for space in " \t\n\r\u{b}\u{c}\u{85}\u{a0}\u{1680}\u{2003}\u{2028}\u{202f}\u{3000}".chars {
       for blank in ["{space}", "{space} {space}"] {
-        expect pay(id, reference: blank).text_at("field") == "reference"
+        expect is_bad_field(pay(id, reference: blank), "reference")
         expect pay(id, reference: "{blank}7{blank}").status() == 200
       }
     }

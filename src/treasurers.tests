@@ -4,6 +4,7 @@ import server/scenarios {
 }
 import ./main { with_empty_database, with_server }
 import ./payee_routes { add_payee }
+import ./replies { is_bad_field }
 
 with scenarios
 
@@ -228,8 +229,7 @@ test "with no accounts and no admin settings the server starts, and a later star
 
 test "an address that can't be mailed isn't invited" {
   with_server(() => {
-    reply = logged_in("admin").post("/treasurers", address_of("a%b"))
-    expect reply.status() == 400 and reply.text_at("field") == "email"
+    expect is_bad_field(logged_in("admin").post("/treasurers", address_of("a%b")), "email")
     expect accounts_listed().size == 1
   })
 }
