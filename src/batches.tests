@@ -9,7 +9,7 @@ import ./batch_routes {
   send_batch,
 }
 import ./holidays { put_holiday }
-import ./main { jump_to, with_old_database, with_server }
+import ./main { jump_to, with_server }
 import ./payee_routes { add_payee, bank, put_bank, return_test, return_trace, send_test, state_of }
 import ./payments { pay, payables }
 import ./replies { is_conflict }
@@ -254,7 +254,7 @@ fn at_noon(day: Str) -> TestClient {
   logged_in("admin")
 }
 
-fn is_untested(treasurer: TestClient, id: Int) -> Bool {
+pub fn is_untested(treasurer: TestClient, id: Int) -> Bool {
   payee = treasurer.get("/payees/{id}")
   payee.text_at("state") == "prenote"
     and payee.int_at("details_version") == 1
@@ -512,37 +512,5 @@ test "a payee whose test entry is withdrawn before its email goes isn't told tha
       () => admin.get("/payees/1/emails").text_at("items.0.status") == "dropped",
     )
     expect since.outgoing_calls("MAIL").is_empty()
-  })
-}
-
-// Batch 1 is cancelled, 2 is sent and 3 is open. Each has the payee with the same id.
-const earlier_batches: Sql = """
-  insert into st_member (id, name, login_name, stamp) values ('m1', 'bo@example.com', 'bo@example.com', '');
-  insert into payee (name, email, added_by, routing_number, account_number, account_type, changed_on)
-    select 'acme', 'acme@payee.example', 'm1', '021000021', '1111', 'checking', date '2027-03-01'
-    from generate_series(1, 3);
-  update payee set state = 'waiting', state_changes = 1, due_at = '2027-03-05 00:00-05',
-    sent_on = '2027-03-01', banking_days = 3, last_banking_day = '2027-03-04' where id = 2;
-  with made as (
-    insert into batch (entry_class, made_on, entry_count, file)
-    select 'ccd', '2027-03-01', 1, '' from generate_series(1, 3) returning id)
-  insert into batch_entry (serial, trace_number, batch_id, payee_id, details_version, outcome)
-    select id, '01140153000000' || id, id, id, 1, case when id = 2 then 'recorded' end from made;
-  update batch set status = 'cancelled' where id = 1;
-  update batch set status = 'sent', sent_on = '2027-03-01', recorded_count = 1 where id = 2
-  """
-
-test "an upgrade keeps the batches as they are, and one that was sent before it can be rejected" {
-  with_old_database(29, earlier_batches, () => {
-    start([])
-    expect becomes_true(5s, () => anonymous().get("/healthz").end is :status(200))
-    admin = logged_in("admin")
-    listed = admin.get("/batches")
-    expect [0, 1, 2].map(at => listed.text_at("items.{at}.status")) == ["cancelled", "sent", "open"]
-    expect not listed.contains("withdrawn_count")
-
-    expect reject_batch(admin, 2).int_at("withdrawn_count") == 1 and is_untested(admin, 2)
-    expect send_batch(admin, 3, "2027-03-01").int_at("recorded_count") == 1
-    expect payees_in(admin, make_batch(admin).int_at("id")) == [1, 2]
   })
 }

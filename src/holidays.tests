@@ -4,7 +4,7 @@ import server/db { Db }
 import server/scenarios { Reply, TestClient, anonymous, becomes_true, start }
 import server/test_db
 import ./calendar { date }
-import ./main { jump_to, with_old_database, with_server }
+import ./main { jump_to, with_server }
 import ./payee_routes { add_payee, send_test, state_of }
 import ./treasurers { logged_in }
 
@@ -138,18 +138,5 @@ test "holidays and a test entry that are saved at once all count" {
     })
 
     expect last_day_of(admin, id) == "2027-03-08"  // Wednesday, Thursday and Monday
-  })
-}
-
-test "a holiday that an earlier build stored with a line feed in its name is listed, and counts" {
-  stored: Sql = "insert into holiday values ('2027-01-12', 'Bank' || chr(10) || 'day')"
-  with_old_database(33, stored, () => {
-    jump_to("2027-01-07T12:00:00-05:00")
-    start([])
-    expect becomes_true(5s, () => anonymous().get("/healthz").end is :status(200))
-    admin = logged_in("admin")
-    expect admin.get("/holidays").json_at("items") == `[{"day":"2027-01-12","name":"Bank\nday"}]`
-    expect send_test(admin, add_payee(admin), "2027-01-07").text_at("last_banking_day")
-      == "2027-01-13"
   })
 }

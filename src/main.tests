@@ -22,12 +22,9 @@ pub fn with_settings(ach: [Str], scene: fn()) {
   run(database.Migrations.steps, [], ach, autostart: true, scene)
 }
 
-// The database has no tables yet, and the scene has to start the server.
-pub fn with_empty_database(scene: fn()) { run([], [], ach_settings, autostart: false, scene) }
-
-// The database is as an earlier build left it, and the scene has to start the server.
-pub fn with_old_database(migration_count: Size, rows: Sql, scene: fn()) {
-  run(database.Migrations.steps[..migration_count], [rows], ach_settings, autostart: false, scene)
+// The database has only its first migrations and these rows, and the scene has to start the server.
+pub fn with_stopped_server(migration_count: Size, rows: [Sql], scene: fn()) {
+  run(database.Migrations.steps[..migration_count], rows, ach_settings, autostart: false, scene)
 }
 
 // `service` runs on the same network until the scene ends.

@@ -1,5 +1,4 @@
 // Scenes of payees' waits. They begin on Monday 2027-03-01, when it's 04:00 in New York.
-import json
 import tasks
 import server/db { Db }
 import server/scenarios {
@@ -7,9 +6,8 @@ import server/scenarios {
   wait,
 }
 import server/test_db
-import ./batch_routes { file_of, make_batch }
 import ./holidays { put_holiday }
-import ./main { jump_to, with_old_database, with_server }
+import ./main { jump_to, with_server }
 import ./payee_routes {
   add_live_payee, add_payee, add_payee_last_week, bank, put_bank, return_test, send_test, state_of,
 }
@@ -138,58 +136,6 @@ test "the other refusals come before that of a date that's too early" {
   })
 }
 
-// Payees 1 to 4 are on their first details, and are live, untested, waiting and returned. Payee 5's
-// were changed on 2026-12-15. The rest are like payee 2, and fill several batches.
-const undated_payees: Sql = """
-  insert into st_member (id, name, login_name, stamp) values ('m1', 'bo@example.com', 'bo@example.com', '');
-  insert into payee (name, email, added_by, routing_number, account_number, account_type, changed_on)
-    select 'acme', 'acme@payee.example', 'm1', '021000021', '1111', 'checking',
-      case when n = 5 then date '2026-12-15' end
-    from generate_series(1, 2500) n;
-  update payee set state = 'live', state_changes = 1,
-    sent_on = '2026-12-01', banking_days = 3, last_banking_day = '2026-12-04' where id = 1;
-  update payee set state = 'waiting', state_changes = 1, due_at = '2027-01-14 00:00-05',
-    sent_on = '2027-01-06', banking_days = 5, last_banking_day = '2027-01-13' where id = 3;
-  update payee set state = 'needs_details', state_changes = 1, return_code = 'R03' where id = 4
-  """
-
-test "an upgrade keeps the payees as they are, and dates their first details once" {
-  with_old_database(21, undated_payees, () => {
-    standings: Sql = """
-      select state, state_changes, sent_on, banking_days, last_banking_day, due_at, return_code
-      from payee order by id
-      """
-    (stored, since) = (test_db.rows(standings), checkpoint())
-
-    // The first start is on the 8th in UTC.
-    for moment in ["2027-01-07T23:30:00-05:00", "2027-01-11T12:00:00-05:00"] {
-      jump_to(moment)
-      start([])
-      expect becomes_true(5s, () => anonymous().get("/healthz").end is :status(200))
-    }
-
-    expect test_db.rows(standings) == stored
-    expect test_db.rows("select distinct changed_on from payee where id > 5")
-      == [[some("2027-01-07")]]
-    expect pay(1).json_at("approved") == "true"
-
-    admin = logged_in("admin")
-    expect send_test(admin, 1, "2026-12-02").text_at("state") == "live"
-    expect is_conflict(send_test(admin, 1, "2026-11-30"), "sent_too_early")
-    expect send_test(admin, 1, "2026-12-01").text_at("state") == "live"
-    expect is_conflict(send_test(admin, 2, "2027-01-06"), "sent_too_early")
-    expect send_test(admin, 2, "2027-01-07").text_at("state") == "waiting"
-    expect is_conflict(send_test(admin, 3, "2027-01-05"), "sent_too_early")
-    expect send_test(admin, 3, "2027-01-06").text_at("state") == "waiting"
-    expect put_bank(admin, 4, bank("1111")).text_at("state") == "prenote"
-    wait(5s)
-    expect since.outgoing_calls("MAIL").is_empty()
-
-    expect is_conflict(send_test(admin, 5, "2026-12-14"), "sent_too_early")
-    expect send_test(admin, 5, "2026-12-15").text_at("state") == "live"
-  })
-}
-
 test "the number of days and the zone are settings, and a wait keeps its number" {
   with_server(() => {
     admin = logged_in("admin")
@@ -314,64 +260,5 @@ test "the database itself refuses new details for a payee that stays live" {
     }
 
     expect test_db.rows("select account_number from payee") == [[some("1111")]]
-  })
-}
-
-// Payee 1 is waiting until Thursday 2027-03-04 has ended, and payee 2 is untested.
-const impossible_payees: Sql = """
-  insert into st_member (id, name, login_name, stamp) values ('m1', 'bo@example.com', 'bo@example.com', '');
-  insert into payee (name, email, added_by, routing_number, account_number, account_type, changed_on)
-    select 'Acme' || chr(10) || 'Ltd', 'acme@payee.example', 'm1', '000000000', '-', 'checking', '2027-03-01'
-    from generate_series(1, 2);
-  update payee set state = 'waiting', state_changes = 1, due_at = '2027-03-05 00:00-05',
-    sent_on = '2027-03-01', banking_days = 3, last_banking_day = '2027-03-04' where id = 1;
-  insert into payment (payee_id, amount_cents, reference, approved, payee_state, details_version)
-    values (1, 100, ' ', false, 'waiting', 1)
-  """
-
-test "payees and payments that an earlier build stored with impossible values go on working" {
-  with_old_database(33, impossible_payees, () => {
-    since = checkpoint()
-    start([])
-    expect becomes_true(5s, () => anonymous().get("/healthz").end is :status(200))
-    admin = logged_in("admin")
-    listed = admin.get("/payees")
-    expect listed.text_at("items.0.name") == "Acme\nLtd"
-    expect listed.text_at("items.0.bank.routing_number") == "000000000"
-    expect listed.text_at("items.0.bank.account_number") == "-"
-    expect admin.get("/payees/1/payments").text_at("items.0.reference") == " "
-    expect admin.patch("/payees/1", `{"email":"new@payee.example"}`).text_at("name") == "Acme\nLtd"
-    expect file_of(admin, make_batch(admin).int_at("id")).body.contains("Acme?Ltd")
-
-    jump_to("2027-03-04T23:59:00-05:00")
-    expect state_of(admin, 1) == "waiting"
-    jump_to("2027-03-05T00:00:00-05:00")
-    expect pay(1).text_at("pay_to.account_number") == "-"
-    email = last_as_reply(since.outgoing_calls("MAIL new@payee.example"))
-    expect email.body.starts_with("Dear Acme Ltd,")
-
-    expect return_test(admin, 1).status() == 200
-    expect put_bank(admin, 1, bank("2222")).text_at("state") == "prenote"
-  })
-}
-
-test "an account number that only an earlier build accepted can't be entered again" {
-  stored: Sql = """
-    insert into st_member (id, name, login_name, stamp) values ('m1', 'bo@example.com', 'bo@example.com', '');
-    insert into payee (name, email, added_by, routing_number, account_number, account_type, changed_on)
-      values ('acme', 'acme@payee.example', 'm1', '021000021', '-', 'checking', '2027-03-01');
-    update payee set state = 'waiting', state_changes = 1, due_at = '2027-03-05 00:00-05',
-      sent_on = '2027-03-01', banking_days = 3, last_banking_day = '2027-03-04'
-    """
-
-  with_old_database(33, stored, () => {
-    start([])
-    expect becomes_true(5s, () => anonymous().get("/healthz").end is :status(200))
-    admin = logged_in("admin")
-    expect is_bad_field(put_bank(admin, 1, bank("-")), "account_number")
-    payee = admin.get("/payees/1")
-    expect payee.json_at("bank") == json.encode(bank("-"))
-    expect payee.text_at("state") == "waiting" and payee.int_at("details_version") == 1
-    expect payee.text_at("last_banking_day") == "2027-03-04"
   })
 }

@@ -2,7 +2,7 @@ import json
 import server/scenarios {
   Reply, TestClient, anonymous, as_user, becomes_true, checkpoint, kill, last_as_reply, start,
 }
-import ./main { with_empty_database, with_server }
+import ./main { with_server, with_stopped_server }
 import ./payee_routes { add_payee }
 import ./replies { is_bad_field }
 
@@ -215,7 +215,7 @@ test "a bad admin setting stops the start, even once there are accounts" {
 }
 
 test "with no accounts and no admin settings the server starts, and a later start adds the admin" {
-  with_empty_database(() => {
+  with_stopped_server(migration_count: 0, rows: [], () => {
     since = checkpoint()
     expect restart("", "") is :serves
     expect since.log_lines().any(line => line.contains("there are no accounts"))
