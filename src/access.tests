@@ -10,7 +10,7 @@ import ./payee_routes {
   add_live_payee, add_payee, bank, put_bank, return_test, return_trace, send_test,
 }
 import ./payments { pay, payables }
-import ./treasurers { id_of, invited, logged_in }
+import ./treasurers { invited, logged_in }
 
 with scenarios
 

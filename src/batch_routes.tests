@@ -142,7 +142,7 @@ test "batches and their entries are listed a page at a time" {
   })
 }
 
-test "a batch needs all three settings" {
+test "making a batch needs all three ACH settings" {
   unset = each("ACH_ROUTING", "ACH_COMPANY_ID", "ACH_COMPANY_NAME")
   with_server(() => {
     admin = logged_in("admin")
@@ -158,7 +158,7 @@ test "a batch needs all three settings" {
   })
 }
 
-test "with none of those settings, the server works as before" {
+test "with no ACH settings, no batch is made, but a payee can still go live" {
   with_settings([], () => {
     admin = logged_in("admin")
     expect is_conflict(make_batch(admin), "not_configured")

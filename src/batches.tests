@@ -133,7 +133,7 @@ test "a batch's wait is the one that's recorded singly, and is corrected singly"
   })
 }
 
-test "if one payee's test entry is refused, nothing is saved" {
+test "if one payee's test entry is refused, marking its batch sent saves nothing" {
   with_server(() => {
     admin = logged_in("admin")
     earlier = add_payee(admin)
@@ -376,7 +376,7 @@ test "a rejection stops a live payee whose test entry was recorded before its ba
   })
 }
 
-test "a rejection leaves such a payee alone once it has been returned or given new details" {
+test "a rejection leaves an already_recorded payee alone once it's returned or has new details" {
   with_server(() => {
     (c, d, e) = (1, 2, 3)
     _ = send_on_monday(["c", "d", "e"], singly: [c, d, e])

@@ -7,7 +7,7 @@ fn add(start: Str, count: BankingDays, holidays: [Str] = []) -> Text {
 }
 
 // 2027-03-01 is a Monday.
-test "the start isn't counted, and nor are weekends" {
+test "a count of banking days leaves out its start and the weekends" {
   expect add("2027-03-01", 3) == "2027-03-04"
   expect add("2027-03-02", 3) == "2027-03-05"
   expect add("2027-03-03", 3) == "2027-03-08"

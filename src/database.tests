@@ -130,7 +130,7 @@ test "new details can't pass by a test entry from before they were entered" {
   })
 }
 
-test "the rules let a payee through in the first and the last zone" {
+test "the database's rules let a payee go live in the first and the last time zone" {
   (zone, offset) = each(("Pacific/Kiritimati", "+14:00"), ("Etc/GMT+12", "-12:00"))
   with_server(() => {
     kill()

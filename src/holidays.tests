@@ -1,7 +1,7 @@
 import json
 import tasks
 import server/db { Db }
-import server/scenarios { Reply, TestClient, anonymous, becomes_true, start }
+import server/scenarios { Reply, TestClient, anonymous }
 import server/test_db
 import ./calendar { date }
 import ./main { jump_to, with_server }

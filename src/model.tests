@@ -460,7 +460,7 @@ test "payees, payments and emails agree with the model through long histories" {
   })
 }
 
-test "they agree through long histories that have batches" {
+test "the server agrees with the model through long histories that have batches" {
   set_time_limit(5m)
   seed = each(1, 2)
   with_server(() => {
@@ -474,7 +474,7 @@ test "they agree through long histories that have batches" {
   })
 }
 
-test "they agree through long histories in which batches are rejected" {
+test "the server agrees with the model through long histories in which batches are rejected" {
   set_time_limit(5m)
   seed = each(1, 2)
   with_server(() => {
@@ -491,7 +491,11 @@ test "they agree through long histories in which batches are rejected" {
 }
 
 // `stet test --for` tries new seeds here.
-test "they agree through any short history" (seed: u32, has_batches: Bool, has_rejections: Bool) {
+test "the server agrees with the model through any short history" (
+  seed: u32,
+  has_batches: Bool,
+  has_rejections: Bool,
+) {
   set_time_limit(5m)
   with_server(() => { _ = run_history(seed, 30, has_batches, has_rejections) })
 }

@@ -56,7 +56,7 @@ test "a file is laid out as the bank wants it" {
   expect file(example_header(), [acme(), zoe]) == example_file()
 }
 
-test "nines fill the last block, and a full one gets none" {
+test "nines fill a file's last block, and a full one gets none" {
   (count, blocks, nines) = each((1, 1, 5), (6, 1, 0), (7, 2, 9), (16, 2, 0), (5_000, 501, 6))
   written = file(example_header(), List.filled(count, acme())).lines()
   expect written.size == blocks * 10 and written.count(line => line == "9".repeat(94)) == nines
@@ -64,12 +64,12 @@ test "nines fill the last block, and a full one gets none" {
   expect written[count + 3].starts_with("9000001{blocks.zero_pad(6)}{count.zero_pad(8)}")
 }
 
-test "the hash keeps the last ten digits of its sum" {
+test "a file's hash keeps the last ten digits of its sum" {
   written = file(example_header(), List.filled(5_000, acme())).lines()
   expect written[5_002][10..20] == "0500010000" and written[5_003][21..31] == "0500010000"
 }
 
-test "the modifier goes back to A after Z" {
+test "a file's modifier goes back to A after Z" {
   (earlier_that_day, modifier) = each((1, "B"), (25, "Z"), (26, "A"), (53, "B"))
   expect file(Header { ..example_header(), earlier_that_day }, [acme()])[33..34] == modifier
 }

@@ -55,7 +55,7 @@ test "the admin is emailed in place of a treasurer who has left" {
   })
 }
 
-test "that's the admin who was added last, even for an earlier admin's payee" {
+test "the newest admin is emailed in place of a treasurer or an earlier admin who has left" {
   with_server(() => {
     (admins, bobs) = (add_payee(logged_in("admin")), add_payee(invited("bob")))
     cy = new_admin("cy")
@@ -66,7 +66,7 @@ test "that's the admin who was added last, even for an earlier admin's payee" {
   })
 }
 
-test "it's the later of two admins to whom an earlier build gave the same role" {
+test "of two admins to whom an earlier build gave the same role, the later hears of a return" {
   with_server(() => {
     id = add_payee(invited("bob"))
     _ = new_admin("cy")
@@ -185,7 +185,7 @@ test "one person hears of a return, unless neither its treasurer nor the newest 
   })
 }
 
-test "the admin hears of a return whose treasurer is refused on the last try, or has no true address" {
+test "the admin hears of a return whose treasurer is refused on the last try, or can't be mailed" {
   is_last_try = each(true, false)
   with_fake_relay((admin, bob) => {
     Relay.answers["bob@example.com"] = try_later()

@@ -182,7 +182,7 @@ pub fn line_breakers() -> List<Char> {
 
 fn char_of(code: Int) -> Char { Char.of(u32(code)) else panic("it's a character") }
 
-test "wherever a name is entered, it's refused if, and only if, it has such a character" {
+test "wherever a name is entered, just control characters and line separators are refused" {
   set_time_limit(2m)
   (before, after) = each(("", "Acme"), ("Acme", "Ltd"), ("Acme", ""))
   with_server(() => {

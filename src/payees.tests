@@ -2,8 +2,7 @@
 import tasks
 import server/db { Db }
 import server/scenarios {
-  anonymous, becomes_true, checkpoint, consistently, day, kill, last_as_reply, move_clock, start,
-  wait,
+  becomes_true, checkpoint, consistently, day, kill, move_clock, start, wait,
 }
 import server/test_db
 import ./holidays { put_holiday }
@@ -12,7 +11,7 @@ import ./payee_routes {
   add_live_payee, add_payee, add_payee_last_week, bank, put_bank, return_test, send_test, state_of,
 }
 import ./payments { pay }
-import ./replies { is_bad_field, is_conflict }
+import ./replies { is_conflict }
 import ./treasurers { logged_in }
 
 with scenarios
@@ -126,7 +125,7 @@ test "the day on which a payee was added is a day in the bank's zone" {
   })
 }
 
-test "the other refusals come before that of a date that's too early" {
+test "details_changed and needs_details come before sent_too_early among a test entry's refusals" {
   with_server(() => {
     admin = logged_in("admin")
     id = add_payee(admin)
