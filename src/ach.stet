@@ -2,7 +2,7 @@
 import json { Json }
 import sql { Row }
 
-// As they're stored. Earlier builds accepted some that `NewBankDetails` doesn't.
+// As they're stored. Earlier builds accepted some that `EnteredBankDetails` doesn't.
 pub data BankDetails is Json, Row {
   routing_number: RoutingNumber,
   account_number: AccountNumber,
@@ -19,18 +19,18 @@ pub type AccountType = checking | savings
 pub AccountType is Row
 
 // As they're entered.
-pub data NewBankDetails is Json {
-  routing_number: NewRoutingNumber,
-  account_number: NewAccountNumber,
+pub data EnteredBankDetails is Json {
+  routing_number: EnteredRoutingNumber,
+  account_number: EnteredAccountNumber,
   account_type: AccountType,
 }
 
-pub type NewRoutingNumber = RoutingNumber where it != "000000000", "can't be all zeros"
+pub type EnteredRoutingNumber = RoutingNumber where it != "000000000", "can't be all zeros"
 
-pub type NewAccountNumber = AccountNumber
+pub type EnteredAccountNumber = AccountNumber
   where it.bytes.any(byte => byte != '-'), "must have a digit or a letter"
 
-pub fn NewBankDetails.to_stored(self) -> BankDetails {
+pub fn EnteredBankDetails.to_stored(self) -> BankDetails {
   BankDetails {
     routing_number: @routing_number,
     account_number: @account_number,

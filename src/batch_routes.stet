@@ -65,11 +65,11 @@ fn download(_: Treasurer, edit tx: Tx, id: Id<Batches>) -> http.Response {
 }
 
 // A null could be a client's empty list, so it isn't taken to mean everyone.
-data NewBatch { entry_class: EntryClass, payee_ids: List<Id<Payees>>? }
-NewBatch is Json { null_is_none = false }
+data BatchRequest { entry_class: EntryClass, payee_ids: List<Id<Payees>>? }
+BatchRequest is Json { null_is_none = false }
 
-fn make(_: Treasurer, edit tx: Tx, new: NewBatch) -> Created<Batch> {
-  Created(batches.make(edit tx, new.entry_class, new.payee_ids))
+fn make(_: Treasurer, edit tx: Tx, wanted: BatchRequest) -> Created<Batch> {
+  Created(batches.make(edit tx, wanted.entry_class, wanted.payee_ids))
 }
 
 data Sent is Json { sent_on: Date }

@@ -9,7 +9,7 @@ import server/tables
 import server/verbs { Verbs }
 import ./access { Treasurer }
 import ./calendar { Calendar }
-import ./names { NewName }
+import ./fields { EnteredName }
 import ./payees
 
 pub fn add_routes(edit router: http.Router<Text>) {
@@ -29,7 +29,7 @@ fn list(_: Treasurer, paging: owned.Wanted<100>) -> Page<Holiday> {
   db.page<Holiday>(Holiday.rows(), "day", paging.page())
 }
 
-data Naming is Json { name: NewName }
+data Naming is Json { name: EnteredName }
 
 // Adds a holiday, or renames the one on that day.
 fn put(_: Treasurer, edit tx: Tx, day: Date, body: Naming) { change(edit tx, day, body.name) }
@@ -37,7 +37,7 @@ fn put(_: Treasurer, edit tx: Tx, day: Date, body: Naming) { change(edit tx, day
 fn remove(_: Treasurer, edit tx: Tx, day: Date) { change(edit tx, day, none) }
 
 // Every change to the calendar goes through here. A day with no name is no longer a holiday.
-fn change(edit tx: Tx, day: Date, name: NewName?) {
+fn change(edit tx: Tx, day: Date, name: EnteredName?) {
   claim after save(_, changed, _) returned _ { payees.recount_waits_over(_, changed) called }
   claim if succeeds { payees.recount_waits_over never failed }
 
@@ -45,7 +45,7 @@ fn change(edit tx: Tx, day: Date, name: NewName?) {
   payees.recount_waits_over(edit tx, day)
 }
 
-fn save(edit tx: Tx, day: Date, name: NewName?) {
+fn save(edit tx: Tx, day: Date, name: EnteredName?) {
   given = name else return tx.must_change("delete from {Holiday.rows()} where day = {day}")
   tx.execute("""
     insert into {Holiday.rows()} (day, name) values ({day}, {given})

@@ -1,13 +1,13 @@
 // What the emails say.
 import ./ach { BankDetails }
-import ./names
+import ./fields
 import ./notice_recipients { Absentee, Recipient }
 import ./notices { Notice }
 import ./payees { Payee }
 
 // Returns the subject and the text. Neither has any bank details.
 pub fn compose(notice: Notice, payee: Payee, recipient: Recipient) -> (Text, Text) {
-  name = names.on_one_line(payee.name)
+  name = fields.on_one_line(payee.name)
   match notice.news() {
     :went_live => ("Your payments will begin", went_live_text(name))
     :returned(code) => (

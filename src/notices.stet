@@ -68,21 +68,23 @@ pub type Status =
 
 Status is Row
 
-data NewNotice { payee_id: Id<Payees>, state_change: Int, kind: Kind, return_code: ReturnCode? }
+// A notice that's about to be saved.
+data Draft { payee_id: Id<Payees>, state_change: Int, kind: Kind, return_code: ReturnCode? }
 
 // Queues the emails that these changes call for.
 pub fn announce(edit tx: Tx, changes: [Change]) {
-  new = changes.filter_map(NewNotice.of)
-  if new.is_empty() { return }
+  drafts = changes.filter_map(Draft.of)
+  if drafts.is_empty() { return }
   tx.execute("""
     insert into {Notice.rows()} (payee_id, state_change, kind, return_code)
-    select * from unnest({new.map(it => it.payee_id)}::bigint[], {new.map(it => it.state_change)}::bigint[],
-      {new.map(it => it.kind)}::text[], {new.map(it => it.return_code)}::text[])
+    select * from unnest({drafts.map(it => it.payee_id)}::bigint[],
+      {drafts.map(it => it.state_change)}::bigint[],
+      {drafts.map(it => it.kind)}::text[], {drafts.map(it => it.return_code)}::text[])
     """)
 }
 
 // The email, if there's one, for a state that the payee has just entered.
-fn NewNotice.of(change: Change) -> NewNotice? {
+fn Draft.of(change: Change) -> Draft? {
   claim (result is not none)
     == (change.now.columns.state != change.was.columns.state
       and change.now.columns.state is :live | :needs_details)
@@ -99,7 +101,7 @@ fn NewNotice.of(change: Change) -> NewNotice? {
     :prenote | :waiting => return none
   }
 
-  NewNotice { payee_id: id, state_change: state_changes, kind, return_code: columns.return_code }
+  Draft { payee_id: id, state_change: state_changes, kind, return_code: columns.return_code }
 }
 
 pub fn page(edit tx: Tx, payee_id: Id<Payees>, wanted: db.PageRequest) -> Page<Notice> {

@@ -8,10 +8,10 @@ import server/owned
 import server/row_ids { Id }
 import server/verbs { Verbs }
 import ./access { Treasurer }
-import ./ach { BankDetails, NewBankDetails, ReturnCode }
+import ./ach { BankDetails, EnteredBankDetails, ReturnCode }
 import ./batches
-import ./names { NewName }
-import ./payees { Email, Payee, Payees }
+import ./fields { Email, EnteredName }
+import ./payees { Payee, Payees }
 import ./policy
 import ./standing { State, TestEntry }
 
@@ -72,13 +72,13 @@ fn show(_: Treasurer, edit tx: Tx, id: Id<Payees>) -> PayeeView {
   PayeeView.of(error.found(payees.find(edit tx, id)))
 }
 
-data NewPayee is Json { name: NewName, email: Email, bank: NewBankDetails }
+data PayeeRequest is Json { name: EnteredName, email: Email, bank: EnteredBankDetails }
 
-fn add(treasurer: Treasurer, edit tx: Tx, new: NewPayee) -> Created<PayeeView> {
-  Created(PayeeView.of(payees.add(edit tx, new.name, new.email, new.bank, treasurer.id)))
+fn add(treasurer: Treasurer, edit tx: Tx, wanted: PayeeRequest) -> Created<PayeeView> {
+  Created(PayeeView.of(payees.add(edit tx, wanted.name, wanted.email, wanted.bank, treasurer.id)))
 }
 
-data Contact { name: NewName?, email: Email? }
+data Contact { name: EnteredName?, email: Email? }
 Contact is Json { null_is_none = false }
 
 fn change_contact(_: Treasurer, edit tx: Tx, id: Id<Payees>, contact: Contact) -> PayeeView {
@@ -114,6 +114,6 @@ fn record_traced_return(_: Treasurer, edit tx: Tx, returned: TracedReturn) -> Pa
   )
 }
 
-fn enter_details(_: Treasurer, edit tx: Tx, id: Id<Payees>, bank: NewBankDetails) -> PayeeView {
+fn enter_details(_: Treasurer, edit tx: Tx, id: Id<Payees>, bank: EnteredBankDetails) -> PayeeView {
   PayeeView.of(payees.record(edit tx, id, :details_entered(bank.to_stored())))
 }

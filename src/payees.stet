@@ -1,6 +1,5 @@
 // Keeps the payees. Each change to one's standing goes through `Standing.after`.
 import error
-import smtp
 import sql { Row }
 import time { Date }
 import server/db { Page, Tx }
@@ -8,10 +7,10 @@ import server/jobs_sql
 import server/row
 import server/row_ids { Id }
 import server/tables
-import ./ach { BankDetails, NewBankDetails, ReturnCode }
+import ./ach { BankDetails, EnteredBankDetails, ReturnCode }
 import ./calendar { BankingDays, Calendar }
+import ./fields { Email, EnteredName, Name }
 import ./holidays
-import ./names { NewName }
 import ./notices
 import ./policy
 import ./standing { Event, Stage, Standing, State, TestEntry }
@@ -27,13 +26,6 @@ pub Payees is row_ids.Table {
   Key = Int
   fn column() -> row_ids.Column { Payees.whole().ids_in("id") }
 }
-
-// As it's stored. Earlier builds accepted some that `NewName` doesn't.
-pub type Name = Text
-  where not it.is_blank() and it.char_count() <= 200, "must have 1 to 200 characters"
-
-pub type Email = Text
-  where smtp.Address.parse_international(it) is not none, "must be an email address"
 
 pub data Payee is Row {
   id: Id<Payees>,
@@ -113,7 +105,13 @@ pub fn everyone() -> sql.Rows<Payees> { Payees.rows().read_only() }
 // The payees whose details have no test entry yet.
 pub fn untested() -> sql.Rows<Payees> { Payees.rows().where("state = 'prenote'").read_only() }
 
-pub fn add(edit tx: Tx, name: NewName, email: Email, bank: NewBankDetails, added_by: Str) -> Payee {
+pub fn add(
+  edit tx: Tx,
+  name: EnteredName,
+  email: Email,
+  bank: EnteredBankDetails,
+  added_by: Str,
+) -> Payee {
   row.required(tx.execute_one<Payee>("""
     insert into {Payees.rows()} (name, email, added_by, routing_number, account_number, account_type,
       changed_on)
@@ -124,8 +122,8 @@ pub fn add(edit tx: Tx, name: NewName, email: Email, bank: NewBankDetails, added
 }
 
 // Earlier builds didn't date a payee's first details. This runs at startup and not as a migration,
-// because the database doesn't know the bank's zone. It goes in batches, since one long update
-// would lose to each write by a copy that's still serving.
+// because the database doesn't know the bank's zone. It dates 1,000 rows at a time, since one long
+// update would lose to each write by a copy that's still serving.
 pub fn date_first_details() {
   today = policy.today()
   var last_id = 0
@@ -141,7 +139,7 @@ pub fn date_first_details() {
   }
 }
 
-pub fn set_contact(edit tx: Tx, id: Id<Payees>, name: NewName?, email: Email?) -> Payee {
+pub fn set_contact(edit tx: Tx, id: Id<Payees>, name: EnteredName?, email: Email?) -> Payee {
   error.found(tx.execute_one<Payee>("""
     update {Payees.rows()} set name = coalesce({name}, name), email = coalesce({email}, email)
     where id = {id} returning *
@@ -252,7 +250,8 @@ fn Change.of(was: Payee, event: Event, calendar: Calendar, today: Date) -> Chang
   Change { was, event, now: Payee { ..copy was, columns: Columns.of(next), state_changes, due_at } }
 }
 
-// This is the only write of a payee's standing, and main.stet has the rules for calling it.
+// Every event is saved here, and main.stet has the rules for calling it. A standing's only other
+// writes are by `add`, which gives a payee its first, and by `date_first_details`.
 fn save(edit tx: Tx, changes: [Change]) {
   if changes is [only] { return tx.save(Payees.rows(), only.was, only.now) }
 

@@ -10,6 +10,7 @@ import server/tables
 import server/verbs { Verbs }
 import ./access { Payables, Treasurer }
 import ./ach { BankDetails }
+import ./fields { Cents, EnteredReference }
 import ./payees { Payees }
 import ./standing { Standing, State }
 
@@ -40,13 +41,7 @@ fn decide(payee: Standing) -> Decision {
 type Payments {}
 Payments is tables.Shared { name = "payment" }
 
-type Cents = Int where it > 0
-
-type Reference = Text
-  where not it.is_blank() and it.char_count() <= 200,
-    "must have 1 to 200 characters, and not just white space"
-
-data Request is Json { payee_id: Id<Payees>, amount_cents: Cents, reference: Reference }
+data Request is Json { payee_id: Id<Payees>, amount_cents: Cents, reference: EnteredReference }
 
 fn request(_: Payables, edit tx: Tx, wanted: Request) -> Decision {
   // The reply is about the payee that was asked for, as it's stored now.

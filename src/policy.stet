@@ -3,7 +3,7 @@ import settings
 import time { Date }
 import tzdata
 import zone { LocalTime, Zone }
-import ./ach { NewRoutingNumber }
+import ./ach { EnteredRoutingNumber }
 import ./calendar { BankingDays }
 import ./nacha { CompanyId, CompanyName, Originator }
 
@@ -28,7 +28,7 @@ pub fn from_settings() -> Policy {
 fn originator_from_settings() -> Originator? {
   routing_number = settings.parsed(
     "ACH_ROUTING",
-    text => NewRoutingNumber.of(text),
+    text => EnteredRoutingNumber.of(text),
     "nine digits, with the right check digit, and not all zeros",
   )
   company_id = settings.parsed("ACH_COMPANY_ID", text => CompanyId.of(text), "10 letters or digits")

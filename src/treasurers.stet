@@ -10,8 +10,8 @@ import server/members_sql
 import server/password_reset
 import server/verbs { Verbs }
 import ./access { Admin, Treasurer, accounts }
+import ./fields { Email }
 import ./mailer { Mailer }
-import ./payees { Email }
 
 pub fn add_routes(edit router: http.Router<Text>) {
   router.read("GET /treasurers", list)
