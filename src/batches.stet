@@ -12,6 +12,7 @@ import ./holidays
 import ./nacha { EntryClass, Originator, Serial }
 import ./payees { Payee, Payees }
 import ./policy
+import ./refusals { Refusal }
 import ./standing { Event, TestEntry }
 
 const max_entries = 5_000
@@ -58,43 +59,27 @@ Entry is tables.Shared { name = "batch_entry" }
 pub type Outcome = details_changed | needs_details | already_recorded | recorded
 pub Outcome is Json, Row
 
-table Refusal           | message: error.Sentence {
-  not_configured        | "Batches need ACH_ROUTING, ACH_COMPANY_ID and ACH_COMPANY_NAME to be set."
-  nothing_to_send       | "There's no payee that needs a test entry and isn't in a batch already."
-  trace_numbers_used_up | "There aren't enough trace numbers left for this batch."
-  no_banking_day        | "There's no banking day left before the year 10000."
-  batch_closed          | "The batch has already been sent or cancelled."
-  batch_not_sent        | "Only a batch that's marked sent can be rejected, and only once."
-  batch_cancelled       | "The batch was cancelled, so its file mustn't go to the bank."
-  sent_too_early        | "That date is before the batch was made."
-  sent_in_future        | "That date hasn't come yet."
-}
-
-fn Refusal.conflict(self) -> error.Error { error.conflict(@message, code: "{self}") }
-
 fn summaries() -> sql.Rows<Batch> { "select {batch_columns} from {Batches.rows()}" }
 
 pub fn find(edit tx: Tx, id: Id<Batches>) -> Batch? { tx.find<Batch>(summaries(), id) }
 
 // Returns a batch that can still be sent or cancelled.
 pub fn find_open(edit tx: Tx, id: Id<Batches>) -> Batch {
-  claim if succeeds {
-    result.status is :open and last find(_, id) returned some(result)
-  }
-
-  batch = error.found(find(edit tx, id))
-  if batch.status is not :open { fail Refusal.batch_closed.conflict() }
-  batch
+  find_with_status(edit tx, id, :open, otherwise: :batch_closed)
 }
 
 // Returns a batch that can be rejected.
 pub fn find_sent(edit tx: Tx, id: Id<Batches>) -> Batch {
+  find_with_status(edit tx, id, :sent, otherwise: :batch_not_sent)
+}
+
+fn find_with_status(edit tx: Tx, id: Id<Batches>, status: Status, otherwise: Refusal) -> Batch {
   claim if succeeds {
-    result.status is :sent and last find(_, id) returned some(result)
+    result.status == status and last find(_, id) returned some(result)
   }
 
   batch = error.found(find(edit tx, id))
-  if batch.status is not :sent { fail Refusal.batch_not_sent.conflict() }
+  if batch.status != status { fail otherwise.conflict() }
   batch
 }
 
@@ -250,13 +235,13 @@ pub fn mark_sent(edit tx: Tx, batch: Batch, sent_on: Date) -> Batch {
       and last settle(entries, stored, _) returned (outcomes, events)
       and payees.record_all(_, events) returned _
       and save_outcomes(_, entries, outcomes) returned _
-      and close(_, batch, result) returned _
+      and save(_, batch, result) returned _
       and result.status is :sent
       and result.sent_on == sent_on
       and result.recorded_count == outcomes.count(outcome => outcome is :recorded)
   }
 
-  if sent_on < batch.made_on { fail Refusal.sent_too_early.conflict() }
+  if sent_on < batch.made_on { fail Refusal.sent_before_batch.conflict() }
   if sent_on > policy.today() { fail Refusal.sent_in_future.conflict() }
 
   entries = all_entries(edit tx, batch.id)
@@ -267,7 +252,7 @@ pub fn mark_sent(edit tx: Tx, batch: Batch, sent_on: Date) -> Batch {
   save_outcomes(edit tx, entries, outcomes)
 
   sent = Batch { ..batch, status: :sent, sent_on, recorded_count: events.size }
-  close(edit tx, batch, sent)
+  save(edit tx, batch, sent)
   sent
 }
 
@@ -347,7 +332,7 @@ pub fn cancel(edit tx: Tx, batch: Batch) -> Batch {
   proved require batch.status is :open
 
   cancelled = Batch { ..batch, status: :cancelled }
-  close(edit tx, batch, cancelled)
+  save(edit tx, batch, cancelled)
   cancelled
 }
 
@@ -362,7 +347,7 @@ pub fn reject(edit tx: Tx, batch: Batch) -> Batch {
       and last payees.find_all returned stored
       and last withdrawals(entries, stored) returned events
       and payees.record_all(_, events) returned _
-      and close(_, batch, result) returned _
+      and save(_, batch, result) returned _
       and result == Batch { ..batch, status: :cancelled, withdrawn_count: events.size }
   }
 
@@ -375,7 +360,7 @@ pub fn reject(edit tx: Tx, batch: Batch) -> Batch {
   payees.record_all(edit tx, events)
 
   rejected = Batch { ..batch, status: :cancelled, withdrawn_count: events.size }
-  close(edit tx, batch, rejected)
+  save(edit tx, batch, rejected)
   rejected
 }
 
@@ -418,4 +403,4 @@ spec fn Entry.is_in_force_for(self, payee: Payee) -> Bool {
   @is_for(payee) and payee.columns.state is not :prenote | :needs_details
 }
 
-fn close(edit tx: Tx, was: Batch, now: Batch) { tx.save(Batches.rows(), was, now) }
+fn save(edit tx: Tx, was: Batch, now: Batch) { tx.save(Batches.rows(), was, now) }

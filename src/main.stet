@@ -92,7 +92,7 @@ claim never uses Db.write except [
   holidays.save,
   batches.insert,
   batches.save_outcomes,
-  batches.close,
+  batches.save,
   payments.record,
   notices.announce,
   notices.retry_for_treasurer,

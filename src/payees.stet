@@ -240,10 +240,7 @@ fn Change.of(was: Payee, event: Event, calendar: Calendar, today: Date) -> Chang
 
   claim if succeeds and result.now.columns.state is not :waiting { result.now.due_at is none }
 
-  next = was.standing().after(event, calendar, today) catch refusal {
-    fail error.conflict(refusal.message, code: "{refusal}")
-  }
-
+  next = was.standing().after(event, calendar, today) catch refusal { fail refusal.conflict() }
   due_at = if next.stage is :waiting(_, last_day) { policy.end_of(last_day) } else { none }
   is_new_state = next.stage.state() != was.columns.state
   state_changes = was.state_changes + if is_new_state { 1 } else { 0 }

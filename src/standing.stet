@@ -1,10 +1,10 @@
 // Where a payee stands in the test of its bank details, and how each event changes that.
-import error
 import json { Json }
 import sql { Row }
 import time { Date }
 import ./ach { BankDetails, ReturnCode }
 import ./calendar { BankingDays, Calendar }
+import ./refusals { Refusal }
 
 // `details_version` goes up whenever new details are entered. `entered_on` is the day of that, or
 // for the first details, the day on which the payee was added.
@@ -43,14 +43,6 @@ pub type Event =
   | test_returned(details_version: Int, code: ReturnCode)
   | test_withdrawn(details_version: Int)  // It never went out.
   | recount
-
-pub table Refusal | message: error.Sentence {
-  details_changed | "That isn't the current version of the payee's bank details."
-  needs_details   | "The test entry was returned, so the payee needs new bank details."
-  sent_in_future  | "That date hasn't come yet."
-  sent_too_early  | "That date is before the bank details were entered. Correct it, or test again."
-  wait_never_ends | "The wait wouldn't end before the year 10000."
-}
 
 // The test entry that the payee is waiting on, or has passed.
 pub fn Stage.test_entry(self) -> TestEntry? {
@@ -180,7 +172,15 @@ pub fn Standing.after(self, event: Event, calendar: Calendar, today: Date) -> St
   // News of a test entry changes only the stage.
   claim if succeeds and event.is_news() { result == Standing { ..self, stage: result.stage } }
 
-  // Each refusal is given only for its own reason.
+  // It has five refusals, and each is given only for its own reason.
+  claim if fails {
+    fails Refusal.details_changed
+      or fails Refusal.needs_details
+      or fails Refusal.sent_in_future
+      or fails Refusal.sent_too_early
+      or fails Refusal.wait_never_ends
+  }
+
   claim if fails Refusal.details_changed { @is_about_other_details(event) }
   claim if fails Refusal.needs_details { @stage is :needs_details(_) and event.is_news() }
   claim if fails Refusal.sent_in_future { event is :test_sent(_, entry) and entry.sent_on > today }
