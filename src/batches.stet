@@ -208,15 +208,41 @@ fn insert(edit tx: Tx, header: nacha.Header, entries: [Draft], text: Str) -> Bat
   batch
 }
 
+// An entry, and its payee as it is now.
+data EntryWithPayee { entry: Entry, payee: Payee } where entry.payee_id == payee.id
+
+fn entries_with_payees(edit tx: Tx, id: Id<Batches>) -> List<EntryWithPayee> {
+  // No entry is left out or repeated, and each payee has just been read.
+  claim if succeeds {
+    last all_entries(_, id) returned entries
+      and last payees.find_all returned stored
+      and result.size == entries.size
+      and every at, pair in result { pair.entry == entries[at] and stored.has(pair.payee) }
+  }
+
+  entries = all_entries(edit tx, id)
+  stored = payees.find_all(edit tx, entries.map(entry => entry.payee_id))
+  var positions = Map<Int, Size>()
+  for at, payee in stored { positions[payee.id.value] = at }
+  entries.map(entry => {
+    at = positions.get(entry.payee_id.value) else panic("an entry has a foreign key to its payee")
+    EntryWithPayee { entry, payee: stored[at] }
+  })
+}
+
+fn all_entries(edit tx: Tx, id: Id<Batches>) -> List<Entry> {
+  tx.all<Entry>("select * from {Entry.rows()} where batch_id = {id} order by payee_id")
+}
+
 // Records the test entry of each payee that still needs the one in this batch's file.
 pub fn mark_sent(edit tx: Tx, batch: Batch, sent_on: Date) -> Batch {
   proved require batch.status is :open
 
   // A wait starts only for untested details whose version is in this batch, and on the given date.
   claim before payees.record_all(_, events) {
-    last all_entries(_, batch.id) returned entries and every (payee, event) in events {
+    last entries_with_payees(_, batch.id) returned pairs and every (payee, event) in events {
       payee.columns.state is :prenote
-        and entries.any(entry => entry.is_for(payee))
+        and pairs.any(pair => pair.entry.is_for(payee))
         and event is :test_sent(version, test)
         and version == payee.columns.details_version
         and test.sent_on == sent_on
@@ -230,11 +256,10 @@ pub fn mark_sent(edit tx: Tx, batch: Batch, sent_on: Date) -> Batch {
   // Every entry is settled, and the outcomes and the count that are kept are those of the events
   // that were saved.
   claim if succeeds {
-    last all_entries(_, batch.id) returned entries
-      and last payees.find_all returned stored
-      and last settle(entries, stored, _) returned (outcomes, events)
+    last entries_with_payees(_, batch.id) returned pairs
+      and last settle(pairs, _) returned (outcomes, events)
       and payees.record_all(_, events) returned _
-      and save_outcomes(_, entries, outcomes) returned _
+      and save_outcomes(_, pairs, outcomes) returned _
       and save(_, batch, result) returned _
       and result.status is :sent
       and result.sent_on == sent_on
@@ -244,62 +269,49 @@ pub fn mark_sent(edit tx: Tx, batch: Batch, sent_on: Date) -> Batch {
   if sent_on < batch.made_on { fail Refusal.sent_before_batch.conflict() }
   if sent_on > policy.today() { fail Refusal.sent_in_future.conflict() }
 
-  entries = all_entries(edit tx, batch.id)
-  stored = payees.find_all(edit tx, entries.map(entry => entry.payee_id))
+  pairs = entries_with_payees(edit tx, batch.id)
   test = TestEntry { sent_on, banking_days: policy.banking_days() }
-  (outcomes, events) = settle(entries, stored, test)
+  (outcomes, events) = settle(pairs, test)
   payees.record_all(edit tx, events)
-  save_outcomes(edit tx, entries, outcomes)
+  save_outcomes(edit tx, pairs, outcomes)
 
   sent = Batch { ..batch, status: :sent, sent_on, recorded_count: events.size }
   save(edit tx, batch, sent)
   sent
 }
 
-fn all_entries(edit tx: Tx, id: Id<Batches>) -> List<Entry> {
-  tx.all<Entry>("select * from {Entry.rows()} where batch_id = {id} order by payee_id")
-}
-
-// Returns each entry's outcome, and the events for those that are `recorded`. `stored` has their
-// payees, in the same order.
-fn settle(
-  entries: [Entry],
-  stored: [Payee],
-  test: TestEntry,
-) -> (List<Outcome>, List<(Payee, Event)>) {
-  require stored.size == entries.size
-  require every at, entry in entries { stored[at].id == entry.payee_id }
-
+// Returns each entry's outcome, and the events for those that are `recorded`.
+fn settle(pairs: [EntryWithPayee], test: TestEntry) -> (List<Outcome>, List<(Payee, Event)>) {
   // An entry is `recorded` if, and only if, its details are current and untested.
-  claim result.0.size == entries.size
+  claim result.0.size == pairs.size
   claim every at, outcome in result.0 {
     (outcome is :recorded)
-      == (entries[at].is_for(stored[at]) and stored[at].columns.state is :prenote)
+      == (pairs[at].entry.is_for(pairs[at].payee) and pairs[at].payee.columns.state is :prenote)
   }
 
   // Each of those has its event, and there are no others.
   claim result.1.size == result.0.count(outcome => outcome is :recorded)
   claim every at, outcome in result.0 {
     if outcome is :recorded {
-      result.1.has((stored[at], :test_sent(entries[at].details_version, test)))
+      result.1.has((pairs[at].payee, :test_sent(pairs[at].entry.details_version, test)))
     }
   }
 
   claim every (payee, event) in result.1 {
-    stored.has(payee)
-      and payee.columns.state is :prenote
-      and entries.any(entry => entry.is_for(payee))
+    payee.columns.state is :prenote
+      and pairs.any(pair => pair.payee == payee and pair.entry.is_for(payee))
       and event == :test_sent(payee.columns.details_version, test)
   }
 
   var outcomes = List<Outcome>(), events = List<(Payee, Event)>()
-  for at, entry in entries {
+  for at, pair in pairs {
     invariant outcomes.size == at
 
-    outcome = entry.outcome_for(stored[at])
+    EntryWithPayee { entry, payee } = pair
+    outcome = entry.outcome_for(payee)
     outcomes.push(outcome)
     if outcome is :recorded {
-      events.push((stored[at], :test_sent(entry.details_version, test)))
+      events.push((payee, :test_sent(entry.details_version, test)))
     }
   }
 
@@ -319,9 +331,12 @@ fn Entry.outcome_for(self, payee: Payee) -> Outcome {
   }
 }
 
-fn save_outcomes(edit tx: Tx, entries: [Entry], outcomes: [Outcome]) {
+fn save_outcomes(edit tx: Tx, pairs: [EntryWithPayee], outcomes: [Outcome]) {
   var serials = Map<Outcome, List<Int>>()
-  for at, entry in entries { serials.get_or_insert(outcomes[at], []).push(entry.serial) }
+  for at, pair in pairs {
+    serials.get_or_insert(outcomes[at], []).push(pair.entry.serial)
+  }
+
   for outcome, having_it in serials {
     tx.execute("update {Entry.rows()} set outcome = {outcome} where serial = any({having_it})")
   }
@@ -343,9 +358,8 @@ pub fn reject(edit tx: Tx, batch: Batch) -> Batch {
 
   // The withdrawals for all of its entries are saved, and it keeps their number beside what it had.
   claim if succeeds {
-    last all_entries(_, batch.id) returned entries
-      and last payees.find_all returned stored
-      and last withdrawals(entries, stored) returned events
+    last entries_with_payees(_, batch.id) returned pairs
+      and last withdrawals(pairs) returned events
       and payees.record_all(_, events) returned _
       and save(_, batch, result) returned _
       and result == Batch { ..batch, status: :cancelled, withdrawn_count: events.size }
@@ -354,9 +368,8 @@ pub fn reject(edit tx: Tx, batch: Batch) -> Batch {
   // It changes no other payee, and in no other way.
   claim before payees.record_all(_, events) { last withdrawals returned events }
 
-  entries = all_entries(edit tx, batch.id)
-  stored = payees.find_all(edit tx, entries.map(entry => entry.payee_id))
-  events = withdrawals(entries, stored)
+  pairs = entries_with_payees(edit tx, batch.id)
+  events = withdrawals(pairs)
   payees.record_all(edit tx, events)
 
   rejected = Batch { ..batch, status: :cancelled, withdrawn_count: events.size }
@@ -364,32 +377,26 @@ pub fn reject(edit tx: Tx, batch: Batch) -> Batch {
   rejected
 }
 
-// `stored` has the entries' payees, in the same order. One that has been returned has no test entry
-// left to withdraw, and still needs new details.
-fn withdrawals(entries: [Entry], stored: [Payee]) -> List<(Payee, Event)> {
-  require stored.size == entries.size
-  require every at, entry in entries { stored[at].id == entry.payee_id }
-
+// A payee that has been returned has no test entry left to withdraw, and still needs new details.
+fn withdrawals(pairs: [EntryWithPayee]) -> List<(Payee, Event)> {
   // No payee is left waiting or live on the details in this file, whatever its entry's outcome.
-  claim every at, entry in entries {
-    if entry.is_in_force_for(stored[at]) {
-      result.has((stored[at], :test_withdrawn(entry.details_version)))
+  claim every pair in pairs {
+    if pair.entry.is_in_force_for(pair.payee) {
+      result.has((pair.payee, :test_withdrawn(pair.entry.details_version)))
     }
   }
 
   // There are no other events, and none is repeated.
   claim every (payee, event) in result {
-    stored.has(payee)
-      and entries.any(entry => entry.is_in_force_for(payee))
+    pairs.any(pair => pair.payee == payee and pair.entry.is_in_force_for(payee))
       and event == :test_withdrawn(payee.columns.details_version)
   }
 
-  claim result.size
-    == range_list(0, entries.size).count(at => entries[at].is_in_force_for(stored[at]))
+  claim result.size == pairs.count(pair => pair.entry.is_in_force_for(pair.payee))
 
   var events = List<(Payee, Event)>()
-  for at, entry in entries {
-    payee = stored[at]
+  for pair in pairs {
+    EntryWithPayee { entry, payee } = pair
     if entry.details_version == payee.columns.details_version
         and payee.columns.state is :waiting | :live {
       events.push((payee, :test_withdrawn(entry.details_version)))

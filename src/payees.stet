@@ -89,6 +89,7 @@ pub fn Payee.standing(self) -> Standing {
 
 pub fn find(edit tx: Tx, id: Id<Payees>) -> Payee? { tx.find<Payee>(Payees.rows(), id) }
 
+// Returns them lowest id first, which is the order of a new batch's entries.
 pub fn find_all(edit tx: Tx, ids: [Id<Payees>]) -> List<Payee> {
   tx.all<Payee>("select * from {Payees.rows()} where id = any({ids}) order by id")
 }
