@@ -13,6 +13,7 @@ import server/http
 import server/session
 import server/session_sql
 import ./access
+import ./admins
 import ./batch_routes
 import ./batches
 import ./database
@@ -130,7 +131,7 @@ fn main() {
   given_policy = policy.from_settings()
   _ = mailer.from_settings()
   account.reserve_hash_memory()
-  admin = treasurers.admin_from_settings()
+  admins.check_settings()
   session.bearer_only()
 
   // Transactions behave as if they ran one at a time, across all copies of the server. So what a
@@ -143,7 +144,7 @@ fn main() {
   with Db = opened, settings.Given = settings.give(given_policy) {
     // Both are safe to repeat, even if a try was saved and its reply was lost.
     backoff.retry_any_failure(payees.date_first_details)
-    backoff.retry_any_failure(() => treasurers.add_admin(admin))
+    backoff.retry_any_failure(admins.apply_settings)
   }
 
   cores.each(config.core_count(port), _ => {

@@ -4,6 +4,7 @@
 import json { Json }
 import random
 import server/scenarios { TestClient, checkpoint, kill, start, wait }
+import ./admins { new_admin }
 import ./batch_routes {
   cancel_batch, entries_of, file_of, make_batch, make_batch_of, reject_batch, send_batch,
 }
@@ -13,7 +14,7 @@ import ./main { jump_to, with_server }
 import ./payee_routes { add_payee, bank, put_bank, return_test, return_trace, send_test }
 import ./payments { pay }
 import ./replies { is_conflict }
-import ./treasurers { invited, logged_in, new_admin, set_disabled }
+import ./treasurers { invited, logged_in, set_disabled }
 import ./ach
 
 with scenarios

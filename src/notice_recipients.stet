@@ -2,9 +2,9 @@
 // that its test entry was returned. If that treasurer has left, or can't be reached, the newest
 // admin does.
 import server/members_sql
+import ./admins
 import ./notices { Notice }
 import ./payees { Payee }
-import ./treasurers
 
 // `has_stand_in` says that the email is passed on to the newest admin if it can't reach this
 // person.
@@ -18,7 +18,7 @@ pub fn choose(notice: Notice, payee: Payee) -> Recipient {
   claim if notice.kind is :went_live { succeeds and result == Recipient { address: payee.email } }
   claim if succeeds and notice.kind is :returned {
     last members_sql.get(payee.added_by) returned some(adder)
-      and last treasurers.newest_admin returned admin
+      and last admins.newest returned admin
       and if notice.is_passed_on or adder.disabled {
         result.address == admin.name and not result.has_stand_in
       } else {
@@ -37,7 +37,7 @@ pub fn choose(notice: Notice, payee: Payee) -> Recipient {
   if notice.news() is :went_live { return Recipient { address: payee.email } }
   treasurer =
     members_sql.get(payee.added_by) else panic("a payee has a foreign key to its treasurer")
-  admin = treasurers.newest_admin()
+  admin = admins.newest()
   if notice.is_passed_on {
     Recipient { address: admin.name, in_place_of: :unreachable(treasurer.name) }
   } else if treasurer.disabled {

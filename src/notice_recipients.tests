@@ -1,11 +1,12 @@
 import server/db { Db }
 import server/scenarios { TestClient, becomes_true, checkpoint, last_as_reply, set_peer, wait }
 import server/test_db
+import ./admins { new_admin }
 import ./main { with_server }
 import ./notices { Status, only_email, set_tries_left, statuses, tries_of }
 import ./payee_routes { add_payee, bank, put_bank, return_test, send_test }
 import ./relay { Answer, FakeRelay, Relay, no_such_user, taken, takers, try_later, with_fake_relay }
-import ./treasurers { id_of, invited, logged_in, new_admin, set_disabled }
+import ./treasurers { id_of, invited, logged_in, set_disabled }
 
 with scenarios, Relay = FakeRelay {}
 

@@ -1,6 +1,5 @@
 // Treasurers' accounts. An admin invites each one, who then chooses a password by a mailed code.
 import json { Json }
-import settings
 import server/account
 import server/db { Tx }
 import server/http { Anyone, NoLimit, Request, Response }
@@ -28,59 +27,14 @@ pub fn add_routes(edit router: http.Router<Text>) {
   })
 }
 
-// Returns ADMIN_EMAIL, and fails if either of the admin's settings is malformed.
-pub fn admin_from_settings() -> Email? {
-  email = settings.text("ADMIN_EMAIL").map(text => {
-    if Email.of(copy Str(text)) is some(address) and account.is_email(address) { return address }
-    fail settings.invalid("ADMIN_EMAIL", "it has to be an email address")
-  })
-
-  if settings.has("ADMIN_PASSWORD") {
-    _ = account.hash_env_password("ADMIN_PASSWORD", account.PasswordRules {})
-  }
-
-  email
+pub data Account is Json {
+  id: Text,
+  email: Text,
+  is_admin: Bool,
+  is_invited: Bool,
+  is_disabled: Bool,
 }
 
-// Adds the admin whom the settings name, if that address is new. They outrank every earlier admin,
-// since only a higher role can disable one who has left.
-pub fn add_admin(email: Email?) {
-  // This is read first, so that an admin whom another copy adds meanwhile isn't asked to outrank
-  // themselves.
-  highest = members_sql.list().items.map(member => member.role).max()
-  role = if highest is some(taken) { taken + 1 } else { access.admin_role }
-  if email is some(address) {
-    match members_sql.by_name(address) {
-      some(member) => if is_working_admin(member) { return }
-      none => if not settings.has("ADMIN_PASSWORD") {
-        fail settings.invalid("ADMIN_PASSWORD", "it isn't set, and ADMIN_EMAIL has no account yet")
-      }
-    }
-  }
-
-  // This warns if the address is another account's. But once there are accounts, it also only warns
-  // if it can't add a new one.
-  members.add_admin_from_env("ADMIN_EMAIL", "ADMIN_PASSWORD", accounts, role)
-  if email is some(address) and members_sql.by_name(address) is none {
-    fail settings.invalid("ADMIN_EMAIL", "its account couldn't be added")
-  }
-}
-
-fn is_working_admin(member: Member) -> Bool {
-  member.role >= access.admin_role and not member.disabled
-}
-
-// The admin who was added last, whom nobody can disable. Earlier builds gave all admins one role,
-// so a tie goes to the last to join.
-pub fn newest_admin() -> Member {
-  claim if succeeds { result.role >= access.admin_role and not result.disabled }
-
-  admins = members_sql.list().items.filter(is_working_admin)
-  highest = admins.map(admin => admin.role).max()
-  admins.last_where(admin => admin.role == highest) else panic("there's always an admin")
-}
-
-data Account is Json { id: Text, email: Text, is_admin: Bool, is_invited: Bool, is_disabled: Bool }
 data Accounts is Json { items: List<Account> }
 
 fn Account.of(member: Member) -> Account {
