@@ -92,49 +92,76 @@ fn day_text(day: Int) -> Text {
   "{date("2027-03-01").plus_days(day) else panic("it's in range")}"
 }
 
+// Picks a choice in proportion to its weight. Changing the weights, or even their order, gives each
+// seed another history, and the long tests' seeds may then miss a case that they have to reach.
+fn choose<T: Copy + Owned>(edit rng: random.Rng, weights: [(T, Size)]) -> T {
+  tickets = weights.flat_map(((choice, weight)) => List.filled(weight, choice))
+  tickets[rng.below(tickets.size)]
+}
+
+type Step =
+  | enter_details
+  | record_return
+  | record_test_entry
+  | rename
+  | toggle_holiday
+  | change_banking_days
+  | toggle_disabled
+  | add_admin
+  | let_days_pass
+
+const step_weights: List<(Step, Size)> = [
+  (:enter_details, 3),
+  (:record_return, 1),
+  (:record_test_entry, 6),
+  (:rename, 1),
+  (:toggle_holiday, 5),
+  (:change_banking_days, 1),
+  (:toggle_disabled, 1),
+  (:add_admin, 1),
+  (:record_return, 1),
+  (:let_days_pass, 3),
+]
+
 // Takes one step, both in the model and on the server.
 fn Model.step(edit self, edit rng: random.Rng, treasurer: TestClient) {
   day = @today + 1 - rng.below(6)
-  edit payee = @payees[rng.below(@payees.size)]
+  at = rng.below(@payees.size)
+  edit payee = @payees[at]
   version = if rng.below(8) == 0 { payee.version - 1 } else { payee.version }
   takes_news = version == payee.version and not payee.is_returned
-  match rng.below(23) {
-    0 | 1 | 2 => {
+  match choose(edit rng, step_weights) {
+    :enter_details => {
       account: ach.AccountNumber = if rng.below(3) == 0 { "2222" } else { "1111" }
       payee.enter_details(treasurer, account, @today)
     }
-    3 | 19 => {
+    :record_return => {
       expect return_test(treasurer, payee.id, version: version).status()
         == if takes_news { 200 } else { 409 }
-      if not takes_news { return }
-      payee.is_returned = true
-      payee.sent_on = none
-      @told.push(@stand_in_for(payee.added_by))
+      if takes_news { @note_return(at) }
     }
-    4..=9 => {
+    :record_test_entry => {
       is_allowed = takes_news and payee.entered_on <= day <= @today
       expect send_test(treasurer, payee.id, day_text(day), version).status()
         == if is_allowed { 200 } else { 409 }
-      if not is_allowed { return }
-      payee.sent_on = day
-      payee.banking_days = @banking_days
+      if is_allowed { payee.note_test_entry(day, @banking_days) }
     }
-    10 => {
+    :rename => {
       contact = json.object().put("name", "Renamed").put("email", "{payee.name}@payee.example")
       expect treasurer.patch("/payees/{payee.id}", contact.finish()).status() == 200
     }
-    11..=15 => @toggle_holiday(treasurer, @today + 4 - rng.below(10))
-    16 => {
+    :toggle_holiday => @toggle_holiday(treasurer, @today + 4 - rng.below(10))
+    :change_banking_days => {
       @banking_days = 1 + rng.below(6)
       kill()
       start(["BANKING_DAYS={@banking_days}"])
     }
-    17 => @toggle_disabled(treasurer_names[rng.below(2)])
-    18 => {
+    :toggle_disabled => @toggle_disabled(treasurer_names[rng.below(2)])
+    :add_admin => {
       @admins.push("admin{@admins.size}")
       _ = new_admin(@last_admin())
     }
-    else => {
+    :let_days_pass => {
       // In New York that's the first hour of the day, or one of the last two.
       @today += 1 + rng.below(3)
       is_early = rng.below(2) == 0
@@ -143,6 +170,17 @@ fn Model.step(edit self, edit rng: random.Rng, treasurer: TestClient) {
       )
     }
   }
+}
+
+fn ModelPayee.note_test_entry(edit self, sent_on: Int, banking_days: Int) {
+  @sent_on = sent_on
+  @banking_days = banking_days
+}
+
+fn Model.note_return(edit self, at: Int) {
+  @payees[at].is_returned = true
+  @payees[at].sent_on = none
+  @told.push(@stand_in_for(@payees[at].added_by))
 }
 
 fn ModelPayee.enter_details(
@@ -160,38 +198,60 @@ fn ModelPayee.enter_details(
   @is_returned = false
 }
 
-// Takes a step that's about a batch, usually one of the last two.
-fn Model.batch_step(edit self, edit rng: random.Rng, treasurer: TestClient) {
-  choice = rng.below(10)
-  if choice < 3 or @batches.is_empty() {
-    among = @payees.map(payee => payee.id).filter(_ => choice == 0 or rng.below(2) == 0)
-    return @make(
-      if choice == 0 { make_batch(treasurer) } else { make_batch_of(treasurer, among.reversed()) },
-      among,
-      treasurer,
-    )
-  }
+type BatchStep = make_of_all | make_of_some | follow_up(FollowUp)
+type FollowUp = cancel | return_entry | send | give_all_new_details
 
-  at = @batches.size - 1 - rng.below(min(@batches.size, 2))
-  match choice {
-    3 => {
-      reply = cancel_batch(treasurer, @batches[at].id)
-      if @batches[at].status != "open" { return expect_refusal(reply, "batch_closed") }
-      expect reply.status() == 200
-      @batches[at].status = "cancelled"
+const batch_step_weights: List<(BatchStep, Size)> = [
+  (:make_of_all, 1),
+  (:make_of_some, 2),
+  (:follow_up(:cancel), 1),
+  (:follow_up(:return_entry), 1),
+  (:follow_up(:send), 4),
+  (:follow_up(:give_all_new_details), 1),
+]
+
+fn Model.batch_step(edit self, edit rng: random.Rng, treasurer: TestClient) {
+  match choose(edit rng, batch_step_weights) {
+    :follow_up(step) if not @batches.is_empty() => @follow_up(step, edit rng, treasurer)
+    :make_of_all => @make_of_all(treasurer)
+    :make_of_some | :follow_up(_) => {
+      among = @payees.map(payee => payee.id).filter(_ => rng.below(2) == 0)
+      @make(make_batch_of(treasurer, among.reversed()), among, treasurer)
     }
-    // Otherwise few payees would be in `prenote` together.
-    9 => for edit payee in @payees { payee.enter_details(treasurer, "3333", @today) }
-    4 => @return_entry(treasurer, @batches[at].entries[rng.below(@batches[at].entries.size)])
-    else => @send(
+  }
+}
+
+// Takes a step that follows one of the last two batches.
+fn Model.follow_up(edit self, step: FollowUp, edit rng: random.Rng, treasurer: TestClient) {
+  at = @batches.size - 1 - rng.below(min(@batches.size, 2))
+  match step {
+    :cancel => @cancel(treasurer, at)
+    :return_entry =>
+      @return_entry(treasurer, @batches[at].entries[rng.below(@batches[at].entries.size)])
+    :send => @send(
       treasurer,
       at,
       [@batches[at].made_on - 1, @batches[at].made_on, @today, @today + 1][rng.below(4)],
     )
+    // Otherwise few payees would be in `prenote` together.
+    :give_all_new_details => for edit payee in @payees {
+      payee.enter_details(treasurer, "3333", @today)
+    }
   }
 }
 
-fn expect_refusal(reply: scenarios.Reply, code: Str) { expect is_conflict(reply, code) }
+fn Model.cancel(edit self, treasurer: TestClient, at: Int) {
+  reply = cancel_batch(treasurer, @batches[at].id)
+  if @batches[at].status != "open" { return expect_conflict(reply, "batch_closed") }
+  expect reply.status() == 200
+  @batches[at].status = "cancelled"
+}
+
+fn Model.make_of_all(edit self, treasurer: TestClient) {
+  @make(make_batch(treasurer), @payees.map(payee => payee.id), treasurer)
+}
+
+fn expect_conflict(reply: scenarios.Reply, code: Str) { expect is_conflict(reply, code) }
 
 fn Model.make(edit self, reply: scenarios.Reply, among: [Int], treasurer: TestClient) {
   in_open_batches =
@@ -209,7 +269,7 @@ fn Model.make(edit self, reply: scenarios.Reply, among: [Int], treasurer: TestCl
     })
   }
 
-  if entries.is_empty() { return expect_refusal(reply, "nothing_to_send") }
+  if entries.is_empty() { return expect_conflict(reply, "nothing_to_send") }
   expect reply.int_at("entry_count") == entries.size
   id = reply.int_at("id")
   file = file_of(treasurer, id).body
@@ -229,9 +289,9 @@ fn Model.make(edit self, reply: scenarios.Reply, among: [Int], treasurer: TestCl
 fn Model.send(edit self, treasurer: TestClient, at: Int, day: Int) {
   batch = copy @batches[at]
   reply = send_batch(treasurer, batch.id, day_text(day))
-  if batch.status != "open" { return expect_refusal(reply, "batch_closed") }
-  if day < batch.made_on { return expect_refusal(reply, "sent_too_early") }
-  if day > @today { return expect_refusal(reply, "sent_in_future") }
+  if batch.status != "open" { return expect_conflict(reply, "batch_closed") }
+  if day < batch.made_on { return expect_conflict(reply, "sent_too_early") }
+  if day > @today { return expect_conflict(reply, "sent_in_future") }
 
   @batches[at].status = "sent"
   for edit entry in @batches[at].entries {
@@ -245,8 +305,7 @@ fn Model.send(edit self, treasurer: TestClient, at: Int, day: Int) {
     } else {
       expect payee.account == entry.account
       entry.outcome = "recorded"
-      payee.sent_on = day
-      payee.banking_days = @banking_days
+      payee.note_test_entry(day, @banking_days)
     }
   }
 
@@ -260,14 +319,13 @@ fn Model.rejection_step(edit self, edit rng: random.Rng, treasurer: TestClient) 
     return @reject(treasurer, @batches.size - 1 - rng.below(min(@batches.size, 3)))
   }
 
-  @make(make_batch(treasurer), @payees.map(payee => payee.id), treasurer)
+  @make_of_all(treasurer)
 
   // Without the next two, few rejections would find a payee that's `already_recorded`, or live.
   edit payee = @payees[rng.below(@payees.size)]
   if payee.sent_on is none and not payee.is_returned {
     expect send_test(treasurer, payee.id, day_text(@today), payee.version).status() == 200
-    payee.sent_on = @today
-    payee.banking_days = @banking_days
+    payee.note_test_entry(@today, @banking_days)
   }
 
   if not @batches.is_empty() { @send(treasurer, @batches.size - 1, @today) }
@@ -280,7 +338,7 @@ fn Model.rejection_step(edit self, edit rng: random.Rng, treasurer: TestClient) 
 fn Model.reject(edit self, treasurer: TestClient, at: Int) {
   batch = copy @batches[at]
   reply = reject_batch(treasurer, batch.id)
-  if batch.status != "sent" { return expect_refusal(reply, "batch_not_sent") }
+  if batch.status != "sent" { return expect_conflict(reply, "batch_not_sent") }
 
   @batches[at].status = "cancelled"
   @batches[at].at_rejection = batch.entries.map(it => (it.outcome, @state_of(@payees[it.at])))
@@ -298,13 +356,11 @@ fn Model.reject(edit self, treasurer: TestClient, at: Int) {
 
 fn Model.return_entry(edit self, treasurer: TestClient, entry: ModelEntry) {
   reply = return_trace(treasurer, entry.trace_number)
-  edit payee = @payees[entry.at]
-  if payee.version != entry.version { return expect_refusal(reply, "details_changed") }
-  if payee.is_returned { return expect_refusal(reply, "needs_details") }
+  payee = @payees[entry.at]
+  if payee.version != entry.version { return expect_conflict(reply, "details_changed") }
+  if payee.is_returned { return expect_conflict(reply, "needs_details") }
   expect reply.int_at("id") == payee.id
-  payee.is_returned = true
-  payee.sent_on = none
-  @told.push(@stand_in_for(payee.added_by))
+  @note_return(entry.at)
 }
 
 fn Model.check_batches(self, treasurer: TestClient) {
