@@ -22,6 +22,7 @@ PORTS = [int(os.environ["PORT"]), int(os.environ["PORT"]) + 1]
 PAYABLES_TOKEN = "the-payables-token-for-tests"
 ADMIN = {"email": "admin@example.com", "password": "the password of admin"}
 BANK = {"routing_number": "021000021", "account_number": "12345678901234567", "account_type": "savings"}
+LONGEST = "é" * 200  # For a name or a reference.
 
 # In this zone it's about noon, so the bank's day doesn't end during a run.
 STARTED = datetime.datetime.now(datetime.timezone.utc)
@@ -79,13 +80,44 @@ def call(method, path, body=None, token=None, copy=0):
 
 
 def pay(payee):
-    payment = {"payee_id": payee, "amount_cents": 2**63 - 1, "reference": "é" * 200}
+    payment = {"payee_id": payee, "amount_cents": 2**63 - 1, "reference": LONGEST}
     return call("POST", "/payments", payment, PAYABLES_TOKEN, copy=payee)
 
 
 def sql(statement):
     command = ["psql", "-XqAt", "-c", statement, os.environ["DATABASE_URL"]]
     return subprocess.run(command, check=True, stdout=subprocess.PIPE, text=True).stdout.split()
+
+
+def sql_without_rules(statement):
+    """Goes around the payee table's triggers, which only let in a payee that's untested and dated today."""
+    return sql(f"alter table payee disable trigger user; {statement}; alter table payee enable trigger user")
+
+
+def add_payee(token, name, email, copy=0):
+    return call("POST", "/payees", {"name": name, "email": email, "bank": BANK}, token, copy)["id"]
+
+
+def send_test(token, payee, sent_on, copy=0):
+    return call("PUT", f"/payees/{payee}/test-entry", {"details_version": 1, "sent_on": str(sent_on)}, token, copy)
+
+
+def backdate(first, last, day):
+    """Has the details of this range of payees entered on an earlier day, since the real clock can't be set back."""
+    sql_without_rules(f"update payee set changed_on = '{day}' where id between {first} and {last}")
+
+
+def copy_payee(payee, count):
+    """Returns the ids of copies in the same state, whose addresses start with 1., 2. and so on.
+
+    This is much faster than adding them by the route.
+    """
+    columns = """name, added_by, routing_number, account_number, account_type, changed_on,
+        state, state_changes, sent_on, banking_days, last_banking_day, due_at"""
+    return [int(id) for id in sql_without_rules(f"""
+        insert into payee (email, {columns})
+          select n || '.' || email, {columns} from payee, generate_series(1, {count}) n
+          where id = {payee} order by n returning id""")]
 
 
 @contextlib.contextmanager
@@ -107,29 +139,21 @@ def meanwhile(step):
 
 
 def many_go_live(token):
-    """One change to the calendar makes many payees live, and each is emailed exactly once."""
+    """One change to the calendar makes many payees live, and each is emailed exactly once.
+
+    It counts every payee and email, so it needs an empty database.
+    """
     # The test entries went out on a Monday, and every day since that Wednesday has been a holiday.
     monday = TODAY - datetime.timedelta(days=TODAY.weekday() + 14)
     holidays = [monday + datetime.timedelta(days=n) for n in range(3, 28)]
     for day in holidays:
         call("PUT", f"/holidays/{day}", {"name": "Closed"}, token)
 
-    def add(n):
-        new = {"name": "é" * 200, "email": f"payee{n}@example.com", "bank": BANK}
-        return call("POST", "/payees", new, token, copy=n)["id"]
-
-    def send_test(payee):
-        sent = {"details_version": 1, "sent_on": str(monday)}
-        return call("PUT", f"/payees/{payee}/test-entry", sent, token, copy=payee)["state"]
-
     with concurrent.futures.ThreadPoolExecutor(4) as pool:
-        payees = list(pool.map(add, range(PAYEES)))
-        # The real clock can't be set back, so go around the table's rules to have added them then.
-        sql(f"""
-            alter table payee disable trigger user;
-            update payee set changed_on = '{monday}';
-            alter table payee enable trigger user""")
-        assert set(pool.map(send_test, payees)) == {"waiting"}
+        payees = list(pool.map(lambda n: add_payee(token, LONGEST, f"payee{n}@example.com", copy=n), range(PAYEES)))
+        backdate(min(payees), max(payees), monday)
+        tested = pool.map(lambda payee: send_test(token, payee, monday, copy=payee), payees)
+        assert {payee["state"] for payee in tested} == {"waiting"}
     assert pay(payees[0]) == {"approved": False, "payee_state": "waiting"}
 
     began = time.monotonic()
@@ -151,24 +175,14 @@ def calendar_changes_while_busy(token):
     """Whatever else is going on, a change to the calendar is saved and moves all of its waits."""
 
     def add_waiting():
-        new = {"name": "Employee", "email": "employee@example.com", "bank": BANK}
-        payee = call("POST", "/payees", new, token, copy=1)["id"]
-        sent = {"details_version": 1, "sent_on": str(TODAY)}
-        return call("PUT", f"/payees/{payee}/test-entry", sent, token, copy=1)
+        return send_test(token, add_payee(token, "Employee", "employee@example.com", copy=1), TODAY, copy=1)
 
     def last_days():
         return sql("select distinct last_banking_day from payee where state = 'waiting'")
 
-    # Copying one payee is much faster than adding them all by its route.
     first = add_waiting()
-    details = "name, email, added_by, routing_number, account_number, account_type, changed_on"
-    wait = "state, state_changes, sent_on, banking_days, last_banking_day, due_at"
-    sql(f"""
-        insert into payee ({details})
-          select {details} from payee, generate_series(2, {WAITING}) where id = {first["id"]};
-        update payee set ({wait}) = (select {wait} from payee where id = {first["id"]})
-          where state = 'prenote';
-        analyze payee""")
+    copy_payee(first["id"], WAITING - 1)
+    sql("analyze payee")
 
     # Each kind of write to a payee. The later ones go to rows that the calendar's change also saves.
     untouched = [int(id) for id in sql("select id from payee where state = 'waiting'")]
@@ -207,14 +221,10 @@ def largest_batch(token):
             entries += page["items"]
         return entries
 
-    # The earlier scenes leave some payees in prenote, so put those in a batch of their own.
-    new = {"name": "é" * 200, "email": "batched@example.com", "bank": BANK}
-    other = call("POST", "/payees", new, token)["id"]
+    # The original goes in a batch of its own, with any payees that earlier scenes left in prenote.
+    original = add_payee(token, LONGEST, "batched@example.com")
     make({})
-    details = "name, email, added_by, routing_number, account_number, account_type, changed_on"
-    payees = [int(id) for id in sql(f"""
-        insert into payee ({details})
-          select {details} from payee, generate_series(1, 5001) where id = {other} returning id""")]
+    payees = copy_payee(original, 5001)
 
     def other_work():
         call("PATCH", f"/payees/{random.choice(payees)}", {"email": f"{time.time()}@example.com"}, token, copy=1)
@@ -258,16 +268,12 @@ def largest_batch(token):
 
 def many_emails_are_retried(token):
     """Two retries that overlap share out the failed emails while treasurers work, and each is sent once."""
-    # Going around the table's rules is the quick way to have this many live payees.
-    details = "name, added_by, routing_number, account_number, account_type, changed_on"
-    wait = "state, state_changes, sent_on, banking_days, last_banking_day"
-    payees = [int(id) for id in sql(f"""
-        alter table payee disable trigger user;
-        insert into payee (email, {details}, {wait})
-          select 'retried' || n || '@example.com', {details}, {wait}
-          from (select * from payee where state = 'live' limit 1) live, generate_series(1, {FAILED + 2}) n
-          order by n returning id;
-        alter table payee enable trigger user""")]
+    # Its wait was over before the first holiday that any scene adds.
+    long_ago = TODAY - datetime.timedelta(days=60)
+    original = add_payee(token, LONGEST, "retried@example.com")
+    backdate(original, original, long_ago)
+    assert send_test(token, original, long_ago)["state"] == "live"
+    payees = copy_payee(original, FAILED + 2)
     sql(f"""
         insert into notice (payee_id, state_change, kind, tries, due_at, status)
           select id, state_changes, 'went_live', 1, null,
@@ -293,8 +299,8 @@ def many_emails_are_retried(token):
     wait_until(lambda: statuses() == expected, "the retried emails", seconds=60 + FAILED / 10)
     print(f"they were all sent within {time.monotonic() - began:.1f} s")
     assert retry(0) == 0
-    assert sorted(to for to in delivered if to.startswith("retried")) == sorted(
-        f"retried{n + 1}@example.com" for n in range(FAILED))
+    assert sorted(to for to in delivered if to.endswith(".retried@example.com")) == sorted(
+        f"{n + 1}.retried@example.com" for n in range(FAILED))
 
 
 relay = RelayServer(("127.0.0.1", 0), Relay)
