@@ -15,7 +15,6 @@
 
 ## Other rules
 ### Waits and the calendar
-- A payee is live only once its last banking day has ended, at midnight in BANK_TIME_ZONE. So with three days, a test entry on Monday makes it live as Friday begins.
 - A wait keeps the BANKING_DAYS that was set when its test entry was recorded.
 - If BANK_TIME_ZONE changes, a payee that's already waiting may not go live until its last day has ended in the old zone too. The day on which details were entered stays as it was in the old zone.
 - The calendar starts empty, and every holiday in it counts, however many there are. Removing one shortens the waits that include it.
@@ -59,7 +58,5 @@
 - Marking a batch sent when it isn't open gets 409 `batch_closed` even if `sent_on` is missing or isn't a date.
 - If an entry that's to be `recorded` would be refused singly, marking its batch sent gets that refusal, and saves nothing. That can happen if BANK_TIME_ZONE has changed, so that its details are dated after `sent_on`.
 - A cancelled or rejected batch keeps its entries, whose trace numbers can still be returned, and counts toward its day's modifiers.
-- A rejection never undoes a return. That payee stays in `needs_details`, and isn't in `withdrawn_count`.
-- A date that's typed after a rejection is taken on the treasurer's word, even if it's the rejected file's. So it can make a payee live at once.
 - A payment request that overlaps a rejection may count as coming before it, and be approved.
 - `POST /returns` takes a trace number of the wrong length or form as an unknown one.

@@ -1,18 +1,102 @@
 # Payee Prenote Gatekeeper
 
-An HTTP service on Postgres that holds each new payee until its zero-value test entry has had time to bounce, and approves the payables system's payments only after that. NOTES.md has its rules.
+Before a company pays a new supplier or employee, it sends a zero-value test entry to their bank, and waits to see whether it bounces. This service keeps track of that wait. Treasurers enter each payee and record its test entry. The payables system asks the service before each payment, and is refused until the payee's bank details have passed the test.
+
+It's an HTTP service that keeps its data in Postgres. NOTES.md has the finer rules.
+
+## How it works
+- A **prenote**, or test entry, is that zero-value entry. If the account is wrong or closed, the bank **returns** it with a code, such as R03.
+- A **banking day** is a weekday that isn't in the calendar of holidays, which treasurers keep. A payee waits until three of them have passed after its test entry, unless you set another number.
+- A payee's **details version** starts at 1, and goes up each time that it's given new bank details. A test entry or a return names the version that it's about, so the test of an old account can't count for a new one.
+- A **batch** puts many payees' test entries in one NACHA file, which is the format that US banks take. Each entry has a **trace number**, which the bank quotes in a return.
 
 | A payee is | When | Who is emailed |
 |-|-|-|
-| `prenote` | No test entry is recorded for its current bank details, or it was withdrawn | |
+| `prenote` | Its current bank details still need a test entry | |
 | `waiting` | The test entry has gone out, and the banking days haven't all passed | |
-| `live` | They have, so payments are approved | The payee |
-| `needs_details` | The bank returned the test entry | The treasurer who added it, or the newest admin if they're disabled or the relay refuses them |
+| `live` | They have passed, so payments are approved | The payee |
+| `needs_details` | The bank returned the test entry | The treasurer who added it, or the newest admin if they're disabled or the mail relay refuses them |
 
-A test entry can be dated from the day on which its bank details were entered up to today, in the bank's time zone. For a payee's first details, that's the day on which it was added.
+Any change to a payee's bank details sends it back to `prenote`.
+
+## An example
+Build the server, and start it on a new development database. That needs Postgres to be installed. It prints its emails and doesn't send them.
+
+```sh
+stet build
+export ADMIN_EMAIL=ann@example.com ADMIN_PASSWORD='a long password'
+export PAYABLES_TOKEN=[REDACTED] SMTP=log MAIL_FROM=accounts@example.com
+export ACH_ROUTING=011401533 ACH_COMPANY_ID=1234567890 ACH_COMPANY_NAME='Example Corp'
+sh kit/bin/with-database tmp/main
+```
+
+In another shell, sign in as Ann, and make a command for her requests and one for the payables system's.
+
+```sh
+URL=127.0.0.1:8080
+TODAY=$(TZ=America/New_York date +%F)
+TOKEN=$(curl -s $URL/login --json '{"email": "ann@example.com", "password": "a long password"}' | sed 's/.*"token":"//; s/".*//')
+ann() { curl -s -w '\n' -H "Authorization: Bearer $TOKEN" "$@"; }
+payables() { curl -s -w '\n' -H "Authorization: Bearer [REDACTED]" "$@"; }
+```
+
+Ann adds a payee, which starts in `prenote`. The replies here are from Thursday 2027-01-07, so your dates will differ, and so will Ann's id in `added_by`.
+
+```sh
+ann $URL/payees --json '{"name": "Acme", "email": "ap@acme.example",
+  "bank": {"routing_number": "021000021", "account_number": "123456", "account_type": "checking"}}'
+```
+```json
+{"id":1,"name":"Acme","email":"ap@acme.example","added_by":"m0664854dea63612750a0dfe3f78034c5","bank":{"routing_number":"021000021","account_number":"123456","account_type":"checking"},"details_version":1,"state":"prenote"}
+```
+
+She makes a batch of all the payees that need a test entry. `CCD` says that they're companies.
+
+```sh
+ann $URL/batches --json '{"entry_class": "CCD"}'
+```
+```json
+{"id":1,"status":"open","entry_class":"CCD","made_on":"2027-01-07","entry_count":1}
+```
+
+She downloads its file, gives that to the bank, and marks the batch sent, which starts Acme's wait.
+
+```sh
+ann $URL/batches/1/file -o /tmp/prenotes.ach
+ann $URL/batches/1/sent --json '{"sent_on": "'$TODAY'"}'
+```
+```json
+{"id":1,"status":"sent","entry_class":"CCD","made_on":"2027-01-07","entry_count":1,"sent_on":"2027-01-07","recorded_count":1}
+```
+
+Acme is now `waiting`. Its three banking days are Friday, Monday and Tuesday.
+
+```sh
+ann $URL/payees/1
+```
+```json
+{"id":1,"name":"Acme","email":"ap@acme.example","added_by":"m0664854dea63612750a0dfe3f78034c5","bank":{"routing_number":"021000021","account_number":"123456","account_type":"checking"},"details_version":1,"state":"waiting","sent_on":"2027-01-07","banking_days":3,"last_banking_day":"2027-01-12"}
+```
+
+So when the payables system asks to pay it, it's refused.
+
+```sh
+payables $URL/payments --json '{"payee_id": 1, "amount_cents": 12500, "reference": "INV-7"}'
+```
+```json
+{"approved":false,"payee_state":"waiting"}
+```
+
+When the `last_banking_day` has ended, at midnight in the bank's time zone, Acme goes live by itself and is emailed. The same request will then get this reply.
+
+```json
+{"approved":true,"payee_state":"live","pay_to":{"routing_number":"021000021","account_number":"123456","account_type":"checking"}}
+```
+
+Both replies have the status 200, so the payables system has to read `approved`. `pay_to` is the account that passed the test, and is the only one to pay.
 
 ## Running it
-Build it with `stet build`, which writes tmp/main. Any number of copies can share a database.
+`stet build` writes the server to tmp/main, and it reads these environment variables. A malformed one stops the start, and an empty one counts as missing. Any number of copies can share a database. Once it's running, enter the bank's holidays by `PUT /holidays/:day`.
 
 | Setting | |
 |-|-|
@@ -28,36 +112,11 @@ Build it with `stet build`, which writes tmp/main. Any number of copies can shar
 | `ACH_COMPANY_NAME` | 1 to 16 printable ASCII characters |
 | `HOST`, `PORT`, `HOSTS` | Where it listens (127.0.0.1 and 8080), and the host names that it answers to |
 
-A malformed setting stops the start, and an empty one counts as missing.
+To replace an admin, restart with an `ADMIN_EMAIL` that has no account yet. The new admin can then disable the old one, and anyone whom they invited. If `ADMIN_EMAIL` names an account that isn't a working admin's, the start warns, and leaves that account as it is. With no accounts and no `ADMIN_EMAIL`, the server starts, but nobody can sign in.
 
-An earlier build, which doesn't date a new payee's details, gets 500 for `POST /payees` once this one has started on its database. So replace all of the copies together.
+When you upgrade, replace all of the copies together. A build from before payees' first details were dated gets 500 for `POST /payees` once this one has started on its database.
 
-The start warns if `ADMIN_EMAIL` names an account that isn't a working admin's, and leaves that account as it is.
-
-To replace an admin, restart with an `ADMIN_EMAIL` that has no account yet. The new admin can then disable the old one, and anyone whom they invited.
-
-To try it on a development database:
-
-    export ADMIN_EMAIL=ann@example.com ADMIN_PASSWORD='a long password'
-    export PAYABLES_TOKEN=[REDACTED] SMTP=log MAIL_FROM=accounts@example.com
-    export ACH_ROUTING=011401533 ACH_COMPANY_ID=1234567890 ACH_COMPANY_NAME='Example Corp'
-    sh kit/bin/with-database tmp/main
-
-And in another shell:
-
-    URL=127.0.0.1:8080
-    TOKEN=$(curl -s $URL/login --json '{"email": "ann@example.com", "password": "a long password"}' | sed 's/.*"token":"//; s/".*//')
-    ann() { curl -H "Authorization: Bearer $TOKEN" "$@"; }
-
-    ann -X PUT $URL/holidays/2027-01-01 --json '{"name": "New Year"}'
-    ann $URL/payees --json '{"name": "Acme", "email": "ap@acme.example",
-      "bank": {"routing_number": "021000021", "account_number": "123456", "account_type": "checking"}}'
-    TODAY=$(TZ=America/New_York date +%F)
-    ann -X PUT $URL/payees/1/test-entry --json '{"details_version": 1, "sent_on": "'$TODAY'"}'
-    curl -H "Authorization: Bearer [REDACTED]" $URL/payments \
-      --json '{"payee_id": 1, "amount_cents": 12500, "reference": "INV-7"}'
-
-That payment is refused, since the payee is `waiting`. It's approved once the payee's `last_banking_day` has ended.
+If `GET /payees/:id/emails` lists emails as `failed` because the relay was set up wrongly or was down for days, mend it and call `POST /emails/retry`. That queues again each `failed` email whose payee hasn't changed state since, and replies with their number as `queued`. Each is tried like a new one, at today's address, and is still listed once. An `unconfirmed` email may have arrived, so it's left alone.
 
 ### Limits
 - A return stops one payee, and not others with the same account.
@@ -67,21 +126,9 @@ That payment is refused, since the payee is `waiting`. It's approved once the pa
 - `/healthz` only shows that the process is up. It says so even while the database or the relay is down.
 
 ## Batches
-A batch puts test entries in a NACHA file for the bank, so that nobody retypes them. It takes the `prenote` payees whose current details aren't in an open batch, lowest id first. To go on from the example above:
+A batch takes the `prenote` payees whose current details aren't in an open batch, lowest id first. They stay in `prenote` until it's marked sent. If you send a test entry some other way, record it singly, by `PUT /payees/:id/test-entry`.
 
-    ann $URL/payees --json '{"name": "Bolt", "email": "ap@bolt.example",
-      "bank": {"routing_number": "121000358", "account_number": "99-7", "account_type": "savings"}}'
-    ann $URL/batches --json '{"entry_class": "CCD"}'
-    ann $URL/batches/1/file -o /tmp/prenotes.ach
-
-Bolt is still in `prenote`. Give that file to the bank, and then mark the batch sent, which starts Bolt's wait:
-
-    ann $URL/batches/1/sent --json '{"sent_on": "'$TODAY'"}'
-    ann $URL/batches/1/entries
-
-If the bank returns an entry, it quotes the trace number:
-
-    ann $URL/returns --json '{"trace_number": "011401530000001", "code": "R03"}'
+If the bank returns an entry, send its trace number and the bank's code to `POST /returns`. `GET /batches/:id/entries` lists the trace numbers.
 
 If a file isn't going to the bank, use `POST /batches/:id/cancel` in place of `sent`, which frees its payees for another batch.
 
@@ -94,16 +141,14 @@ Each entry of a sent batch has the first `outcome` that applies. Only the last c
 | `already_recorded` | Has a test entry |
 | `recorded` | Now has this test entry, just as if it were recorded singly |
 
-If the bank rejects the whole file after it's marked sent, record that:
-
-    ann -X POST $URL/batches/1/rejected
-
-The batch becomes `cancelled`, and keeps its `sent_on`, its `recorded_count` and its entries' outcomes. The test entries of its `recorded` and `already_recorded` payees are withdrawn, and it shows their number as `withdrawn_count`. Those payees are in `prenote` again, even if they had gone live, with the same details and version, ready for the next batch. Nobody is emailed, and approved payments stand. A payee that goes live again is emailed again.
+If the bank rejects the whole file after it's marked sent, record that by `POST /batches/:id/rejected`. The batch becomes `cancelled`, and keeps its `sent_on`, its `recorded_count` and its entries' outcomes. The test entries of its `recorded` and `already_recorded` payees are withdrawn, and it shows their number as `withdrawn_count`. Those payees are in `prenote` again, even if they had gone live, with the same details and version, ready for the next batch. Nobody is emailed, and approved payments stand. A payee that goes live again is emailed again.
 
 - A test entry that was recorded singly for the file's details is withdrawn too, whether that was before the batch was marked sent or after. If it really was a separate one, record it again after the rejection.
 - A payee is left alone if it has had new details or been returned since the batch was made.
 
-| 409 | When |
+A request about a batch can get 409 with one of these codes.
+
+| Code | When |
 |-|-|
 | `not_configured` | An ACH setting is missing |
 | `nothing_to_send` | No payee can be taken |
@@ -155,49 +200,70 @@ Bodies are JSON. A list of holidays, payees, batches, entries, payments or email
 | | `POST /treasurers/:id/disable`, `POST /treasurers/:id/enable` | |
 | Payables | `POST /payments` | `payee_id`, `amount_cents`, `reference` |
 
-A payment request gets 200 whether it's approved or refused, so read `approved`. The reply also has `payee_state`, and an approval has `pay_to`, which is the account that passed the test and the only one to pay.
-
-If emails are listed as `failed` because the relay was set up wrongly or was down for days, mend it and call `POST /emails/retry`. That queues again each `failed` email whose payee hasn't changed state since, and replies with their number as `queued`. Each is tried like a new one, at today's address, and is still listed once. An `unconfirmed` email may have arrived, so it's left alone.
-
 ## How sure it is
-### Proved
-Of the functions that decide:
-- Counting days returns a banking day, with exactly the required number of them after the start and up to it. It finds none only if the year 9999 ends first.
-- After any event, a payee with a test entry is live if, and only if, the required banking days have all ended before today. The date that's kept is the last of those days, and no holiday outside the wait can move it.
-- Whatever dates are typed, a payee is live only once the required banking days have ended since its details were entered. That assumes that its stored test entry isn't dated before them, which every event preserves and the database checks.
-- Any change of bank details puts a payee back in `prenote`. Entering the same details again keeps a waiting or live payee's test entry.
-- A test entry or a return is accepted if, and only if, it names the current details and those haven't been returned. A test entry also can't be dated after today, or before the day that its details were entered, and its wait has to end by the year 9999. New bank details are always accepted.
-- A return stops a payee until it's given details again, and those need a new test.
-- Withdrawing a test entry puts its payee in `prenote`, with the same details and version. It can't undo a return. That payee can't wait or go live until a test entry is recorded again, though that may have the withdrawn one's date.
-- A payee's state and details read back from its columns as they were.
+What's called proved here holds for every input, and `stet prove` checks it. What's only tested has been tried on examples, random histories and simulated failures, by `stet test --scripts`.
 
-Of every route and job, including any that's added later:
-- Only the functions that src/main.stet lists write to the payees, holidays, batches, payments and emails. The compiler checks that.
-- A saved payee's state and details are what those rules make of the stored ones, by the calendar that was read in the same transaction and by today's date. A new test entry waits for BANKING_DAYS. Adding a payee, correcting its name or address, and dating an earlier build's payees are plain SQL, which this leaves out.
-- Saving a wait sets its timer for the last banking day's end. Each saved change is handed on for emailing once, and it calls for an email if, and only if, the payee has just become `live` or `needs_details`.
-- After a change to the calendar, every wait that's found to include that day is counted again.
-- A payment is recorded as approved if, and only if, its payee was read as live in the same transaction.
+Two limits apply to all of it.
+- **The proofs stop at the database.** They cover what the service does with the rows that it reads, and what it asks to have saved. That its SQL reads and saves the right thing is only tested, partly by comparing the server with a separate model of five payees, through random histories with and without batches and rejections. The proofs also stop at the settings, the clock and its zones, and Stet's libraries.
+- **A wait is counted from the date that the treasurer gives.** Nothing checks that the test entry really went out then. Any date from the day that the details were entered to today is taken on their word, even a withdrawn test entry's. So a payee that was added long ago can go live at once.
 
-Of batches:
-- A batch's file is written from the entries that are saved with it. Each entry's bank details and version come from the same read of its payee. That it gets the next trace number is only tested.
-- Each entry has one line in the file, in order. The file's counts and hash are worked out from just those entries. What the lines actually say, including the account numbers and totals, is only tested, as is joining them into one text. A line's length is checked as it's written.
-- Marking a batch sent records a test entry for a payee if, and only if, it's in `prenote` with the version of its details that the batch's entry has. Just those entries are `recorded`, and `recorded_count` is their number. Which outcome the others get is only tested.
-- Only a batch that was read as open is sent, or cancelled without being rejected. Its test entries are dated `sent_on`, which is from `made_on` to today.
-- Only a batch that was read as sent is rejected. That withdraws a payee's test entry if, and only if, it's waiting or live with the version of its details that the batch's entry has, whatever that entry's outcome. `withdrawn_count` is their number, and the batch is cancelled with its other fields as they were.
-- A return by trace number names the payee and version of the entry that was found.
+### Nobody goes live early
+It's proved that a payee with a test entry is made live if, and only if, the required banking days have all ended. Its `last_banking_day` is a banking day, with exactly that many after the test entry and up to it, and no holiday outside the wait can move it. Each wait has a timer set for the end of that day. After a change to the calendar, every wait that's found to include the changed day is counted again.
 
-Of `POST /payments` and the emails:
-- The reply has the payee's stored state, and is an approval if, and only if, that's `live`. Only an approval names an account, which is the stored one. Each answer is recorded once.
-- A try sends at most one mail, to one address: the payee's if it has gone live, or for a return, that of the treasurer who added it. If they're disabled, or the email is saved as having been refused for them, it's that of an admin who isn't disabled. Its subject and text don't depend on the bank details.
-- A try passes a return's email on to the admin if, and only if, it was for a treasurer other than that admin, and it either wasn't offered to the relay or was given up by the mail library. It's only tested that just an address that can't be mailed goes unoffered, which of the relay's answers the library gives up on, and that the passing on is saved.
-- A return's email is never `dropped`. That's proved of the function that ends emails, but not of the other code that saves their status.
-- The server saves that it's handing a mail over before it lets the relay take it. From then on no try queues the mail again, unless the relay is known not to have taken it. `POST /emails/retry` is plain SQL, which this leaves out.
+It's also proved that, whatever dates are typed, that many banking days have ended since the bank details were entered. That assumes that a stored test entry isn't dated before its details, which the rules preserve and the database checks.
 
-**The proofs stop** at the small functions that send SQL, such as `payees.save` and `holidays.load_calendar`. They cover what those are given and what's done with their answers, but not that they save or read the right thing. They also stop at the settings, the clock and its zones, and Stet's libraries.
+These hold for every route and job, including any that's added later. Each counts by the stored calendar and today's date, and has a new test entry wait for `BANKING_DAYS`. The compiler checks that only the functions listed in src/main.stet write to the service's tables. But the proofs leave out three of those writes, which add a payee, correct its name or address, and date an earlier build's payees.
 
-**A wait is counted from the date that the treasurer gives.** Nothing checks that the test entry really went out then. Any date from the day that the details were entered to today is taken on their word, so a payee that was added long ago can still go live at once.
+It's only tested that:
+- Every holiday is read, even among 36,000, and a change to the calendar finds the right waits, even under 30,000 of them while treasurers work.
+- `BANKING_DAYS` is read right, days begin and end in the bank's zone, and the timer fires.
+- A new payee's details are dated on the day that it's added, and an upgrade dates those of the stored payees once and changes nothing else.
 
-### Checked by the database
+### Only an account that passed its test is paid
+It's proved that a payment is approved if, and only if, its payee is stored as `live` when the request is decided. The reply gives that state, only an approval names an account, and that's the stored one. Each answer is recorded once, as it was given, and no route can record an approval for a payee that it didn't find live.
+
+It's proved that any change of bank details puts a payee back in `prenote`, while entering the same details again keeps a waiting or live payee's test entry. A return stops a payee until it's given details again, and those need a new test.
+
+It's proved that a test entry or a return is accepted if, and only if, it names the current details and those haven't been returned. A test entry also can't be dated after today or before its details were entered, and its wait has to end by the year 9999. A change of bank details is accepted in any state.
+
+It's only tested that each route passes its request to the right one of those rules, and that requests which overlap behave as if they took turns.
+
+### A batch only affects the details in its file
+It's proved that:
+- A batch's file is written from the entries that are saved with it, with one line for each, in order, and its counts and hash are of just those. Each entry's bank details and version come from the same read of its payee.
+- Only a sent batch is rejected, and only an open one is sent or otherwise cancelled.
+- Marking a batch sent starts a payee's wait if, and only if, it's in `prenote` with the details version that's in the file. Just those entries are `recorded`, and `recorded_count` is their number. Their date is `sent_on`, which is from `made_on` to today.
+- A rejection withdraws a payee's test entry if, and only if, it's waiting or live with the details version that's in the file. `withdrawn_count` is their number, and the batch is cancelled with its other fields as they were. Those payees keep their details, and can't wait or go live until a test entry is recorded again. A withdrawal never undoes a return.
+- A return by trace number counts against the payee and version of the entry that was found.
+
+A line's length is checked each time that one is written. These are only tested:
+- What the file's lines say, including the account numbers, totals, dates and modifier, and joining them into one text.
+- Which payees a batch takes, that each gets the next trace number, and which outcome an entry has if it isn't `recorded`.
+- That sending or rejecting a batch saves everything or nothing. Two real servers also share out 5,001 payees, and send and reject the full batch while treasurers work.
+
+### The right person is emailed, at most once
+It's proved that:
+- Each saved change is considered for an email once, and calls for one if, and only if, the payee has just become `live` or `needs_details`.
+- Each try sends at most one mail, to one address. That's the payee's if it has gone live. For a return it's that of the treasurer who added it, or of an admin who isn't disabled, if that treasurer is disabled or the email is saved as passed on.
+- A try passes a return's email on if, and only if, it was for a treasurer other than that admin, and it either wasn't offered to the relay or was given up by the mail library.
+- An email's subject and text don't depend on the bank details.
+- The server saves that it's handing a mail over before it lets the relay take it. From then on it isn't tried again, unless the relay is known not to have taken it. That leaves out `POST /emails/retry`.
+- A return's email is never `dropped`. That covers the function that ends emails, but not the other code that saves their status.
+
+These are only tested:
+- That an email goes at most once through crashes, races, retries and a failing relay.
+- Which kind of email is queued, and what it says.
+- That a queued email is offered to the relay at all, unless its address can't be mailed, and is tried again if the relay doesn't take it.
+- Which of the relay's answers the library gives up on, and that passing an email on is saved.
+- That the admin who hears of a return is the one who was added last, and that there always is one.
+- Which emails a retry queues. Two real servers retry 5,000 at once, while treasurers work.
+
+### Only the right people get in
+None of this is proved. The tests check who may call each route, that the newest admin can disable anyone else, that a stranger can't tell that a payee exists, and that the payables system can't tell bank details that haven't passed their test.
+
+It's also only tested which admin settings stop the start or get a warning, which addresses can be invited, which names, bank details and references are refused, and that those which an earlier build stored go on working.
+
+### What the database checks too
 These hold for each write, even another program's:
 - A new payee is in `prenote`, and so is one whose details change. A returned payee can only go there, with a new version of its details.
 - A new payee's details, or changed ones, are dated no earlier than today, and their test entry no earlier than that. The date then stays.
